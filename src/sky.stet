@@ -1,0 +1,21 @@
+// Places in the sky, as the pilots see it, and times. Both are whole numbers, of millimeters and of
+// microseconds, so that which kite is higher or nearer never depends on how a float was rounded.
+
+// No kite line is near a kilometer long, and this bound keeps the exact arithmetic in range.
+pub const reach = 1_000_000
+
+pub type Across = Int where -reach <= it <= reach  // Positive is to the pilots' right.
+pub type Height = Int where 0 <= it <= reach
+pub type Length = Int where 1 <= it <= reach
+pub type Micros = Int
+
+pub data Point { x: Across, y: Height }
+
+// Writes millimeters as meters, in the way that a routine does.
+pub fn meters(millimeters: Int) -> Text {
+  Thousandths.units(millimeters).text().without_trailing_zeros()
+}
+
+pub type Thousandths = Decimal(3)
+
+expect meters(-1500) == "-1.5" and meters(20_000) == "20" and meters(0) == "0"
