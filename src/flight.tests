@@ -1,0 +1,78 @@
+import ./routine as routines
+
+const team = "pilot Ann at -4\npilot Bo at 0\npilot Cy at 4\nspeed 10\nall: line up 20\n"
+
+// Returns the last figure of a routine in which three kites first climb for two seconds.
+fn last_flight(figures: Str) -> Flight {
+  plan = routines.read(team + figures)
+  var frame = launch(plan.pilots), flights = List<Flight>()
+  for figure in plan.figures {
+    flight = fly(figure, frame, plan.pilots)
+    if flight.frames().last() is some(last) { frame = last }
+    flights.push(flight)
+  }
+
+  flights.pop() else panic("the team climbs")
+}
+
+fn places(flight: Flight, time: Micros) -> List<(Int, Int)> {
+  flight.tracks.map(track => position(track, time)).map(point => (Int(point.x), Int(point.y)))
+}
+
+test "the longest path sets the time, the others keep pace, and the rest hover" {
+  flight = last_flight("Ann: line left 6 up 8\nand Cy: line to 4,15")
+  expect flight.start == 2_000_000 and flight.end == 3_000_000
+  expect places(flight, 2_500_000) == [(-7000, 24_000), (0, 20_000), (4000, 17_500)]
+}
+
+test "a wait takes its time, and a line to the same place takes none" {
+  expect last_flight("wait 1.5").end == 3_500_000
+  expect last_flight("Bo: line to 0,20").frames().is_empty()
+}
+
+test "a loop turns the right way, in the time that its circle takes" {
+  flight = last_flight("all: loop clockwise down 5")
+  duration = flight.end - flight.start
+  expect F64(duration).is_near(tau * 5 / 10 * 1e6, 2000)
+  (x, y) = places(flight, flight.start + duration / 4)[1]
+  expect (x - 5000).abs() <= 1 and (y - 15_000).abs() <= 1
+  expect places(flight, flight.end) == places(flight, flight.start)
+}
+
+test "a loop around one point wheels the team" {
+  flight = last_flight("all: loop anticlockwise around 0,20 turns 0.25")
+  expect places(flight, flight.end) == [(0, 16_000), (0, 20_000), (0, 24_000)]
+}
+
+test "followers take the leader's corners, and keep their gaps" {
+  flight = last_flight("follow Cy Bo Ann: line up 3 then line right 3")
+  expect flight.end - flight.start == 600_000
+  expect places(flight, flight.end) == [(2000, 20_000), (4000, 22_000), (7000, 23_000)]
+  expect flight.frames().map(frame => frame.time) == [2_300_000, 2_400_000, 2_600_000]
+}
+
+test "a figure that leaves the sky is refused" {
+  expect last_flight("wait 1\nBo: loop clockwise down 10.001") fails Mistake {
+    line_number: 7,
+    message: "Bo's kite would hit the ground",
+  }
+
+  expect last_flight("Bo: line up 1\nand Cy: line right 997") fails Mistake {
+    line_number: 7,
+    message: "Cy's kite would fly more than 1000 meters up or to the side",
+  }
+}
+
+test "times strictly rise at the extremes of size and speed" {
+  figure = each(
+    "speed 100\nall: loop clockwise up 0.001 turns 3",
+    "speed 100\nfollow all: loop clockwise up 0.002 then line left 0.001",
+    "speed 0.1\nAnn: loop clockwise up 490 turns 100\nand Bo: line to 1000,1000",
+  )
+  flight = last_flight(figure)
+  for track in flight.tracks {
+    for at in 1..track.size { expect track[at - 1].time < track[at].time }
+  }
+
+  expect flight.frames().last()?.time == flight.end
+}
