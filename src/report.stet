@@ -1,0 +1,68 @@
+// Words the outcome of a rehearsal for the team leader.
+import ./crossings { Crossing }
+import ./rehearsal { Flown, Rehearsal }
+import ./routine { Pilot, Routine }
+import ./sky { Micros, meters }
+import ./spacing { CloseCall }
+
+pub fn write(routine: Routine, flown: Rehearsal) -> Text {
+  var text = "{routine.title}: {flown.pilots.size} kites, {seconds(flown.now.time)} s\n\n"
+  for figure in flown.figures { text.add(timeline(flown, figure)) }
+  text.add("\n" + close_calls(routine, flown.lookout.calls))
+  text.add("\n{verdict(flown)}\n")
+  text
+}
+
+pub fn verdict(flown: Rehearsal) -> Text {
+  crossed = flown.entries.size
+  finding = if not flown.is_clear() {
+    "The lines are twisted: {crossed.with_noun("crossing", "crossings")}, {flown.tangle.swaps.size} uncanceled."
+  } else if crossed == 0 {
+    "The lines are clear: they never cross."
+  } else {
+    "The lines are clear: all {crossed} crossings cancel."
+  }
+
+  if flown.has_hit() { "{finding} That's a guess, since kites hit each other." } else { finding }
+}
+
+// Lists a figure and its crossings, with the time of each.
+fn timeline(flown: Rehearsal, figure: Flown) -> Text {
+  var text = "{time_column(figure.flight.start)}{figure.lines.join("\n" + " ".repeat(11))}\n"
+  for at in figure.first_entry..figure.end_entry {
+    entry = flown.entries[at]
+    passing = describe(entry.crossing, flown.pilots)
+    text.add(time_column(entry.crossing.time))
+    text.add("  {at + 1}. {passing} ({entry.uncanceled()} uncanceled)\n")
+  }
+
+  text
+}
+
+fn describe(crossing: Crossing, pilots: [Pilot]) -> Text {
+  direction = if crossing.over() == crossing.left { "left to right" } else { "right to left" }
+  "{pilots[crossing.over()].name} over {pilots[crossing.under()].name}, {direction}"
+}
+
+fn close_calls(routine: Routine, calls: [CloseCall]) -> Text {
+  if calls.is_empty() {
+    return "No kites come closer than {meters(routine.distance)} m.\n"
+  }
+
+  var text = "Closer than {meters(routine.distance)} m:\n"
+  for call in calls.sorted_by(call => call.start) {
+    pair = "{routine.pilots[call.first].name} and {routine.pilots[call.second].name}"
+    how_near = if call.is_hit() { "they hit" } else { "down to {meters(call.nearest)} m" }
+
+    // The end is rounded up, so that the printed times cover the whole spell.
+    until = seconds(call.end.round_up(10_000))
+    text.add("{time_column(call.start)}{pair} until {until} s, {how_near}\n")
+  }
+
+  text
+}
+
+fn time_column(time: Micros) -> Text { "{seconds(time).pad_start(7)} s  " }
+
+// Rounds down to hundredths.
+pub fn seconds(time: Micros) -> Text { "{time / 1_000_000}.{(time / 10_000 % 100).zero_pad(2)}" }
