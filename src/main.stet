@@ -1,12 +1,13 @@
 // kites ROUTINE
 //
-// Rehearses a kite team's routine, and prints its crossings and close calls.
+// Rehearses a kite team's routine, and prints its crossings, close calls and a way to unwind.
 import cli
 import io
 import system
 import ./rehearsal
 import ./report
 import ./routine { Mistake }
+import ./unwinding
 
 // Rehearses a kite team's routine, and says whether the lines end up clear.
 data Options { routine: cli.File }
@@ -19,7 +20,8 @@ fn run(options: Options) {
   text = io.read_text(options.routine.path()) catch e { fail Failure.cannot_start("{e}") }
   plan = routine.read(text) catch e { fail Failure.bad_routine(e) }
   flown = rehearsal.rehearse(plan) catch e { fail Failure.bad_routine(e) }
-  io.with_stdout(add => add(report.write(plan, flown))) catch e {
+  unwound = unwinding.unwind(plan, flown)
+  io.with_stdout(add => add(report.write(plan, flown, unwound))) catch e {
     fail Failure.output_lost("the report is incomplete: {e}")
   }
 }

@@ -46,6 +46,14 @@ test "a near miss is flagged, and its crossing stays in the lines" with scenario
        1.33 s  Ann and Bo until 1.50 s, down to 1.2 m
 
     The lines are twisted: 1 crossing, 1 uncanceled.
+
+    To unwind in 0.62 s, add these lines before landing:
+      # 1. Move sideways to 3 m apart
+      all: line to 1.5,10 -1.5,8.8
+      # 2. Form a row 9 m up
+      all: line to 1.5,9 -1.5,9
+      # 3. Bo and Ann wheel half a turn anticlockwise
+      Bo Ann: loop anticlockwise around 0,9 turns 0.5
     """)
 }
 
@@ -55,6 +63,14 @@ test "flying straight down through a kite makes the verdict a guess" with scenar
     printed = run_command("routine").stdout
     expect printed.contains("Ann and Bo until 2.49 s, they hit\n")
     expect printed.ends_with("they never cross. That's a guess, since kites hit each other.\n")
+  })
+}
+
+test "kites that are still too close when the unwinding begins are flagged there too"
+    with scenarios {
+  with_routine(pair + "Ann: line to 3.5,11", () => {
+    printed = run_command("routine").stdout
+    expect printed.contains("Take care while unwinding. Closer than 2 m:\n")
   })
 }
 

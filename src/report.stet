@@ -4,12 +4,34 @@ import ./rehearsal { Flown, Rehearsal }
 import ./routine { Pilot, Routine }
 import ./sky { Micros, meters }
 import ./spacing { CloseCall }
+import ./unwinding { Unwinding }
 
-pub fn write(routine: Routine, flown: Rehearsal) -> Text {
+pub fn write(routine: Routine, flown: Rehearsal, unwinding: Unwinding) -> Text {
   var text = "{routine.title}: {flown.pilots.size} kites, {seconds(flown.now.time)} s\n\n"
   for figure in flown.figures { text.add(timeline(flown, figure)) }
   text.add("\n" + close_calls(routine, flown.lookout.calls))
   text.add("\n{verdict(flown)}\n")
+  if not flown.is_clear() {
+    text.add("\n" + suggestion(routine, flown.now.time, unwinding))
+  }
+
+  text
+}
+
+// The moves can be pasted into the routine as they are, so their summaries are comments.
+fn suggestion(routine: Routine, start: Micros, unwinding: Unwinding) -> Text {
+  takes = seconds(unwinding.rehearsal.now.time - start)
+  var text = "To unwind in {takes} s, add these lines before landing:\n"
+  for index, move in unwinding.moves {
+    text.add("  # {index + 1}. {move.summary}\n")
+    for line in move.lines { text.add("  {line}\n") }
+  }
+
+  calls = unwinding.rehearsal.lookout.calls.filter(call => call.end > start)
+  if not calls.is_empty() {
+    text.add("\nTake care while unwinding. " + close_calls(routine, calls))
+  }
+
   text
 }
 

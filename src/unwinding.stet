@@ -1,0 +1,222 @@
+// Suggests moves that undo what's left in the lines. The kites form a row, and then turn about one
+// another. Each move is written as lines of a routine, and it's those lines that are flown.
+import ./braid { Swap, Tangle, Way }
+import ./rehearsal { Rehearsal }
+import ./routine { Kite, Mistake, Pilot, Routine }
+import ./sky { meters, reach }
+
+// A move in words, and as one figure of a routine.
+pub data Move { summary: Text, lines: List<Text> }
+
+// `rehearsal` has the whole routine, and then a figure for each move.
+pub data Unwinding { moves: List<Move>, rehearsal: Rehearsal }
+
+// There are no moves if the lines are clear already.
+pub fn unwind(plan: Routine, flown: Rehearsal) -> Unwinding {
+  claim result.rehearsal.is_clear()
+
+  moves = if flown.is_clear() { List<Move>() } else { propose(plan, flown) }
+  var extra = Routine { ..plan, figures: [] }, rehearsal = copy flown
+  {
+    for move in moves {
+      for line in move.lines { extra.add_line(0, line) }
+    }
+
+    for figure in extra.figures { rehearsal.fly(figure) }
+  } catch Mistake(mistake) {
+    panic("a suggested move can't be flown: {mistake.message}")
+  }
+
+  if not rehearsal.is_clear() { panic("the suggested moves leave the lines twisted") }
+  Unwinding { moves, rehearsal }
+}
+
+fn propose(plan: Routine, flown: Rehearsal) -> List<Move> {
+  row = row_for(plan, flown)
+  var moves = form_row(row, flown), order = copy flown.order
+  for turn in merge_wheels(choose_turns(flown.tangle.swaps, order.size)) {
+    moves.push(write_turn(turn, row, order.map(kite => plan.pilots[kite].name)))
+    for swap in turn.swaps() { order.swap(swap.place, swap.place + 1) }
+  }
+
+  moves
+}
+
+// What the kites in a row can do. Its numbers are places in the row.
+type Turn = wheel(Wheel) | pass(Pass)
+
+// The kites from `first` to `last` circle their middle, which reverses them at each half turn.
+data Wheel { first: Size, last: Size, way: Way, half_turns: Int = 1 }
+
+// One kite flies half a loop over or under some others, which each move up a place.
+data Pass { from: Size, to: Size, way: Way }
+
+fn Turn.swaps(self) -> List<Swap> {
+  var swaps = List<Swap>()
+  match self {
+    :wheel(Wheel { first, last, way, half_turns }) => for _ in 0..half_turns {
+      for mover in first + 1..=last {
+        for place in reverse first..mover { swaps.push(Swap { place, way }) }
+      }
+    }
+    :pass(Pass { from, to, way }) => {
+      for place in from..to { swaps.push(Swap { place, way }) }
+      for place in reverse to..from { swaps.push(Swap { place, way }) }
+    }
+  }
+
+  swaps
+}
+
+// Each time, takes the turn that leaves the least. Undoing just the outermost swap is one of the
+// choices, so the tangle always shrinks.
+fn choose_turns(tangle: [Swap], kites: Size) -> List<Turn> {
+  var left = copy tangle, turns = List<Turn>()
+  while left.last() is some(outermost) {
+    undoing = outermost.undone()
+
+    // Looking as deep as a full twist of the team is enough to tell the turns apart.
+    end = left.split_off(max(left.size - kites * kites, 0))
+    choices = turns_with(undoing, kites)
+    best = choices.min_by(turn => (after_turn(end, turn).size, turn.swaps().size))
+      else panic("two neighbors can always wheel")
+    left.append(after_turn(end, best))
+    turns.push(best)
+  }
+
+  turns
+}
+
+fn after_turn(swaps: [Swap], turn: Turn) -> List<Swap> {
+  var tangle = Tangle.new()
+  tangle.add(swaps + turn.swaps())
+  tangle.swaps
+}
+
+// Returns the turns that include this swap.
+fn turns_with(swap: Swap, kites: Size) -> List<Turn> {
+  var turns = List<Turn>()
+  for first in 0..=swap.place {
+    for last in swap.place + 1..kites {
+      turns.push(:wheel(Wheel { first, last, way: swap.way }))
+      if last - first == 1 { continue }
+      turns.push(:pass(Pass { from: first, to: last, way: swap.way }))
+      turns.push(:pass(Pass { from: last, to: first, way: swap.way }))
+    }
+  }
+
+  turns
+}
+
+const most_half_turns = 200  // That's as many as one loop of a routine may have.
+
+fn merge_wheels(turns: [Turn]) -> List<Turn> {
+  var merged = List<Turn>()
+  for turn in turns {
+    if turn is :wheel(next)
+        and merged.last() is some(:wheel(earlier))
+        and Wheel { ..earlier, half_turns: 1 } == next
+        and earlier.half_turns < most_half_turns {
+      merged[merged.size - 1] = :wheel(Wheel { ..earlier, half_turns: earlier.half_turns + 1 })
+    } else {
+      merged.push(turn)
+    }
+  }
+
+  merged
+}
+
+// Evenly spaced places at one height, in millimeters. The spacing is even, so that the middle of
+// any two places is a whole number too.
+data Row { left: Int, spacing: Int, height: Int }
+
+const least_spacing = 3000
+const ground_clearance = 4000
+const widest_row = 900_000  // The whole team can still wheel inside the sky.
+
+fn Row.x(self, place: Size) -> Int { @left + place * @spacing }
+
+fn Row.middle(self, a: Size, b: Size) -> Text { point_text((@x(a) + @x(b)) / 2, @height) }
+
+fn point_text(x: Int, y: Int) -> Text { "{meters(x)},{meters(y)}" }
+
+// The row is in front of the pilots, and as near the kites' present height as leaves room to wheel.
+fn row_for(plan: Routine, flown: Rehearsal) -> Row {
+  kites = plan.pilots.size
+
+  // In a pass, two kites come within about 0.85 of the spacing.
+  wanted = max((plan.distance * 3 / 2).round_up(1000), least_spacing)
+  spacing = min(wanted, widest_row / (kites - 1) / 2 * 2)
+  radius = spacing * (kites - 1) / 2
+  center = (plan.pilots[0].stands + plan.pilots[kites - 1].stands) / 2 / 1000 * 1000
+  height = flown.now.points.sum(point => Int(point.y)) / kites / 1000 * 1000
+  Row {
+    left: center.clamp(radius - reach, reach - radius) - radius,
+    spacing,
+    height: height.clamp(radius + ground_clearance, reach - radius),
+  }
+}
+
+// The kites keep their order, so no lines cross. They spread out before they level, since cutting
+// that corner could bring two of them too close.
+fn form_row(row: Row, flown: Rehearsal) -> List<Move> {
+  points = flown.now.points
+  var columns = List.filled(points.size, 0), moves = List<Move>()
+  for place, kite in flown.order { columns[kite] = row.x(place) }
+  if columns != points.map(point => Int(point.x)) {
+    targets = List.filled_by(points.size, kite => point_text(columns[kite], points[kite].y))
+    moves.push(Move {
+      summary: "Move sideways to {meters(row.spacing)} m apart",
+      lines: ["all: line to {targets.join(" ")}"],
+    })
+  }
+
+  if points.any(point => point.y != row.height) {
+    moves.push(Move {
+      summary: "Form a row {meters(row.height)} m up",
+      lines: ["all: line to {columns.map(x => point_text(x, row.height)).join(" ")}"],
+    })
+  }
+
+  moves
+}
+
+// `names` has the pilot of the kite at each place in the row.
+fn write_turn(turn: Turn, row: Row, names: [Text]) -> Move {
+  match turn {
+    :wheel(Wheel { first, last, way, half_turns }) => {
+      group = names[first..last + 1]
+      is_everyone = group.size == names.size and group.size > 2
+      turns = if half_turns % 2 == 0 { "{half_turns / 2}" } else { "{half_turns / 2}.5" }
+      amount = match half_turns {
+        1 => "half a turn"
+        2 => "one turn"
+        else => "{turns} turns"
+      }
+
+      who = if is_everyone { "all" } else { group.join(" ") }
+      Move {
+        summary: "{if is_everyone { "All" } else { listed(group) }} wheel {amount} {way.name}",
+        lines: ["{who}: loop {way.name} around {row.middle(first, last)} turns {turns}"],
+      }
+    }
+    :pass(Pass { from, to, way }) => {
+      is_rightward = from < to
+      others = if is_rightward { names[from + 1..to + 1] } else { names[to..from] }
+      level = if is_rightward == (way == :clockwise) { "over" } else { "under" }
+      make_room = if is_rightward { "left" } else { "right" }
+      Move {
+        summary: "{names[from]} passes {level} {listed(others)}",
+        lines: [
+          "{names[from]}: loop {way.name} around {row.middle(from, to)} turns 0.5",
+          "and {others.join(" ")}: line {make_room} {meters(row.spacing)}",
+        ],
+      }
+    }
+  }
+}
+
+// Joins two or more names, as in "Ann, Bo and Cy".
+fn listed(names: [Text]) -> Text {
+  "{names[..names.size - 1].join(", ")} and {names[names.size - 1]}"
+}

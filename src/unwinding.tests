@@ -1,0 +1,56 @@
+import ./rehearsal as rehearsals
+import ./routine as routines
+
+const team = "pilot Ann at -6\npilot Bo at -2\npilot Cy at 2\npilot Di at 6\nall: line up 20\n"
+
+fn unwound(text: Str) -> Unwinding {
+  plan = routines.read(text)
+  unwind(plan, rehearsals.rehearse(plan))
+}
+
+fn summaries(figures: Str) -> List<Text> { unwound(team + figures).moves.map(move => move.summary) }
+
+test "clear lines need no moves" { expect summaries("all: loop clockwise up 3").is_empty() }
+
+test "a follow-the-leader loop is undone by one wheel of the team" {
+  expect summaries("follow Di Cy Bo Ann: loop clockwise down 5 then line right 14")
+    == ["Move sideways to 3 m apart", "All wheel one turn anticlockwise"]
+}
+
+test "a kite that went over the team comes back over it" {
+  moves = unwound(team + "Ann: line up 4 then line right 16").moves
+  expect moves.map(move => move.summary)
+    == ["Move sideways to 3 m apart", "Form a row 21 m up", "Ann passes over Bo, Cy and Di"]
+  expect moves[2].lines
+    == ["Ann: loop anticlockwise around 0,21 turns 0.5", "and Bo Cy Di: line right 3"]
+}
+
+test "more wraps than one loop can hold take two moves" {
+  wraps = "Bo Cy: loop clockwise around 0,20 turns 60.5\n"
+  expect summaries(wraps + wraps)[1..]
+    == ["Bo and Cy wheel 100 turns anticlockwise", "Bo and Cy wheel 21 turns anticlockwise"]
+}
+
+test "the row fits in the sky, wherever the team is and however far apart it has to be" {
+  setting = each("distance 0.001", "distance 1000")
+  (x, y) = each((-1000, 0), (990, 999))
+  pilots = "pilot A at {x}\npilot B at {x + 5}\npilot C at {x + 10}\n{setting}\n"
+  plait = "all: line to {x + 10},{y + 1} {x + 5},{y} {x},{y + 1}\nA: line to {x + 1},{y}"
+  expect not unwound(pilots + plait).moves.is_empty()
+}
+
+type Near = Int where 0 <= it <= 6
+type Scenes = List<[(Near, Near); 4]> where it.size <= 8
+
+test "the moves, added to the routine, clear the lines with no new close call" (scenes: Scenes) {
+  var text = copy team
+  for scene in scenes {
+    text.add("all: line to {scene.map(((x, y)) => "{x * 2 - 6},{y * 2}").join(" ")}\n")
+  }
+
+  before = rehearsals.rehearse(routines.read(text))
+  for move in unwound(text).moves { text.add(move.lines.join("\n") + "\n") }
+  after = rehearsals.rehearse(routines.read(text))
+  expect after.is_clear() and after.order == [0, 1, 2, 3]
+  expect after.lookout.calls.size == before.lookout.calls.size
+}
