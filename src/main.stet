@@ -1,26 +1,44 @@
-// kites ROUTINE
+// kites ROUTINE PICTURE
 //
-// Rehearses a kite team's routine, and prints its crossings, close calls and a way to unwind.
+// Rehearses a kite team's routine, and prints its crossings, close calls and a way to unwind. Saves
+// the flight as an animated SVG.
 import cli
 import io
 import system
+import ./picture
 import ./rehearsal
 import ./report
 import ./routine { Mistake }
 import ./unwinding
 
 // Rehearses a kite team's routine, and says whether the lines end up clear.
-data Options { routine: cli.File }
+data Options {
+  routine: cli.File,  // the pilots and their figures
+  picture: cli.File,  // where to save the animated SVG
+}
 
-Options is cli.Cli { routine as "ROUTINE" }
+Options is cli.Cli { routine as "ROUTINE", picture as "PICTURE" }
 
 type Failure = bad_routine(Mistake) | cannot_start(Text) | output_lost(Text)
 
 fn run(options: Options) {
   text = io.read_text(options.routine.path()) catch e { fail Failure.cannot_start("{e}") }
+  is_same = io.is_same_file(options.routine.path(), options.picture.path()) catch e {
+    fail Failure.output_lost("{e}")
+  }
+
+  if is_same {
+    fail Failure.cannot_start("the picture would overwrite the routine")
+  }
+
   plan = routine.read(text) catch e { fail Failure.bad_routine(e) }
   flown = rehearsal.rehearse(plan) catch e { fail Failure.bad_routine(e) }
   unwound = unwinding.unwind(plan, flown)
+  svg = picture.draw(plan, flown, unwound)
+  io.save_or_print(options.picture.path(), add => add(svg)) catch e {
+    fail Failure.output_lost("{e}")
+  }
+
   io.with_stdout(add => add(report.write(plan, flown, unwound))) catch e {
     fail Failure.output_lost("the report is incomplete: {e}")
   }

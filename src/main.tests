@@ -1,5 +1,5 @@
 // These tests run the real main on a simulated machine.
-import server/scenarios { CommandResult, run_command }
+import server/scenarios { CommandResult, read_file, run_command, write_file }
 
 const pair = "pilot Ann at -3\npilot Bo at 3\nspeed 10\nall: line up 10\n"
 
@@ -9,7 +9,7 @@ fn with_routine(text: Str, scene: fn()) {
 
 fn expect_report(text: Str, report_text: Str) {
   with_routine(text, () => {
-    expect run_command("routine") == CommandResult { stdout: "{report_text}\n" }
+    expect run_command("routine out.svg") == CommandResult { stdout: "{report_text}\n" }
   })
 }
 
@@ -60,7 +60,7 @@ test "a near miss is flagged, and its crossing stays in the lines" with scenario
 test "flying straight down through a kite makes the verdict a guess" with scenarios {
   figures = "Ann: line to 3,15 then line down 10 then line to -3,10"
   with_routine(pair + figures, () => {
-    printed = run_command("routine").stdout
+    printed = run_command("routine out.svg").stdout
     expect printed.contains("Ann and Bo until 2.49 s, they hit\n")
     expect printed.ends_with("they never cross. That's a guess, since kites hit each other.\n")
   })
@@ -69,18 +69,39 @@ test "flying straight down through a kite makes the verdict a guess" with scenar
 test "kites that are still too close when the unwinding begins are flagged there too"
     with scenarios {
   with_routine(pair + "Ann: line to 3.5,11", () => {
-    printed = run_command("routine").stdout
+    printed = run_command("routine out.svg").stdout
     expect printed.contains("Take care while unwinding. Closer than 2 m:\n")
   })
 }
 
 test "each failure has its message and exit code" with scenarios {
   with_routine(pair + "Bo: line down 11", () => {
-    expect run_command("routine")
+    expect run_command("routine out.svg")
       == CommandResult { exit_code: 1, stderr: "kites: line 5: Bo's kite would hit the ground\n" }
-    expect run_command("x")
+    expect run_command("x out.svg")
       == CommandResult { exit_code: 2, stderr: "kites: \"x\": no such file or folder\n" }
     expect run_command("").exit_code == 2
     expect run_command("--help").stdout.contains("usage")
+  })
+}
+
+test "a refused routine changes no file, and the picture can't replace the routine" with scenarios {
+  with_routine(pair, () => {
+    write_file("bad", pair + "dance")
+    write_file("out.svg", "old")
+    expect run_command("bad out.svg").exit_code == 1 and read_file("out.svg") == "old"
+    expect run_command("routine ./routine")
+      == CommandResult { exit_code: 2, stderr: "kites: the picture would overwrite the routine\n" }
+    expect read_file("routine") == pair
+    expect run_command("routine nowhere/out.svg").exit_code == 3
+  })
+}
+
+test "the picture is saved, with the user's words escaped" with scenarios {
+  with_routine("title <b> & co\npilot <A> at 0\npilot B at 5\n<A>: line up 5", () => {
+    expect run_command("routine out.svg").exit_code == 0
+    svg = read_file("out.svg") else panic("it was saved")
+    expect svg.starts_with("<svg ") and svg.contains("<title>&lt;b&gt; &amp; co</title>")
+    expect not svg.contains("<A>")
   })
 }

@@ -19,10 +19,11 @@ expect_text() {
 }
 
 printf 'pilot Ann at -3\npilot Bo at 3\nall: line up 10\nall: loop clockwise around 0,10\n' > routine
-expect_exit 0 "$PROGRAM" routine
+expect_exit 0 "$PROGRAM" routine out.svg
 expect_text out 'The lines are twisted: 2 crossings, 2 uncanceled.'
+expect_text out.svg '</svg>'
 
-expect_exit 2 "$PROGRAM" missing
+expect_exit 2 "$PROGRAM" missing out.svg
 expect_text err 'no such file or folder'
 
 expect_exit 0 "$PROGRAM" --help
