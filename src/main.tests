@@ -105,3 +105,18 @@ test "the picture is saved, with the user's words escaped" with scenarios {
     expect not svg.contains("<A>")
   })
 }
+
+test "the picture has the report's verdict, moves and close calls" with scenarios {
+  with_routine(pair + "Ann: line to 3,11 then line right 5", () => {
+    printed = run_command("routine out.svg").stdout
+    svg = read_file("out.svg") else panic("it was saved")
+    for words in [
+      "twisted: 1 crossing, 1 uncanceled.",
+      "3. Bo and Ann wheel half a turn anticlockwise",
+    ] {
+      expect printed.contains(words) and svg.contains(words)
+    }
+
+    expect svg.contains(">1 close call under 2 m<") and svg.count("<circle r='23'") == 2
+  })
+}

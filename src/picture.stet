@@ -1,35 +1,51 @@
 // Lays out the animated picture of a rehearsal.
 import markup
 import ./animation { Key, Movie, px }
+import ./braid_view
 import ./rehearsal { Rehearsal }
 import ./report { seconds }
 import ./routine { Routine }
 import ./sky { meters }
 import ./sky_view
-import ./style { danger, faint, good, ink, page, panel, shortened, twisted }
+import ./style { danger, faint, good, ink, page, shortened, twisted }
 import ./unwinding { Unwinding }
 
 const border = 20.0
 const panels_top = 56.0
 const timeline_top = panels_top + sky_view.height + 44
+const gutter = 12.0
+const moves_top = 80.0
+const move_columns = 3
+const move_width = 410.0
+const move_height = 24.0
 const final_hold = 2_500_000
 
 // The movie has the routine and then the unwinding. Its still moment is the routine's end.
 pub fn draw(plan: Routine, flown: Rehearsal, unwound: Unwinding) -> Text {
   whole = unwound.rehearsal
   movie = Movie { length: whole.now.time + final_hold, still: flown.now.time }
-  width = sky_view.width + 2 * border
-  height = timeline_top + 84
+  braid_width = braid_view.width(plan.pilots.size)
+  flown_left = border + sky_view.width + gutter
+  uncanceled_left = flown_left + braid_width + gutter
+  width = uncanceled_left + braid_width + border
+  height =
+    timeline_top + moves_top + F64(unwound.moves.size.ceil_div(move_columns)) * move_height + 8
   svg: Html = """
     <svg xmlns='http://www.w3.org/2000/svg' viewBox='0 0 {width} {height}' font-family='sans-serif'>
     <title>{plan.title}</title>
+    {braid_view.clip_path(plan.pilots.size)}
     <rect width='{width}' height='{height}' fill='{page}'/>
     <text x='{border}' y='38' font-size='22' font-weight='bold' fill='{ink}'>{shortened(plan.title, 56)}</text>
     <g transform='translate({border} {panels_top})'>{sky_view.draw(movie, whole)}</g>
+    <g transform='translate({flown_left} {panels_top})'>
+    {braid_view.draw_flown(movie, plan.pilots, whole.entries)}</g>
+    <g transform='translate({uncanceled_left} {panels_top})'>
+    {braid_view.draw_uncanceled(movie, plan.pilots, whole.entries)}</g>
     <g transform='translate({border} {timeline_top})'>
     {draw_captions(movie, flown, unwound)}
     {draw_timeline(movie, plan, whole)}
-    <text y='66' font-size='16' font-weight='bold' fill='{if flown.is_clear() { good } else { twisted }}'>{report.verdict(flown)}</text>
+    {draw_verdict(flown)}
+    {draw_moves(movie, flown, unwound)}
     </g>
     </svg>
     """
@@ -82,4 +98,30 @@ fn draw_timeline(movie: Movie, plan: Routine, whole: Rehearsal) -> Html {
     <text x='{sky_view.width}' y='36' text-anchor='end'>{seconds(whole.now.time)} s</text>
     </g>
     """
+}
+
+fn draw_verdict(flown: Rehearsal) -> Html {
+  (color, advice) = if flown.is_clear() { (good, "") } else { (twisted, " To unwind:") }
+  """
+    <text y='66' font-size='16' fill='{faint}'>The routine ends at {seconds(flown.now.time)} s.
+    <tspan font-weight='bold' fill='{color}'>{report.verdict(flown)}{advice}</tspan></text>
+    """
+}
+
+// Lists the suggested moves down the columns, and lights each one as it's flown.
+fn draw_moves(movie: Movie, flown: Rehearsal, unwound: Unwinding) -> List<Html> {
+  per_column = unwound.moves.size.ceil_div(move_columns)
+  light: Html = "<rect width='{move_width - 8}' height='{move_height - 2}' rx='4' fill='#2f7d5b'/>"
+  var moves = List<Html>()
+  for at, move in unwound.moves {
+    flight = unwound.rehearsal.figures[flown.figures.size + at].flight
+    x = F64(at / per_column) * move_width
+    y = moves_top + F64(at % per_column) * move_height
+    moves.push("""
+      <g transform='translate({x} {y})'>{movie.during(flight.start, flight.end, light)}
+      <text x='8' y='16' font-size='13' fill='{ink}'>{at + 1}. {shortened(move.summary, 54)}</text></g>
+      """)
+  }
+
+  moves
 }

@@ -1,0 +1,39 @@
+import ./rehearsal as rehearsals
+import ./routine
+
+type Near = Int where 0 <= it <= 6
+type Scenes = List<[(Near, Near); 4]> where it.size <= 8
+
+fn swaps_shown(rows: [Row], time: Micros) -> List<Swap> {
+  shown = rows.filter(row => row.from <= time and time < (row.until else Int.max_value()))
+  for at, row in shown { expect row.level == at }
+  shown.map(row => row.swap)
+}
+
+test "after each figure, the braids show the crossings so far and the tangle" (scenes: Scenes) {
+  var text = "pilot A at 0\npilot B at 2\npilot C at 4\npilot D at 6\nall: line up 3\nwait 1\n"
+  var stops = List<rehearsals.Rehearsal>()
+  for scene in scenes {
+    text.add("all: line to {scene.map(((x, y)) => "{x},{y}").join(" ")}\nwait 1\n")
+    stops.push(rehearsals.rehearse(routine.read(text)))
+  }
+
+  entries = rehearsals.rehearse(routine.read(text)).entries
+  flown = rows_of(flown_changes(entries), 4)
+  uncanceled = rows_of(uncanceled_changes(entries), 4)
+  for stop in stops {
+    expect swaps_shown(flown, stop.now.time - 1) == stop.entries.map(entry => entry.crossing.swap)
+    expect swaps_shown(uncanceled, stop.now.time - 1) == stop.tangle.swaps
+  }
+
+  for at, row in flown {
+    crossing = entries[at].crossing
+    expect row.order[row.swap.place..row.swap.place + 2] == [crossing.right, crossing.left]
+  }
+}
+
+test "the line that passes over is painted last" {
+  (way, top) = each((braid.Way.clockwise, 0), (braid.Way.anticlockwise, 1))
+  svg = draw_row(Row { level: 0, swap: Swap { place: 0, way }, order: [1, 0], from: 0 }, 40).text()
+  expect svg.ends_with("stroke='{kite_color(top)}'/></g>")
+}
