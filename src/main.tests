@@ -47,7 +47,8 @@ test "a near miss is flagged, and its crossing stays in the lines" with scenario
 
     The lines are twisted: 1 crossing, 1 uncanceled.
 
-    To unwind in 0.62 s, add these lines before landing:
+    To unwind in 2.07 s, add these lines before landing:
+      speed 3
       # 1. Move sideways to 3 m apart
       all: line to 1.5,10 -1.5,8.8
       # 2. Form a row 9 m up

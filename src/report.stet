@@ -22,6 +22,7 @@ pub fn write(routine: Routine, flown: Rehearsal, unwinding: Unwinding) -> Text {
 fn suggestion(routine: Routine, start: Micros, unwinding: Unwinding) -> Text {
   takes = seconds(unwinding.rehearsal.now.time - start)
   var text = "To unwind in {takes} s, add these lines before landing:\n"
+  text.add("  speed {meters(unwinding.speed)}\n")
   for index, move in unwinding.moves {
     text.add("  # {index + 1}. {move.summary}\n")
     for line in move.lines { text.add("  {line}\n") }
@@ -38,11 +39,11 @@ fn suggestion(routine: Routine, start: Micros, unwinding: Unwinding) -> Text {
 pub fn verdict(flown: Rehearsal) -> Text {
   crossed = flown.entries.size
   finding = if not flown.is_clear() {
-    "The lines are twisted: {crossed.with_noun("crossing", "crossings")}, {flown.tangle.swaps.size} uncanceled."
+    "The lines are twisted: {crossed.with_noun("crossing", "crossings")}, {flown.tangle.swaps.size.with_commas()} uncanceled."
   } else if crossed == 0 {
     "The lines are clear: they never cross."
   } else {
-    "The lines are clear: all {crossed} crossings cancel."
+    "The lines are clear: all {crossed.with_commas()} crossings cancel."
   }
 
   if flown.has_hit() { "{finding} That's a guess, since kites hit each other." } else { finding }

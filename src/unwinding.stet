@@ -2,21 +2,22 @@
 // another. Each move is written as lines of a routine, and it's those lines that are flown.
 import ./braid { Swap, Tangle, Way }
 import ./rehearsal { Rehearsal }
-import ./routine { Kite, Mistake, Pilot, Routine }
+import ./routine { Mistake, Routine, Speed }
 import ./sky { meters, reach }
 
 // A move in words, and as one figure of a routine.
 pub data Move { summary: Text, lines: List<Text> }
 
 // `rehearsal` has the whole routine, and then a figure for each move.
-pub data Unwinding { moves: List<Move>, rehearsal: Rehearsal }
+pub data Unwinding { speed: Speed, moves: List<Move>, rehearsal: Rehearsal }
 
 // There are no moves if the lines are clear already.
 pub fn unwind(plan: Routine, flown: Rehearsal) -> Unwinding {
   claim result.rehearsal.is_clear()
 
   moves = if flown.is_clear() { List<Move>() } else { propose(plan, flown) }
-  var extra = Routine { ..plan, figures: [] }, rehearsal = copy flown
+  speed = gentle_speed(plan)
+  var extra = Routine { ..plan, speed, figures: [] }, rehearsal = copy flown
   {
     for move in moves {
       for line in move.lines { extra.add_line(0, line) }
@@ -28,7 +29,16 @@ pub fn unwind(plan: Routine, flown: Rehearsal) -> Unwinding {
   }
 
   if not rehearsal.is_clear() { panic("the suggested moves leave the lines twisted") }
-  Unwinding { moves, rehearsal }
+  Unwinding { speed, moves, rehearsal }
+}
+
+// The turns are tight, so a kite takes at least a second to go from one place in the row to the
+// next.
+fn gentle_speed(plan: Routine) -> Speed { min(plan.speed, wanted_spacing(plan)) }
+
+// In a pass, two kites come within about 0.85 of the spacing.
+fn wanted_spacing(plan: Routine) -> Int {
+  max((plan.distance * 3 / 2).round_up(1000), least_spacing)
 }
 
 fn propose(plan: Routine, flown: Rehearsal) -> List<Move> {
@@ -143,10 +153,7 @@ fn point_text(x: Int, y: Int) -> Text { "{meters(x)},{meters(y)}" }
 // The row is in front of the pilots, and as near the kites' present height as leaves room to wheel.
 fn row_for(plan: Routine, flown: Rehearsal) -> Row {
   kites = plan.pilots.size
-
-  // In a pass, two kites come within about 0.85 of the spacing.
-  wanted = max((plan.distance * 3 / 2).round_up(1000), least_spacing)
-  spacing = min(wanted, widest_row / (kites - 1) / 2 * 2)
+  spacing = min(wanted_spacing(plan), widest_row / (kites - 1) / 2 * 2)
   radius = spacing * (kites - 1) / 2
   center = (plan.pilots[0].stands + plan.pilots[kites - 1].stands) / 2 / 1000 * 1000
   height = flown.now.points.sum(point => Int(point.y)) / kites / 1000 * 1000
