@@ -1,5 +1,6 @@
 // Braids: the order in which neighboring lines swapped places, and what's left of that once the
 // swaps that undo each other are canceled.
+import ./braid_laws as laws { same_tangle }
 
 // Which way two kites turn about each other, as the pilots see it. In a clockwise swap the left
 // kite passes over the right one.
@@ -30,27 +31,49 @@ pub fn Tangle.is_clear(self) -> Bool { @swaps.is_empty() }
 const longest_combed_end = 512
 
 pub fn Tangle.add(edit self, more: [Swap]) {
+  // Canceling never loses a twist, or makes one up.
+  claim same_tangle(old @swaps + more, @swaps)
+
+  spec whole = @swaps + more
   append_canceling(edit @swaps, more)
 
   // Short ends come first, since what combing adds to a long one can hide what it saves.
   var length = 4
   while length <= longest_combed_end and length < 2 * @swaps.size {
+    invariant same_tangle(whole, @swaps)
+
+    spec before = @swaps
     shorten_from(edit @swaps, max(@swaps.size - length, 0))
+    proof laws.same_through(whole, before, @swaps)
     length *= 2
   }
 
   // Only as many swaps one way as the other can cancel completely.
   if 2 * @swaps.count(swap => swap.way == :clockwise) == @swaps.size {
+    spec before = @swaps
     shorten_from(edit @swaps, 0)
+    proof laws.same_through(whole, before, @swaps)
   }
 }
 
 // Appends each swap, unless it meets its opposite with only swaps of other lines in between.
 fn append_canceling(edit swaps: List<Swap>, more: [Swap]) {
-  for next in more {
+  claim same_tangle(old swaps + more, swaps)
+
+  spec start = swaps
+  proof laws.same_as_itself(swaps)
+  for count, next in more {
+    invariant same_tangle(start + more[..count], swaps)
+
+    proof laws.same_inside([], start + more[..count], swaps, [next])
+    prove start + more[..count + 1] == [] + (start + more[..count]) + [next]
+    prove same_tangle(start + more[..count + 1], swaps + [next])
     nearest = swaps.find_last_where(swap => (swap.place - next.place).abs() <= 1)
     if nearest is some(at) and swaps[at] == next.undone() {
+      spec before = swaps
       _ = swaps.remove(at)
+      proof laws.cancels_across(before, at, next)
+      proof laws.same_through(start + more[..count + 1], before + [next], swaps)
     } else {
       swaps.push(next)
     }
@@ -59,6 +82,12 @@ fn append_canceling(edit swaps: List<Swap>, more: [Swap]) {
 
 // Combs the swaps from `start` on, and keeps the outcome if it's shorter.
 fn shorten_from(edit swaps: List<Swap>, start: Size) {
+  require start <= swaps.size
+  claim same_tangle(old swaps, swaps)
+
+  spec before = swaps
+  proof laws.same_as_itself(swaps)
+
   // Combing can lengthen a braid, and yet combing that back often ends shorter than it began.
   rightward = comb(swaps[start..], :right)
   leftward = comb(rightward, :left)
@@ -66,6 +95,12 @@ fn shorten_from(edit swaps: List<Swap>, start: Size) {
   if shorter.size < swaps.size - start {
     swaps.truncate(start)
     append_canceling(edit swaps, shorter)
+    proof {
+      laws.same_through(before[start..], rightward, leftward)
+      prove before == before[..start] + before[start..] + []
+      laws.rewrite(before, before[..start], before[start..], shorter, [])
+      laws.same_through(before, before[..start] + shorter, swaps)
+    }
   }
 }
 
@@ -79,34 +114,96 @@ table Side | step: Int {
 // holds them apart on the far side from `side`. Removing the handles in the order in which they
 // close always ends, and it leaves nothing exactly when the braid is no tangle.
 fn comb(swaps: [Swap], side: Side) -> List<Swap> {
+  claim same_tangle(swaps, result)
+
   var done = List<Swap>(), waiting = swaps.reversed()
-  while waiting.pop() is some(next) {
-    start = handle_start(done, next, side) else {
+  proof {
+    laws.same_as_itself(swaps)
+    reversed_twice(swaps)
+  }
+
+  while not waiting.is_empty() {
+    invariant same_tangle(swaps, done + waiting.reversed())
+
+    spec before = done + waiting.reversed()
+    next = waiting.remove(waiting.size - 1)
+    prove before == done + [next] + waiting.reversed()
+    if handle_start(done, next, side) is some(start) {
+      remove_handle(edit done, start, next, edit waiting, side)
+      proof laws.same_through(swaps, before, done + waiting.reversed())
+    } else {
       done.push(next)
-      continue
     }
-
-    // The swaps inside the handle may close other handles once they've slid, so they wait again.
-    opening = next.undone()
-    while done.size > start + 1 {
-      inner = done.remove(done.size - 1)
-      if inner.place == opening.place + side.step {
-        waiting.push(Swap { place: inner.place, way: opening.way })
-        waiting.push(Swap { place: opening.place, way: inner.way })
-        waiting.push(Swap { place: inner.place, way: next.way })
-      } else {
-        waiting.push(inner)
-      }
-    }
-
-    done.truncate(start)
   }
 
   done
 }
 
+// The swaps inside the handle may close other handles once they've slid, so they wait again.
+fn remove_handle(
+  edit done: List<Swap>,
+  start: Size,
+  closing: Swap,
+  edit waiting: List<Swap>,
+  side: Side,
+) {
+  proved require is_handle(done, start, closing, side)
+  claim same_tangle(old done + [closing] + (old waiting).reversed(), done + waiting.reversed())
+
+  spec whole = done + [closing] + waiting.reversed()
+  proof laws.same_as_itself(whole)
+  while done.size > start + 1 {
+    invariant is_handle(done, start, closing, side)
+    invariant same_tangle(whole, done + [closing] + waiting.reversed())
+
+    spec rest = waiting.reversed()
+    spec before = done + [closing] + rest
+    inner = done.remove(done.size - 1)
+    prove before == done + [inner, closing] + rest
+    if inner.place == closing.place + side.step {
+      first = Swap { place: inner.place, way: closing.way }
+      second = Swap { place: closing.place, way: inner.way }
+      third = first.undone()
+      waiting.push(third)
+      waiting.push(second)
+      waiting.push(first)
+      proof {
+        laws.slides_past(inner, closing, first, second, third)
+        laws.rewrite(whole, done, [inner, closing], [closing, first, second, third], rest)
+        prove waiting.reversed() == [first, second, third] + rest
+        prove done + [closing] + waiting.reversed() == done + [closing, first, second, third] + rest
+      }
+    } else {
+      waiting.push(inner)
+      proof {
+        laws.distant_swaps_commute(inner, closing)
+        laws.rewrite(whole, done, [inner, closing], [closing, inner], rest)
+        prove waiting.reversed() == [inner] + rest
+        prove done + [closing] + waiting.reversed() == done + [closing, inner] + rest
+      }
+    }
+  }
+
+  proof {
+    laws.opposites_cancel(done[start], closing)
+    prove done + [closing] + waiting.reversed()
+      == done[..start] + [done[start], closing] + waiting.reversed()
+    laws.rewrite(whole, done[..start], [done[start], closing], [], waiting.reversed())
+  }
+
+  done.truncate(start)
+}
+
+spec fn is_handle(done: [Swap], start: Int, closing: Swap, side: Side) -> Bool {
+  0 <= start < done.size and done[start] == closing.undone() and every at in start + 1..done.size {
+    done[at].place != closing.place and done[at].place != closing.place - side.step
+  }
+}
+
 // Returns where in `done` the handle that `next` closes was opened, if it closes one.
 fn handle_start(done: [Swap], next: Swap, side: Side) -> Size? {
+  claim if result is some(start) { is_handle(done, start, next, side) }
+
   blocker = next.place - side.step
   at = try done.find_last_where(swap => swap.place == next.place or swap.place == blocker)
   if done[at] == next.undone() { at } else { none }

@@ -1,5 +1,6 @@
 // Flies a routine figure by figure, and keeps the record of what happened.
 import ./braid { Swap, Tangle }
+import ./braid_laws as laws { same_tangle }
 import ./crossings { Crossing }
 import ./flight { Flight, Frame }
 import ./routine { Figure, Kite, Pilot, Routine }
@@ -23,9 +24,14 @@ pub type Rehearsal {
   pub readonly tangle: Tangle = Tangle.new(),
   pub readonly lookout: Lookout,
 }
+  // What's left is always the same tangle as all the recorded crossings together.
+  claim same_tangle(swaps_of(@entries), @tangle.swaps)
+
+pub spec fn swaps_of(entries: [Entry]) -> [Swap] { entries.map(entry => entry.crossing.swap) }
 
 pub fn rehearse(routine: Routine) -> Rehearsal {
   start = flight.launch(routine.pilots)
+  proof laws.same_as_itself([])
   var rehearsal = Rehearsal {
     pilots: routine.pilots,
     now: start,
@@ -50,10 +56,16 @@ pub fn Rehearsal.fly(edit self, figure: Figure) {
 }
 
 fn Rehearsal.record(edit self, crossing: Crossing) {
+  spec recorded = swaps_of(@entries)
   before = copy @tangle.swaps
   @tangle.add([crossing.swap])
   kept = common_start(before, @tangle.swaps)
   @entries.push(Entry { crossing, kept, added: @tangle.swaps[kept..] })
+  proof {
+    laws.same_inside([], recorded, before, [crossing.swap])
+    prove swaps_of(@entries) == recorded + [crossing.swap]
+    laws.same_through(recorded + [crossing.swap], before + [crossing.swap], @tangle.swaps)
+  }
 }
 
 fn common_start(a: [Swap], b: [Swap]) -> Size {
@@ -62,7 +74,11 @@ fn common_start(a: [Swap], b: [Swap]) -> Size {
   length
 }
 
-pub fn Rehearsal.is_clear(self) -> Bool { @tangle.is_clear() }
+pub fn Rehearsal.is_clear(self) -> Bool {
+  claim if result { same_tangle(swaps_of(@entries), []) }
+
+  @tangle.is_clear()
+}
 
 // After a hit, nobody can say which line went over.
 pub fn Rehearsal.has_hit(self) -> Bool { @lookout.calls.any(call => call.is_hit()) }
