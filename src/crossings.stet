@@ -2,7 +2,7 @@
 import ./braid { Swap, Way }
 import ./flight { Frame }
 import ./routine { Kite }
-import ./sky { Micros, Point }
+import ./sky { Instant, Micros, Point, place_at }
 
 // The kite `left` passes to the right of the kite `right`.
 pub data Crossing { time: Micros, left: Kite, right: Kite, swap: Swap }
@@ -22,23 +22,95 @@ data Meeting { place: Size, gap: Int, closing: Int }
 // `order`, which lists the kites from left to right. A kite that's directly above another keeps its
 // side until it has really passed, so touching that line and turning back is no crossing.
 pub fn cross(edit order: List<Kite>, from: Frame, to: Frame) -> List<Crossing> {
+  require from.points.size == to.points.size, order.all(kite => kite < to.points.size)
+  proved require has_no_repeats(order)
+  claim has_no_repeats(order) and is_permutation(order, old order)
+
+  // The order is where the kites really are.
+  claim every place in 0..order.size - 1 {
+    to.points[order[place]].x <= to.points[order[place + 1]].x
+  }
+
+  // Two kites that changed sides are recorded once, the right way around, and others not at all.
+  claim every right in 0..order.size {
+    every left in 0..right { is_recorded(result, old order, order[left], order[right]) }
+  }
+
+  claim every crossing in result { has_higher_on_top(crossing, from.points, to.points) }
+
+  spec start = order
   var found = List<Crossing>()
+  prove every place in 0..order.size { place_of(start, order[place]) == place }
   while next_meeting(order, from.points, to.points) is some(meeting) {
+    invariant has_no_repeats(order) and is_permutation(order, start)
+    invariant every kite in order { kite < to.points.size }
+    invariant every b in 0..order.size {
+      every a in 0..b { is_recorded(found, start, order[a], order[b]) }
+    }
+
+    invariant every b in 0..order.size {
+      every a in 0..b {
+        place_of(start, order[a]) < place_of(start, order[b])
+          or (place_of(start, order[a]) > place_of(start, order[b])
+            and to.points[order[a]].x < to.points[order[b]].x)
+      }
+    }
+
+    invariant every crossing in found { has_higher_on_top(crossing, from.points, to.points) }
+
     left = order[meeting.place]
     right = order[meeting.place + 1]
     elapsed = (to.time - from.time).mul_div(meeting.gap, meeting.closing, :floor)
       else panic("they meet during the step")
     swap = Swap { place: meeting.place, way: way_past(left, right, from.points, to.points) }
-    found.push(Crossing { time: from.time + elapsed, left, right, swap })
+    crossing = Crossing { time: from.time + elapsed, left, right, swap }
+    prove has_higher_on_top(crossing, from.points, to.points)
+    found.push(crossing)
     order.swap(meeting.place, meeting.place + 1)
   }
 
   found
 }
 
+pub spec fn has_no_repeats(order: [Kite]) -> Bool {
+  every b in 0..order.size {
+    every a in 0..b { order[a] != order[b] }
+  }
+}
+
+pub spec fn place_of(order: [Kite], kite: Kite) -> Int { order.find(kite) else order.size }
+
+pub spec fn passes(found: [Crossing], left: Kite, right: Kite) -> Int {
+  found.count(crossing => crossing.left == left and crossing.right == right)
+}
+
+// `left` is now to the left of `right`, and `start` is the order that the kites were in.
+pub spec fn is_recorded(found: [Crossing], start: [Kite], left: Kite, right: Kite) -> Bool {
+  changed_sides = place_of(start, right) < place_of(start, left)
+  passes(found, left, right) == 0
+    and passes(found, right, left) == if changed_sides { 1 } else { 0 }
+}
+
+// Whenever in the step one of the two is directly above the other, it's the one that passes over.
+pub spec fn has_higher_on_top(crossing: Crossing, from: [Point], to: [Point]) -> Bool {
+  opaque
+  every moment: Instant {
+    if crossing.over() < min(from.size, to.size) and crossing.under() < min(from.size, to.size) {
+      over = place_at(from[crossing.over()], to[crossing.over()], moment)
+      under = place_at(from[crossing.under()], to[crossing.under()], moment)
+      if over.x == under.x { over.y >= under.y }
+    }
+  }
+}
+
 // Returns the first meeting of two neighbors that end the step the other way around. Only neighbors
 // can be next, and taking just those keeps the braid whole when three kites meet at once.
 fn next_meeting(order: [Kite], from: [Point], to: [Point]) -> Meeting? {
+  claim match result {
+    some(meeting) => meeting.place < order.size - 1 and has_passed(order, to, meeting.place)
+    none => every place in 0..order.size - 1 { not has_passed(order, to, place) }
+  }
+
   var first: Meeting? = none
   for place in 0..order.size - 1 {
     left = order[place]
@@ -58,11 +130,50 @@ fn next_meeting(order: [Kite], from: [Point], to: [Point]) -> Meeting? {
   first
 }
 
+spec fn has_passed(order: [Kite], to: [Point], place: Int) -> Bool {
+  0 <= place < order.size - 1
+    and order[place] < to.size
+    and order[place + 1] < to.size
+    and to[order[place]].x > to[order[place + 1]].x
+}
+
 // The kite that's higher when they meet passes over. If they hit, it's the one whose pilot stands
 // further left.
 fn way_past(left: Kite, right: Kite, from: [Point], to: [Point]) -> Way {
+  require left < from.size, right < from.size, from.size == to.size, to[left].x > to[right].x
+  claim every moment: Instant {
+    a = place_at(from[left], to[left], moment)
+    b = place_at(from[right], to[right], moment)
+    if a.x == b.x {
+      if result == :clockwise { a.y >= b.y } else { a.y <= b.y }
+    }
+  } by {
+    lead_has_sign(
+      from[right].x - from[left].x,
+      to[left].x - to[right].x,
+      from[left].y - from[right].y,
+      to[left].y - to[right].y,
+      moment,
+    )
+  }
+
   gap = from[right].x - from[left].x
   overshoot = to[left].x - to[right].x
   lead = (from[left].y - from[right].y) * overshoot + (to[left].y - to[right].y) * gap
   if lead > 0 or (lead == 0 and left < right) { :clockwise } else { :anticlockwise }
+}
+
+proof fn lead_has_sign(gap: Int, overshoot: Int, early: Int, late: Int, moment: Instant) {
+  require overshoot > 0
+
+  spec lead = early * overshoot + late * gap
+  spec height = early * moment.to_go + late * moment.gone
+  claim if gap * moment.to_go == overshoot * moment.gone {
+    (lead >= 0) == (height >= 0) and (lead <= 0) == (height <= 0)
+  }
+
+  if gap * moment.to_go == overshoot * moment.gone {
+    prove moment.to_go > 0
+    prove height * overshoot == lead * moment.to_go
+  }
 }

@@ -26,6 +26,7 @@ pub type Rehearsal {
 }
   // What's left is always the same tangle as all the recorded crossings together.
   claim same_tangle(swaps_of(@entries), @tangle.swaps)
+  claim crossings.has_no_repeats(@order)
 
 pub spec fn swaps_of(entries: [Entry]) -> [Swap] { entries.map(entry => entry.crossing.swap) }
 

@@ -11,6 +11,19 @@ pub type Micros = Int
 
 pub data Point { x: Across, y: Height }
 
+// For claims: any moment of a step, however finely it's cut, as the parts gone and still to go.
+pub spec data Instant { gone: Int, to_go: Int } where gone >= 0 and to_go >= 0 and gone + to_go > 0
+
+// A place whose coordinates are multiplied by an Instant's `gone + to_go`, to keep them whole.
+pub spec data Scaled { x: Int, y: Int }
+
+pub spec fn place_at(from: Point, to: Point, moment: Instant) -> Scaled {
+  Scaled {
+    x: from.x * moment.to_go + to.x * moment.gone,
+    y: from.y * moment.to_go + to.y * moment.gone,
+  }
+}
+
 // Writes millimeters as meters, in the way that a routine does.
 pub fn meters(millimeters: Int) -> Text {
   Thousandths.units(millimeters).text().without_trailing_zeros()

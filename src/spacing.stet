@@ -1,7 +1,9 @@
 // Flags the moments at which two kites are closer than the chosen distance.
 import ./flight { Frame }
 import ./routine { Kite }
-import ./sky { Length, Micros, Point, reach }
+import ./sky { Instant, Length, Micros, Point, place_at, reach }
+
+part proofs/spacing
 
 // One unbroken spell. `nearest` is in millimeters, rounded down, so it's 0 if the kites hit.
 pub data CloseCall { first: Kite, second: Kite, start: Micros, end: Micros, nearest: Int }
@@ -13,9 +15,49 @@ type Span = Int where -2 * reach <= it <= 2 * reach
 data Gap { x: Span, y: Span }
 
 pub type Lookout {
-  distance: Length,
+  pub readonly distance: Length,
   pub readonly calls: List<CloseCall> = [],
   latest: Map<(Kite, Kite), Size> = Map(),  // Each pair's last entry in `calls`.
+}
+  claim every pair, at in @latest {
+    at < @calls.size and @calls[at].first == pair.0 and @calls[at].second == pair.1
+  }
+
+pub spec fn is_flagged(calls: [CloseCall], first: Kite, second: Kite) -> Bool {
+  any call in calls { call.first == first and call.second == second }
+}
+
+// The two kites are closer than `distance` at some moment of the step.
+pub spec fn get_too_close(
+  from: Frame,
+  to: Frame,
+  first: Kite,
+  second: Kite,
+  distance: Length,
+) -> Bool {
+  opaque
+  any moment: Instant { is_too_close(from, to, first, second, distance, moment) }
+}
+
+spec fn is_too_close(
+  from: Frame,
+  to: Frame,
+  first: Kite,
+  second: Kite,
+  distance: Length,
+  moment: Instant,
+) -> Bool {
+  opaque
+  if max(first, second) >= min(from.points.size, to.points.size) { return false }
+  a = place_at(from.points[first], to.points[first], moment)
+  b = place_at(from.points[second], to.points[second], moment)
+  square(b.x - a.x, b.y - a.y) < square(distance * (moment.gone + moment.to_go), 0)
+}
+
+spec fn square(x: Int, y: Int) -> Int {
+  claim result >= 0
+
+  x * x + y * y
 }
 
 pub fn Lookout.new(distance: Length, start: Frame) -> Lookout {
@@ -26,29 +68,71 @@ pub fn Lookout.new(distance: Length, start: Frame) -> Lookout {
 
 // Watches every pair through the step from one frame to the next.
 pub fn Lookout.watch(edit self, from: Frame, to: Frame) {
-  for second in 0..from.points.size {
-    for first in 0..second {
-      before = gap_between(from.points[first], from.points[second])
-      after = gap_between(to.points[first], to.points[second])
-      if not comes_within(before, after, @distance) { continue }
+  // No pair that gets too close is missed, however briefly it does, and no flag is ever dropped.
+  claim every second in 0..from.points.size {
+    every first in 0..second {
+      if get_too_close(from, to, first, second, @distance) { is_flagged(@calls, first, second) }
+    }
+  }
 
-      spell = measure(before, after, @distance)
-      duration = F64(to.time - from.time)
-      call = CloseCall {
-        first,
-        second,
-        start: from.time + whole_part(spell.enters * duration),
-        end: to.time - whole_part((1 - spell.leaves) * duration),
-        // The exact test has the last word.
-        nearest: min(whole_part(spell.nearest), @distance - 1),
+  claim keeps_flags(old @calls, @calls)
+
+  spec earlier = @calls
+  for second in 0..from.points.size {
+    invariant keeps_flags(earlier, @calls)
+    invariant every b in 0..second {
+      every a in 0..b {
+        if get_too_close(from, to, a, b, @distance) { is_flagged(@calls, a, b) }
+      }
+    }
+
+    spec so_far = @calls
+    for first in 0..second {
+      invariant keeps_flags(so_far, @calls)
+      invariant every a in 0..first {
+        if get_too_close(from, to, a, second, @distance) { is_flagged(@calls, a, second) }
       }
 
-      @flag(call, goes_on: is_within(before, @distance))
+      if close_call(from, to, first, second, @distance) is some(call) {
+        gap = gap_between(from.points[first], from.points[second])
+        @flag(call, goes_on: is_within(gap, @distance))
+      }
     }
   }
 }
 
+pub spec fn keeps_flags(before: [CloseCall], after: [CloseCall]) -> Bool {
+  before.size <= after.size and every at in 0..before.size {
+    after[at].first == before[at].first and after[at].second == before[at].second
+  }
+}
+
+// Returns the part of the step in which the two kites are too close, if there is one.
+fn close_call(from: Frame, to: Frame, first: Kite, second: Kite, distance: Length) -> CloseCall? {
+  claim if get_too_close(from, to, first, second, distance) { result is not none }
+  claim if result is some(call) { call.first == first and call.second == second }
+
+  before = gap_between(from.points[first], from.points[second])
+  after = gap_between(to.points[first], to.points[second])
+  if not comes_within(before, after, distance) {
+    proof stay_apart(from, to, first, second, distance, before, after)
+    return none
+  }
+
+  spell = measure(before, after, distance)
+  duration = F64(to.time - from.time)
+  CloseCall {
+    first,
+    second,
+    start: from.time + whole_part(spell.enters * duration),
+    end: to.time - whole_part((1 - spell.leaves) * duration),
+    nearest: min(whole_part(spell.nearest), distance - 1),  // The exact test has the last word.
+  }
+}
+
 fn Lookout.flag(edit self, call: CloseCall, goes_on: Bool) {
+  claim is_flagged(@calls, call.first, call.second) and keeps_flags(old @calls, @calls)
+
   if goes_on and @latest.get((call.first, call.second)) is some(at) {
     edit earlier = @calls[at]
     earlier.end = call.end
@@ -67,6 +151,10 @@ fn is_within(gap: Gap, distance: Length) -> Bool {
 
 // Says exactly whether a gap that changes steadily is ever shorter than `distance`.
 fn comes_within(before: Gap, after: Gap, distance: Length) -> Bool {
+  claim every moment: Instant { result or is_apart(before, after, distance, moment) } by {
+    apart_at(before, after, distance, moment)
+  }
+
   if is_within(before, distance) or is_within(after, distance) { return true }
 
   // Otherwise the kites have to be closing at first and parting at last, and pass near enough.
