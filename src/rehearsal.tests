@@ -1,0 +1,128 @@
+// Whole routines, from their text to the picture.
+import math { pi }
+import tasks
+import ./braid { Way }
+import ./braid_model { windings }
+import ./picture
+import ./report
+import ./routine as routines { Mistake }
+import ./unwinding
+
+const team =
+  "pilot A at -6\npilot B at -2\npilot C at 2\npilot D at 6\ndistance 0.05\nall: line up 100\n"
+
+type Reach = Int where 1 <= it <= 9
+type Step = Int where -9 <= it <= 9
+
+table Group | names: Str {
+  first     | "A"
+  middle    | "B C"
+  everyone  | "all"
+  snake     | "follow D C B A"
+  jumbled   | "follow B D A"
+}
+
+type Shape = line(Reach, Reach, Bool) | circle(Way, Reach, Reach) | wheel(Way, Step, Reach)
+type Figures = List<(Group, Shape)> where it.size <= 4
+
+fn written(figures: Figures) -> Text {
+  var text = copy team
+  for (group, shape) in figures {
+    leg = match shape {
+      :line(across, up, is_left) => "line {if is_left { "left" } else { "right" }} {across} up {up}"
+      :circle(way, radius, quarters) => "loop {way.name} down {radius} turns {F64(quarters) / 4}"
+      :wheel(way, x, quarters) => "loop {way.name} around {x},103 turns {F64(quarters) / 4}"
+    }
+
+    text.add("{group.names}: {leg}\n")
+  }
+
+  text
+}
+
+// Adds up how far the direction from one kite to another turns clockwise, in half turns.
+fn half_turns(flown: Rehearsal, a: Kite, b: Kite) -> F64 {
+  var total = 0.0, angle = 0.0
+  for figure in flown.figures {
+    for frame in figure.flight.frames() {
+      (from, to) = (frame.points[a], frame.points[b])
+      next = F64(from.y - to.y).atan2(F64(to.x - from.x))
+      total += (next - angle + pi).floor_mod(2 * pi) - pi
+      angle = next
+    }
+  }
+
+  total / pi
+}
+
+test "a pair's crossings add up to how far its kites turned about each other" (figures: Figures) {
+  set_time_limit(120s)
+  flown = rehearse(routines.read(written(figures)))
+  for a in 0..4 {
+    for b in a + 1..4 {
+      // Kites that all but hit have no clear direction from one another.
+      if flown.lookout.calls.any(call => call.first == a and call.second == b) { continue }
+      net = flown.entries
+        .map(entry => entry.crossing)
+        .filter(
+          crossing => min(crossing.left, crossing.right) == a
+            and max(crossing.left, crossing.right) == b
+        )
+        .sum(crossing => if crossing.swap.way == :clockwise { 1 } else { -1 })
+      expect (half_turns(flown, a, b) - F64(net)).abs() <= 0.5 + 1e-9
+    }
+  }
+
+  expect flown.is_clear()
+    == (windings(4, flown.entries.map(entry => entry.crossing.swap)) == windings(4, []))
+  expect unwinding.unwind(routines.read(written(figures)), flown).rehearsal.order == [0, 1, 2, 3]
+}
+
+test "a plait is twisted, though every kite is home and no pair is wrapped" {
+  var text = "pilot A at -4\npilot B at 0\npilot C at 4\nall: line up 10\n"
+  for (left, right) in [("A B", "A C"), ("B C", "B A"), ("C A", "C B")] {
+    text.add("{left}: loop clockwise around -2,10 turns 0.5\n")
+    text.add("{right}: loop anticlockwise around 2,10 turns 0.5\n")
+  }
+
+  flown = rehearse(routines.read(text))
+  expect flown.order == [0, 1, 2] and flown.lookout.calls.is_empty()
+  expect report.verdict(flown) == "The lines are twisted: 6 crossings, 6 uncanceled."
+}
+
+fn run_whole(text: Str) -> Size {
+  plan = routines.read(text)
+  flown = rehearse(plan)
+  unwound = unwinding.unwind(plan, flown)
+  report.write(plan, flown, unwound).size + picture.draw(plan, flown, unwound).size
+}
+
+test "a routine in which nothing moves can be drawn" {
+  expect run_whole("pilot A at 0\npilot B at 1\nA: line to 0,0") > 0
+}
+
+const sample = """
+  title T
+  pilot A at -3 kite -4.5
+  pilot B at 3
+  distance 2
+  speed 9
+  all: line to -3,12 3,12
+  follow B A: line right 2 then loop clockwise down 3 turns 0.5
+  A: loop anticlockwise around 0,12 turns 0.25 # c
+  and B: line left 1 up 2
+  wait 1
+  """
+
+test "a damaged routine is flown or refused, without a panic or a hang" (
+  position: u16,
+  new_byte: u8?,
+) {
+  set_time_limit(120s)
+  var input = copy sample.bytes
+  index = Int(position) % input.size
+  if new_byte is some(byte) { input[index] = byte } else { _ = input.remove(index) }
+  _ = tasks.isolated(limits: tasks.Limits { cpu: :total(10s), memory: 1 << 28 }, () => {
+    run_whole(input.utf8_lossy()) catch Mistake(_) { 0 }
+  })
+}

@@ -1,0 +1,27 @@
+#!/bin/sh
+# Rehearses 500 figures for eight kites, adds the suggested moves, and expects clear lines.
+set -eu
+
+awk 'BEGIN {
+  for (kite = 0; kite < 8; kite++) print "pilot P" kite " at " (4 * kite - 14)
+  print "all: line up 30"
+  seed = 1
+  for (figure = 0; figure < 500; figure++) {
+    seed = (seed * 75 + 74) % 65537
+    first = seed % 7
+    last = first + 1 + int(seed / 7) % (7 - first)
+    names = ""
+    for (kite = first; kite <= last; kite++) names = names " P" kite
+    way = int(seed / 64) % 2 ? "clockwise" : "anticlockwise"
+    print names ": loop " way " around " (2 * (first + last) - 14) ",30"
+  }
+}' > routine
+
+"$PROGRAM" routine out.svg > report
+grep -q '^The lines are twisted' report
+tail -n 1 out.svg | grep -q '</svg>'
+
+sed '1,/^To unwind/d' report >> routine
+"$PROGRAM" routine out.svg > report
+grep -q '^The lines are clear: all [0-9,]* crossings cancel.$' report
+grep -q '^No kites come closer' report
