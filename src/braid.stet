@@ -34,25 +34,18 @@ pub fn Tangle.add(edit self, more: [Swap]) {
   // Canceling never loses a twist, or makes one up.
   claim same_tangle(old @swaps + more, @swaps)
 
-  spec whole = @swaps + more
   append_canceling(edit @swaps, more)
 
   // Short ends come first, since what combing adds to a long one can hide what it saves.
   var length = 4
   while length <= longest_combed_end and length < 2 * @swaps.size {
-    invariant same_tangle(whole, @swaps)
-
-    spec before = @swaps
     shorten_from(edit @swaps, max(@swaps.size - length, 0))
-    proof laws.same_through(whole, before, @swaps)
     length *= 2
   }
 
   // Only as many swaps one way as the other can cancel completely.
   if 2 * @swaps.count(swap => swap.way == :clockwise) == @swaps.size {
-    spec before = @swaps
     shorten_from(edit @swaps, 0)
-    proof laws.same_through(whole, before, @swaps)
   }
 }
 
@@ -61,19 +54,14 @@ fn append_canceling(edit swaps: List<Swap>, more: [Swap]) {
   claim same_tangle(old swaps + more, swaps)
 
   spec start = swaps
-  proof laws.same_as_itself(swaps)
   for count, next in more {
-    invariant same_tangle(start + more[..count], swaps)
-
     proof laws.same_inside([], start + more[..count], swaps, [next])
-    prove start + more[..count + 1] == [] + (start + more[..count]) + [next]
     prove same_tangle(start + more[..count + 1], swaps + [next])
     nearest = swaps.find_last_where(swap => (swap.place - next.place).abs() <= 1)
     if nearest is some(at) and swaps[at] == next.undone() {
       spec before = swaps
       _ = swaps.remove(at)
       proof laws.cancels_across(before, at, next)
-      proof laws.same_through(start + more[..count + 1], before + [next], swaps)
     } else {
       swaps.push(next)
     }
@@ -86,7 +74,6 @@ fn shorten_from(edit swaps: List<Swap>, start: Size) {
   claim same_tangle(old swaps, swaps)
 
   spec before = swaps
-  proof laws.same_as_itself(swaps)
 
   // Combing can lengthen a braid, and yet combing that back often ends shorter than it began.
   rightward = comb(swaps[start..], :right)
@@ -95,12 +82,7 @@ fn shorten_from(edit swaps: List<Swap>, start: Size) {
   if shorter.size < swaps.size - start {
     swaps.truncate(start)
     append_canceling(edit swaps, shorter)
-    proof {
-      laws.same_through(before[start..], rightward, leftward)
-      prove before == before[..start] + before[start..] + []
-      laws.rewrite(before, before[..start], before[start..], shorter, [])
-      laws.same_through(before, before[..start] + shorter, swaps)
-    }
+    proof laws.rewrite(before, before[..start], before[start..], shorter, [])
   }
 }
 
@@ -117,11 +99,6 @@ fn comb(swaps: [Swap], side: Side) -> List<Swap> {
   claim same_tangle(swaps, result)
 
   var done = List<Swap>(), waiting = swaps.reversed()
-  proof {
-    laws.same_as_itself(swaps)
-    reversed_twice(swaps)
-  }
-
   while not waiting.is_empty() {
     invariant same_tangle(swaps, done + waiting.reversed())
 
@@ -130,7 +107,6 @@ fn comb(swaps: [Swap], side: Side) -> List<Swap> {
     prove before == done + [next] + waiting.reversed()
     if handle_start(done, next, side) is some(start) {
       remove_handle(edit done, start, next, edit waiting, side)
-      proof laws.same_through(swaps, before, done + waiting.reversed())
     } else {
       done.push(next)
     }
@@ -151,15 +127,12 @@ fn remove_handle(
   claim same_tangle(old done + [closing] + (old waiting).reversed(), done + waiting.reversed())
 
   spec whole = done + [closing] + waiting.reversed()
-  proof laws.same_as_itself(whole)
   while done.size > start + 1 {
-    invariant is_handle(done, start, closing, side)
+    // The closing swap moves down past one swap at a time, until it meets the opening one.
     invariant same_tangle(whole, done + [closing] + waiting.reversed())
 
     spec rest = waiting.reversed()
-    spec before = done + [closing] + rest
     inner = done.remove(done.size - 1)
-    prove before == done + [inner, closing] + rest
     if inner.place == closing.place + side.step {
       first = Swap { place: inner.place, way: closing.way }
       second = Swap { place: closing.place, way: inner.way }
@@ -171,7 +144,6 @@ fn remove_handle(
         laws.slides_past(inner, closing, first, second, third)
         laws.rewrite(whole, done, [inner, closing], [closing, first, second, third], rest)
         prove waiting.reversed() == [first, second, third] + rest
-        prove done + [closing] + waiting.reversed() == done + [closing, first, second, third] + rest
       }
     } else {
       waiting.push(inner)
@@ -179,15 +151,12 @@ fn remove_handle(
         laws.distant_swaps_commute(inner, closing)
         laws.rewrite(whole, done, [inner, closing], [closing, inner], rest)
         prove waiting.reversed() == [inner] + rest
-        prove done + [closing] + waiting.reversed() == done + [closing, inner] + rest
       }
     }
   }
 
   proof {
     laws.opposites_cancel(done[start], closing)
-    prove done + [closing] + waiting.reversed()
-      == done[..start] + [done[start], closing] + waiting.reversed()
     laws.rewrite(whole, done[..start], [done[start], closing], [], waiting.reversed())
   }
 

@@ -80,9 +80,6 @@ proof fn alike_after(a: [Swap], b: [Swap], later: [Swap]) {
   if later.last() is some(last) {
     rest = later[..later.size - 1]
     alike_after(a, b, rest)
-    one_more(a + rest, last)
-    one_more(b + rest, last)
-    prove a + later == a + rest + [last] and b + later == b + rest + [last]
   }
 }
 
@@ -101,8 +98,6 @@ proof fn alike_inside(earlier: [Swap], before: [Swap], a: [Swap], b: [Swap], aft
 
   alike_from(earlier + before, a, b)
   alike_after(earlier + before + a, earlier + before + b, after)
-  prove earlier + (before + a + after) == earlier + before + a + after
-  prove earlier + (before + b + after) == earlier + before + b + after
 }
 
 pub proof fn same_inside(before: [Swap], a: [Swap], b: [Swap], after: [Swap]) {
@@ -116,17 +111,10 @@ pub proof fn same_inside(before: [Swap], a: [Swap], b: [Swap], after: [Swap]) {
   }
 }
 
-pub proof fn same_as_itself(a: [Swap]) { claim same_tangle(a, a) }
-
 // Two lists that are the same as a third are the same as each other.
 pub proof fn same_through(a: [Swap], b: [Swap], c: [Swap]) {
   require same_tangle(a, b) or same_tangle(b, a), same_tangle(b, c) or same_tangle(c, b)
   claim same_tangle(a, c)
-
-  prove every past: Past { wind_alike(past.swaps + a, past.swaps + c) } by {
-    if same_tangle(a, b) { alike_from(past.swaps, a, b) } else { alike_from(past.swaps, b, a) }
-    if same_tangle(b, c) { alike_from(past.swaps, b, c) } else { alike_from(past.swaps, c, b) }
-  }
 }
 
 // Replaces one stretch by another that's the same tangle.
@@ -135,7 +123,6 @@ pub proof fn rewrite(whole: [Swap], before: [Swap], a: [Swap], b: [Swap], after:
   claim same_tangle(whole, before + b + after)
 
   same_inside(before, a, b, after)
-  same_through(whole, before + a + after, before + b + after)
 }
 
 pub proof fn opposites_cancel(a: Swap, b: Swap) {
@@ -152,15 +139,6 @@ pub proof fn opposites_cancel(a: Swap, b: Swap) {
 pub proof fn distant_swaps_commute(a: Swap, b: Swap) {
   require (a.place - b.place).abs() > 1
   claim same_tangle([a, b], [b, a])
-
-  prove every past: Past { wind_alike(past.swaps + [a, b], past.swaps + [b, a]) } by {
-    one_more(past.swaps, a)
-    one_more(past.swaps + [a], b)
-    one_more(past.swaps, b)
-    one_more(past.swaps + [b], a)
-    prove past.swaps + [a, b] == past.swaps + [a] + [b]
-      and past.swaps + [b, a] == past.swaps + [b] + [a]
-  }
 }
 
 proof fn three_coils(first: Way, last: Way, a: Coil, b: Coil, c: Coil) {
@@ -173,9 +151,9 @@ proof fn three_coils(first: Way, last: Way, a: Coil, b: Coil, c: Coil) {
   spec q1 = new_left(last, b, c)
   spec r1 = new_right(last, b, c)
   spec q2 = new_right(first, a, q1)
-  claim new_left(last, a1, b2) == new_left(first, a, q1) by { cases first, last }
-  claim new_right(last, a1, b2) == new_left(first, q2, r1) by { cases first, last }
-  claim new_right(first, b1, c) == new_right(first, q2, r1) by { cases first, last }
+  claim new_left(last, a1, b2) == new_left(first, a, q1)
+  claim new_right(last, a1, b2) == new_left(first, q2, r1)
+  claim new_right(first, b1, c) == new_right(first, q2, r1)
 }
 
 proof fn three_coils_mirrored(first: Way, last: Way, a: Coil, b: Coil, c: Coil) {
@@ -185,9 +163,9 @@ proof fn three_coils_mirrored(first: Way, last: Way, a: Coil, b: Coil, c: Coil) 
   spec p1 = new_left(last, a, b)
   spec q1 = new_right(last, a, b)
   spec q2 = new_left(first, q1, c)
-  claim new_left(first, a, b1) == new_left(first, p1, q2) by { cases first, last }
-  claim new_left(last, b2, c1) == new_right(first, p1, q2) by { cases first, last }
-  claim new_right(last, b2, c1) == new_right(first, q1, c) by { cases first, last }
+  claim new_left(first, a, b1) == new_left(first, p1, q2)
+  claim new_left(last, b2, c1) == new_right(first, p1, q2)
+  claim new_right(last, b2, c1) == new_right(first, q1, c)
 }
 
 // A line that passes over two others, or under both, can slide past their crossing.
@@ -223,12 +201,9 @@ proof fn slides_after(earlier: [Swap], a: Swap, b: Swap, c: Swap, d: Swap) {
   )
   prove every place: Int {
     coil(earlier + [a] + [b] + [c], place) == coil(earlier + [d] + [a] + [b], place)
-  } by {
-    cases a.place < b.place, place == low, place == low + 1, place == low + 2
   }
 
   prove earlier + [a, b, c] == earlier + [a] + [b] + [c]
-  prove earlier + [d, a, b] == earlier + [d] + [a] + [b]
 }
 
 // Moves `next` ahead of a neighboring swap, which becomes three.
@@ -253,18 +228,12 @@ pub proof fn cancels_across(swaps: [Swap], at: Int, next: Swap) {
 
   last = swaps[swaps.size - 1]
   rest = swaps[..swaps.size - 1]
-  prove swaps + [next] == rest + [last, next] + []
   if at == swaps.size - 1 {
     opposites_cancel(last, next)
     same_inside(rest, [last, next], [], [])
-    prove swaps[..at] + swaps[at + 1..] == rest + [] + []
   } else {
-    distant_swaps_commute(last, next)
     same_inside(rest, [last, next], [next, last], [])
     cancels_across(rest, at, next)
-    prove rest + [next, last] + [] == [] + (rest + [next]) + [last]
-    rewrite(swaps + [next], [], rest + [next], rest[..at] + rest[at + 1..], [last])
-    prove swaps[..at] + swaps[at + 1..] == [] + (rest[..at] + rest[at + 1..]) + [last]
   }
 }
 

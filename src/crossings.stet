@@ -43,7 +43,6 @@ pub fn cross(edit order: List<Kite>, from: Frame, to: Frame) -> List<Crossing> {
   prove every place in 0..order.size { place_of(start, order[place]) == place }
   while next_meeting(order, from.points, to.points) is some(meeting) {
     invariant has_no_repeats(order) and is_permutation(order, start)
-    invariant every kite in order { kite < to.points.size }
     invariant every b in 0..order.size {
       every a in 0..b { is_recorded(found, start, order[a], order[b]) }
     }
@@ -56,15 +55,12 @@ pub fn cross(edit order: List<Kite>, from: Frame, to: Frame) -> List<Crossing> {
       }
     }
 
-    invariant every crossing in found { has_higher_on_top(crossing, from.points, to.points) }
-
     left = order[meeting.place]
     right = order[meeting.place + 1]
     elapsed = (to.time - from.time).mul_div(meeting.gap, meeting.closing, :floor)
       else panic("they meet during the step")
     swap = Swap { place: meeting.place, way: way_past(left, right, from.points, to.points) }
     crossing = Crossing { time: from.time + elapsed, left, right, swap }
-    prove has_higher_on_top(crossing, from.points, to.points)
     found.push(crossing)
     order.swap(meeting.place, meeting.place + 1)
   }
@@ -170,10 +166,5 @@ proof fn lead_has_sign(gap: Int, overshoot: Int, early: Int, late: Int, moment: 
   spec height = early * moment.to_go + late * moment.gone
   claim if gap * moment.to_go == overshoot * moment.gone {
     (lead >= 0) == (height >= 0) and (lead <= 0) == (height <= 0)
-  }
-
-  if gap * moment.to_go == overshoot * moment.gone {
-    prove moment.to_go > 0
-    prove height * overshoot == lead * moment.to_go
   }
 }

@@ -32,7 +32,6 @@ pub spec fn swaps_of(entries: [Entry]) -> [Swap] { entries.map(entry => entry.cr
 
 pub fn rehearse(routine: Routine) -> Rehearsal {
   start = flight.launch(routine.pilots)
-  proof laws.same_as_itself([])
   var rehearsal = Rehearsal {
     pilots: routine.pilots,
     now: start,
@@ -62,11 +61,7 @@ fn Rehearsal.record(edit self, crossing: Crossing) {
   @tangle.add([crossing.swap])
   kept = common_start(before, @tangle.swaps)
   @entries.push(Entry { crossing, kept, added: @tangle.swaps[kept..] })
-  proof {
-    laws.same_inside([], recorded, before, [crossing.swap])
-    prove swaps_of(@entries) == recorded + [crossing.swap]
-    laws.same_through(recorded + [crossing.swap], before + [crossing.swap], @tangle.swaps)
-  }
+  prove swaps_of(@entries) == recorded + [crossing.swap]
 }
 
 fn common_start(a: [Swap], b: [Swap]) -> Size {

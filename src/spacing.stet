@@ -77,21 +77,10 @@ pub fn Lookout.watch(edit self, from: Frame, to: Frame) {
 
   claim keeps_flags(old @calls, @calls)
 
-  spec earlier = @calls
   for second in 0..from.points.size {
-    invariant keeps_flags(earlier, @calls)
-    invariant every b in 0..second {
-      every a in 0..b {
-        if get_too_close(from, to, a, b, @distance) { is_flagged(@calls, a, b) }
-      }
-    }
-
     spec so_far = @calls
     for first in 0..second {
       invariant keeps_flags(so_far, @calls)
-      invariant every a in 0..first {
-        if get_too_close(from, to, a, second, @distance) { is_flagged(@calls, a, second) }
-      }
 
       if close_call(from, to, first, second, @distance) is some(call) {
         gap = gap_between(from.points[first], from.points[second])

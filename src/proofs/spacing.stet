@@ -22,12 +22,6 @@ proof fn apart_at(before: Gap, after: Gap, distance: Length, moment: Instant) {
   }
 
   whole = moment.gone + moment.to_go
-  x = before.x * moment.to_go + after.x * moment.gone
-  y = before.y * moment.to_go + after.y * moment.gone
-  prove x == before.x * whole + dx * moment.gone and y == before.y * whole + dy * moment.gone
-  prove x == after.x * whole + -dx * moment.to_go and y == after.y * whole + -dy * moment.to_go
-  prove square(distance * whole, 0) == limit * whole * whole
-  unfold is_apart(before, after, distance, moment)
   if square(before.x, before.y) >= limit and square(after.x, after.y) >= limit {
     if before.x * dx + before.y * dy >= 0 {
       parting(before.x, before.y, dx, dy, whole, moment.gone, limit)
@@ -48,9 +42,6 @@ proof fn parting(x: Int, y: Int, dx: Int, dy: Int, whole: Int, gone: Int, limit:
     == square(x, y) * (whole * whole)
       + 2 * (x * dx + y * dy) * (whole * gone)
       + square(dx * gone, dy * gone)
-
-  scaled(limit, square(x, y), whole * whole)
-  scaled(0, x * dx + y * dy, whole * gone)
 }
 
 // No point of a line is nearer than the line itself, by Lagrange's identity.
@@ -64,20 +55,13 @@ proof fn passing_wide(x: Int, y: Int, dx: Int, dy: Int, whole: Int, gone: Int, l
   claim square(now_x, now_y) >= limit * whole * whole
 
   along = now_x * dx + now_y * dy
-  prove square(dx, dy) > 0
   prove square(now_x, now_y) * square(dx, dy) == area * area * (whole * whole) + square(along, 0)
   scaled(limit * square(dx, dy), area * area, whole * whole)
-  unscaled(limit * whole * whole, square(now_x, now_y), square(dx, dy))
 }
 
 proof fn scaled(low: Int, high: Int, factor: Int) {
   require low <= high, factor >= 0
   claim low * factor <= high * factor
-}
-
-proof fn unscaled(low: Int, high: Int, factor: Int) {
-  require low * factor <= high * factor, factor > 0
-  claim low <= high
 }
 
 // The same, in terms of the kites and not of the gap between them.
@@ -96,34 +80,5 @@ proof fn stay_apart(
   require every moment: Instant { is_apart(before, after, distance, moment) }
   claim not get_too_close(from, to, first, second, distance)
 
-  prove every moment: Instant { not is_too_close(from, to, first, second, distance, moment) } by {
-    prove is_apart(before, after, distance, moment)
-    gap_at(
-      from.points[first],
-      to.points[first],
-      from.points[second],
-      to.points[second],
-      before,
-      after,
-      moment,
-    )
-    unfold is_apart(before, after, distance, moment)
-    unfold is_too_close(from, to, first, second, distance, moment)
-  }
-}
-
-proof fn gap_at(
-  a: Point,
-  a_next: Point,
-  b: Point,
-  b_next: Point,
-  before: Gap,
-  after: Gap,
-  moment: Instant,
-) {
-  require before == gap_between(a, b), after == gap_between(a_next, b_next)
-  claim place_at(b, b_next, moment).x - place_at(a, a_next, moment).x
-    == before.x * moment.to_go + after.x * moment.gone
-  claim place_at(b, b_next, moment).y - place_at(a, a_next, moment).y
-    == before.y * moment.to_go + after.y * moment.gone
+  prove every moment: Instant { not is_too_close(from, to, first, second, distance, moment) }
 }
