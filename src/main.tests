@@ -53,7 +53,7 @@ test "a near miss is flagged, and its crossing stays in the lines" with scenario
       all: line to 1.5,10 -1.5,8.8
       # 2. Form a row 9 m up
       all: line to 1.5,9 -1.5,9
-      # 3. Bo and Ann wheel half a turn anticlockwise
+      # 3. Wheel half a turn anticlockwise: Bo and Ann
       Bo Ann: loop anticlockwise around 0,9 turns 0.5
     """)
 }
@@ -113,7 +113,7 @@ test "the picture has the report's verdict, moves and close calls" with scenario
     svg = read_file("out.svg") else panic("it was saved")
     for words in [
       "twisted: 1 crossing, 1 uncanceled.",
-      "3. Bo and Ann wheel half a turn anticlockwise",
+      "3. Wheel half a turn anticlockwise: Bo and Ann",
     ] {
       expect printed.contains(words) and svg.contains(words)
     }

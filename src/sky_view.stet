@@ -142,9 +142,12 @@ fn draw_pilot(movie: Movie, camera: Camera, flown: Rehearsal, kite: Kite, track:
 }
 
 fn draw_kite(movie: Movie, camera: Camera, flown: Rehearsal, kite: Kite, track: Track) -> Html {
+  // A kite is drawn about as wide as the chosen distance, so that kites seem to touch when flagged.
+  size = (F64(flown.lookout.distance) * camera.scale / 32).clamp(0.6, 1.2)
   sail: Html = """
+    <g transform='scale({px(size)})'>
     <path d='M0-12L16 9L5 5L0 10L-5 5L-16 9z' fill='{kite_color(kite)}' stroke='#10203a' stroke-linejoin='round'/>
-    <path d='M0-12L5 5L0 10L-5 5z' fill='#fff' opacity='.75'/>
+    <path d='M0-12L5 5L0 10L-5 5z' fill='#fff' opacity='.75'/></g>
     """
   ring: Html = "<circle r='23' fill='#ff2d2d' fill-opacity='.3' stroke='#ff2d2d' stroke-width='3'/>"
   warnings = flown.lookout.calls
@@ -154,7 +157,7 @@ fn draw_kite(movie: Movie, camera: Camera, flown: Rehearsal, kite: Kite, track: 
   movie.moved(keys, """
     {warnings}{movie.turned(headings(track), sail)}
     <text y='-19' text-anchor='middle' font-size='12' font-weight='bold' fill='#fff' stroke='#10203a'
-      stroke-opacity='.55' stroke-width='2.5' paint-order='stroke'>{shortened(flown.pilots[kite].name, 12)}</text>
+      stroke-opacity='.55' stroke-width='2.5' paint-order='stroke'>{shortened(flown.pilots[kite].name, 7)}</text>
     """)
 }
 

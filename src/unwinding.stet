@@ -203,7 +203,7 @@ fn write_turn(turn: Turn, row: Row, names: [Text]) -> Move {
 
       who = if is_everyone { "all" } else { group.join(" ") }
       Move {
-        summary: "{if is_everyone { "All" } else { listed(group) }} wheel {amount} {way.name}",
+        summary: "Wheel {amount} {way.name}: {if is_everyone { "everyone" } else { listed(group) }}",
         lines: ["{who}: loop {way.name} around {row.middle(first, last)} turns {turns}"],
       }
     }

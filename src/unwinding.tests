@@ -14,7 +14,7 @@ test "clear lines need no moves" { expect summaries("all: loop clockwise up 3").
 
 test "a follow-the-leader loop is undone by one wheel of the team" {
   expect summaries("follow Di Cy Bo Ann: loop clockwise down 5 then line right 14")
-    == ["Move sideways to 3 m apart", "All wheel one turn anticlockwise"]
+    == ["Move sideways to 3 m apart", "Wheel one turn anticlockwise: everyone"]
 }
 
 test "a kite that went over the team comes back over it" {
@@ -28,7 +28,7 @@ test "a kite that went over the team comes back over it" {
 test "more wraps than one loop can hold take two moves" {
   wraps = "Bo Cy: loop clockwise around 0,20 turns 60.5\n"
   expect summaries(wraps + wraps)[1..]
-    == ["Bo and Cy wheel 100 turns anticlockwise", "Bo and Cy wheel 21 turns anticlockwise"]
+    == ["Wheel 100 turns anticlockwise: Bo and Cy", "Wheel 21 turns anticlockwise: Bo and Cy"]
 }
 
 test "the row fits in the sky, wherever the team is and however far apart it has to be" {
