@@ -4,7 +4,7 @@
 - **What does "cancel" cover?** We take it as anything that real lines shed without the kites moving: a crossing and its opposite, even when other lines have to slide past first. Counting each pair's wraps isn't enough, since three lines can be plaited while no two of them are wrapped.
 - **Is the sky flat?** We take it as a flat picture, seen from behind the pilots, who stand in one row. Line length, wind and the size of a kite aren't given, so they aren't modeled. Kites are never nearer in the air than in this picture.
 - **What does a kite do while others fly?** It hovers, as a four-line kite can.
-- **Which line is on top when two kites hit dead on?** Nobody can say. We record the earlier-listed pilot's as on top, flag the hit, and say that the verdict is a guess.
+- **Which line is on top when two kites hit dead on?** Nobody can say. We record the line of the pilot further left as on top, flag the hit, and say that the verdict is a guess. A kite that flies straight up or down through another keeps its side.
 
 ## Rules that must always hold
 1. Every crossing is recorded once, with its two kites and its direction. The higher kite's line is the one that passes over.
@@ -13,3 +13,15 @@
 4. Flying the suggested moves leaves the lines clear.
 5. The picture shows the same flight, crossings and moves as the report.
 6. A routine that can't be read or flown is refused with its line number, and no file is changed.
+
+## Other rules
+- A kite that stops directly above or below another hasn't crossed it until it goes on past.
+- Kites at exactly the chosen distance aren't flagged. Places are whole millimeters, and a loop is flown as 72 straight pieces a turn, up to 0.1% inside its circle, so a formation at exactly that distance may be flagged as it turns.
+- Kites on the ground are flagged like any others. A hit is a distance under a millimeter.
+- A close call's printed times are rounded outward, and the picture shows it for at least 0.4 s.
+- The verdict is about the routine's end. Touching the ground with twisted lines before then isn't remarked on.
+- A team has at least two pilots, and its kites start in the pilots' order. A name is one word without `:` or `#`, and isn't a word that can begin a line, such as `all` or `wait`.
+- `#` begins a comment, except in the title.
+- A figure that would take a kite below the ground, or over 1000 m up or to the side, is refused. A speed is from 0.1 to 100 m/s, a loop has at most 100 turns, and a wait is at most an hour.
+- Unwinding begins with a row in front of the pilots, spaced at 1.5 times the chosen distance (rounded up to a meter, and at least 3 m), and is flown at no more than one such space a second. A row that would be over 900 m wide is squeezed. It ends with the kites in the air, in the pilots' order.
+- The picture replaces any file of that name, except the routine itself. A viewer that can't animate shows the moment at which the routine ends.
