@@ -44,14 +44,15 @@ The suggested moves are printed in this same form, so you can paste them at the 
 
 A flight is cut into steps in which every kite flies straight. These are proved:
 - **If the lines are declared clear, the recorded crossings cancel completely,** and what's left after canceling is always the same tangle as the record. "The same" is defined by Dynnikov's coordinates, and that these tell all tangles apart is a published theorem.
-- **In each step, two kites that change sides are recorded exactly once,** the right way around, with the higher one on top, and no other pair is recorded.
-- **Two kites that are too close at any instant of a step are flagged,** however briefly they are.
+- **In each step, two kites that change sides are recorded exactly once,** the right way around, with the higher one on top. Two that keep their sides aren't recorded.
+- **Two kites that are too close at any instant of a step are named in a close call,** however briefly they are.
 
 Checked on every run: the suggested moves are flown, and the command stops with an error unless they leave the lines clear.
 
 Only tested:
 - that crossings which do cancel are always found to (against an independent model of braids)
 - reading a routine, turning its figures into steps, and passing every step to those checks
-- the order and times of crossings, and the times and least distance of a close call
+- the order and times of crossings, and their places in the braid
+- that a pair's close calls cover every moment at which it's too close, and their least distances
 - that nothing is flagged needlessly, and that the suggested moves cause no new close call
 - the report and the picture
