@@ -1,12 +1,14 @@
 // Works out where each kite is at each moment of a figure.
 import math { tau }
+import ./arcs { Arc }
 import ./braid { Way }
 import ./routine { Center, Figure, Kite, Leg, Mistake, Part, Pilot, Speed, Turns }
-import ./sky { Across, Height, Micros, Point }
+import ./sky { Across, Height, Micros, Point, whole }
 
-pub data Waypoint { time: Micros, point: Point }
+// The kite gets here along `arc`, or in a straight line if there is none.
+pub data Waypoint { time: Micros, point: Point, arc: Arc? = none }
 
-// A kite flies straight and steadily from each waypoint to the next. Their times strictly rise.
+// A kite flies steadily from each waypoint to the next. Their times strictly rise.
 pub type Track = List<Waypoint>
 
 // Where every kite is at one moment.
@@ -15,8 +17,19 @@ pub data Frame { time: Micros, points: List<Point> }
 // One figure, with a track for each kite that runs from `start` to `end`.
 pub data Flight { start: Micros, end: Micros, tracks: List<Track> }
 
-// A loop is flown as straight pieces, which stay within 0.1% of its radius from the true circle.
+// A track before it's timed.
+data Course { start: Point, pieces: List<Piece> = [] }
+data Piece { end: Point, length: F64, arc: Arc? = none }
+
+fn Course.end(self) -> Point { @pieces.last()?.end else @start }
+fn Course.length(self) -> F64 { @pieces.sum(piece => piece.length) }
+
+// The picture joins a loop's waypoints by straight lines, within 0.1% of its radius from the
+// circle.
 const pieces_per_turn = 72
+
+// In millimeters. This takes 2 microseconds at the highest speed, so no two waypoints get one time.
+const shortest_piece = 0.2
 
 type OutOfSky = below_ground | too_far
 
@@ -27,12 +40,12 @@ pub fn launch(pilots: [Pilot]) -> Frame {
 // The kites of a figure start and finish together. The one with the longest way to go flies at the
 // figure's speed, and the others are slower.
 pub fn fly(figure: Figure, from: Frame, pilots: [Pilot]) -> Flight {
-  var paths: List<List<Point>> = from.points.map(point => [point])
+  var courses = from.points.map(start => Course { start })
   duration = match figure.action {
     :wait(pause) => pause * 1000
     :fly(speed, parts) => {
-      for part in parts { trace_part(edit paths, part, pilots) }
-      longest = paths.map(path => length_of(path)).max() else panic("a team has kites")
+      for part in parts { trace_part(edit courses, part, pilots) }
+      longest = courses.map(course => course.length()).max() else panic("a team has kites")
       time_to_fly(longest, speed)
     }
   }
@@ -40,18 +53,18 @@ pub fn fly(figure: Figure, from: Frame, pilots: [Pilot]) -> Flight {
   Flight {
     start: from.time,
     end: from.time + duration,
-    tracks: paths.map(path => timed(path, from.time, duration)),
+    tracks: courses.map(course => timed(course, from.time, duration)),
   }
 }
 
 fn time_to_fly(length: F64, speed: Speed) -> Micros { whole(length * 1e6 / F64(speed)) }
 
-// Extends the paths of the part's kites, each of which holds just its starting point so far.
-fn trace_part(edit paths: List<List<Point>>, part: Part, pilots: [Pilot]) {
+// Extends the courses of the part's kites, each of which holds just its starting point so far.
+fn trace_part(edit courses: List<Course>, part: Part, pilots: [Pilot]) {
   fliers = if part.follows { part.kites[..1] } else { part.kites[..] }
   for index, kite in fliers {
     for leg in part.legs {
-      trace_leg(edit paths[kite], leg, index) catch e {
+      trace_leg(edit courses[kite], leg, index) catch e {
         where_to = match e {
           :below_ground => "hit the ground"
           :too_far => "fly more than 1000 meters up or to the side"
@@ -63,68 +76,94 @@ fn trace_part(edit paths: List<List<Point>>, part: Part, pilots: [Pilot]) {
     }
   }
 
-  if part.follows { trace_followers(edit paths, part.kites) }
+  if part.follows { trace_followers(edit courses, part.kites) }
 }
 
 // Each follower flies to where the kite ahead of it began, and then along that kite's route, until
 // it has gone as far as the leader. So the gaps along the route never change.
-fn trace_followers(edit paths: List<List<Point>>, kites: [Kite]) {
-  var route = copy paths[kites[0]]
-  length = length_of(route)
+fn trace_followers(edit courses: List<Course>, kites: [Kite]) {
+  length = courses[kites[0]].length()
+  var route = copy courses[kites[0]]
   for kite in kites[1..] {
-    route.insert(0, paths[kite][0])
-    paths[kite] = first_stretch(route, length)
+    var joining = Course { start: courses[kite].start }
+    trace_line(edit joining, route.start)
+    route = Course { start: joining.start, pieces: joining.pieces + route.pieces }
+    courses[kite] = first_stretch(route, length)
   }
 }
 
-fn first_stretch(route: [Point], length: F64) -> List<Point> {
-  var path: List<Point> = [route[0]], remaining = length
-  for at in 1..route.size {
-    from = route[at - 1]
-    to = route[at]
-    piece = distance(from, to)
-    if piece > remaining {
-      share = remaining / piece
-      x = from.x + whole(F64(to.x - from.x) * share)
-      y = from.y + whole(F64(to.y - from.y) * share)
-      extend(edit path, Point { x, y })
-      break
-    }
-
-    extend(edit path, to)
-    remaining -= piece
+fn first_stretch(route: Course, length: F64) -> Course {
+  var course = Course { start: route.start }, remaining = length
+  for piece in route.pieces {
+    if remaining < shortest_piece { break }
+    course.pieces.push(
+      if piece.length > remaining { cut(piece, course.end(), remaining) } else { piece }
+    )
+    remaining -= piece.length
   }
 
-  path
+  course
+}
+
+// Returns the first `length` of a piece that begins at `from`.
+fn cut(piece: Piece, from: Point, length: F64) -> Piece {
+  share = length / piece.length
+  if piece.arc is some(arc) {
+    return Piece { end: point_on(arc, share), length, arc: arc.between(0, share) }
+  }
+
+  x = from.x + whole(F64(piece.end.x - from.x) * share)
+  y = from.y + whole(F64(piece.end.y - from.y) * share)
+  Piece { end: Point { x, y }, length }
 }
 
 // `index` is the kite's position among those that fly the leg.
-fn trace_leg(edit path: List<Point>, leg: Leg, index: Size) {
-  from = path[path.size - 1]
+fn trace_leg(edit course: Course, leg: Leg, index: Size) {
+  from = course.end()
   match leg {
-    :line_to(points) => extend(edit path, points[index])
-    :line_by(offset) => extend(edit path, in_sky(from.x + offset.right, from.y + offset.up))
-    :circle(way, center, turns) => trace_loop(edit path, way, center, turns)
+    :line_to(points) => trace_line(edit course, points[index])
+    :line_by(offset) => trace_line(edit course, in_sky(from.x + offset.right, from.y + offset.up))
+    :circle(way, center, turns) => trace_loop(edit course, way, center, turns)
   }
 }
 
-fn trace_loop(edit path: List<Point>, way: Way, center: Center, turns: Turns) {
-  from = path[path.size - 1]
+fn trace_line(edit course: Course, end: Point) {
+  from = course.end()
+  if from != end {
+    course.pieces.push(Piece { end, length: distance(from, end) })
+  }
+}
+
+fn trace_loop(edit course: Course, way: Way, center: Center, turns: Turns) {
+  from = course.end()
   (center_x, center_y): (Int, Int) = match center {
     :fixed(point) => (point.x, point.y)
     :beside(offset) => (from.x + offset.right, from.y + offset.up)
   }
 
-  arm_x = F64(from.x - center_x)
-  arm_y = F64(from.y - center_y)
-  sweep = tau * F64(if way == :clockwise { -turns } else { turns }) / 1000
-  pieces = (turns * pieces_per_turn).ceil_div(1000)
-  for piece in 1..=pieces {
-    angle = sweep * F64(piece) / F64(pieces)
-    x = center_x + whole(arm_x * angle.cos() - arm_y * angle.sin())
-    y = center_y + whole(arm_x * angle.sin() + arm_y * angle.cos())
-    extend(edit path, in_sky(x, y))
+  if from.x == center_x and from.y == center_y { return }
+
+  circle = Arc {
+    center: (center_x, center_y),
+    arm: (F64(from.x - center_x), F64(from.y - center_y)),
+    from: 0,
+    to: tau * F64(if way == :clockwise { -turns } else { turns }) / 1000,
   }
+
+  pieces = (turns * pieces_per_turn).ceil_div(1000)
+  for piece in 0..pieces {
+    arc = circle.between(F64(piece) / F64(pieces), F64(piece + 1) / F64(pieces))
+    (x, y) = arc.place(1)
+    course.pieces.push(Piece { end: in_sky(x, y), length: max(arc.length(), shortest_piece), arc })
+  }
+
+  // A circle can also leave the sky between two waypoints.
+  for (x, y) in circle.extremes() { _ = in_sky(x, y) }
+}
+
+fn point_on(arc: Arc, share: F64) -> Point {
+  (x, y) = arc.place(share)
+  in_sky(x, y) catch _ { panic("a loop that leaves the sky is refused") }
 }
 
 fn in_sky(x: Int, y: Int) -> Point {
@@ -132,22 +171,17 @@ fn in_sky(x: Int, y: Int) -> Point {
   Point { x: Across.of(x) else fail OutOfSky.too_far, y: Height.of(y) else fail OutOfSky.too_far }
 }
 
-// Leaves out a repeated point. Each piece is then at least a millimeter long, which takes 10
-// microseconds at the highest speed, so no two waypoints get the same time.
-fn extend(edit path: List<Point>, point: Point) {
-  if path.last() != point { path.push(point) }
-}
-
-fn timed(path: [Point], start: Micros, duration: Micros) -> Track {
-  var track: Track = [Waypoint { time: start, point: path[0] }], flown = 0.0
-  length = length_of(path)
-  for at in 1..path.size - 1 {
-    flown += distance(path[at - 1], path[at])
-    track.push(Waypoint { time: start + whole(F64(duration) * flown / length), point: path[at] })
+fn timed(course: Course, start: Micros, duration: Micros) -> Track {
+  var track: Track = [Waypoint { time: start, point: course.start }], flown = 0.0
+  length = course.length()
+  for piece in course.pieces {
+    flown += piece.length
+    time = start + whole(F64(duration) * (flown / length))
+    track.push(Waypoint { time, point: piece.end, arc: piece.arc })
   }
 
-  if duration > 0 {
-    track.push(Waypoint { time: start + duration, point: path[path.size - 1] })
+  if course.pieces.is_empty() and duration > 0 {
+    track.push(Waypoint { time: start + duration, point: course.start })
   }
 
   track
@@ -162,7 +196,7 @@ pub fn Flight.frames(self) -> List<Frame> {
   times.map(time => Frame { time, points: @tracks.map(track => position(track, time)) })
 }
 
-// Always rounds down, so that rounding can't put two kites in the wrong order.
+// Returns where the kite is, to the nearest millimeter.
 pub fn position(track: Track, time: Micros) -> Point {
   next = track.partition_point(waypoint => waypoint.time <= time)
   from = track[next - 1]
@@ -171,24 +205,18 @@ pub fn position(track: Track, time: Micros) -> Point {
   to = track[next]
   gone = time - from.time
   span = to.time - from.time
+  if to.arc is some(arc) { return point_on(arc, F64(gone) / F64(span)) }
+
   Point {
     x: from.point.x + share_of(to.point.x - from.point.x, gone, span),
     y: from.point.y + share_of(to.point.y - from.point.y, gone, span),
   }
 }
 
+// A half always rounds up, so that rounding can't put two kites in the wrong order.
 fn share_of(amount: Int, gone: Micros, span: Micros) -> Int {
-  amount.mul_div(gone, span, :floor) else panic("a share is no more than the whole")
+  halves = (2 * amount).mul_div(gone, span, :floor) else panic("a share is no more than the whole")
+  (halves + 1).floor_div(2)
 }
 
 pub fn distance(a: Point, b: Point) -> F64 { F64(a.x - b.x).hypot(F64(a.y - b.y)) }
-
-fn length_of(path: [Point]) -> F64 {
-  var length = 0.0
-  for at in 1..path.size { length += distance(path[at - 1], path[at]) }
-  length
-}
-
-fn whole(number: F64) -> Int {
-  number.round().to_int() else panic("lengths and times fit an Int")
-}

@@ -1,3 +1,4 @@
+import ./flight_model { Model, Sketches, routine_text, spot_of }
 import ./routine as routines
 
 const team = "pilot Ann at -4\npilot Bo at 0\npilot Cy at 4\nspeed 10\nall: line up 20\n"
@@ -75,4 +76,43 @@ test "times strictly rise at the extremes of size and speed" {
   }
 
   expect flight.frames().last()?.time == flight.end
+}
+
+test "a loop that leaves the sky only between two waypoints is refused" {
+  // Each circle's radius is 50 m. From `touching` it reaches the edge, and from `over` 1 mm past.
+  far = "fly more than 1000 meters up or to the side"
+  (touching, over, outcome) = each(
+    ("0,10", "0,9.999", "hit the ground"),
+    ("0,910", "0,910.001", far),
+    ("920,50", "920.001,50", far),
+    ("-980,50", "-980.001,50", far),
+  )
+  circle = "loop {each(Way.all).name} right 30 up 40"
+  expect last_flight("Bo: line to {touching} then {circle}") succeeds
+  expect last_flight("Bo: line to {over} then {circle} turns 0.1") succeeds
+  expect last_flight("Bo: line to {over} then {circle}") fails Mistake { line_number: 6, message }
+    and message == "Bo's kite would {outcome}"
+}
+
+test "a follower that stops partway around a loop stops on the circle" {
+  // Bo is 4 m, or 0.04 radians, short of the top of a circle of 100 m around 4,120.
+  flight = last_flight("follow Cy Bo: loop anticlockwise up 100 turns 0.5")
+  expect places(flight, flight.end)[1..] == [(7999, 219_920), (4000, 220_000)]
+}
+
+test "every frame has the kites where the model has them" (sketches: Sketches) {
+  plan = routines.read(routine_text(sketches))
+  model = Model.new(plan)
+  var now = launch(plan.pilots)
+  for figure in plan.figures {
+    for frame in fly(figure, now, plan.pilots).frames() {
+      for kite, point in frame.points {
+        expect spot_of(point).distance_to(model.spot(kite, frame.time)) < 1.5
+      }
+
+      now = frame
+    }
+  }
+
+  expect F64(now.time) == model.end
 }

@@ -24,6 +24,10 @@ pub spec fn place_at(from: Point, to: Point, moment: Instant) -> Scaled {
   }
 }
 
+pub fn whole(number: F64) -> Int {
+  number.round().to_int() else panic("lengths and times fit an Int")
+}
+
 // Writes millimeters as meters, in the way that a routine does.
 pub fn meters(millimeters: Int) -> Text {
   Thousandths.units(millimeters).text().without_trailing_zeros()

@@ -1,0 +1,40 @@
+// Parts of circles, which are what a loop is made of.
+import math { tau }
+import ./sky { whole }
+
+// A kite that starts its loop at `center + arm` turns from the angle `from` to the angle `to`.
+// Those are in radians, anticlockwise from that start. The center may be outside the sky.
+pub data Arc { center: (Int, Int), arm: (F64, F64), from: F64, to: F64 }
+
+fn Arc.radius(self) -> F64 { @arm.0.hypot(@arm.1) }
+
+pub fn Arc.length(self) -> F64 { @radius() * (@to - @from).abs() }
+
+fn Arc.angle(self, share: F64) -> F64 { @from + (@to - @from) * share }
+
+// Returns the part between two shares of the arc, each from 0 to 1.
+pub fn Arc.between(self, first: F64, last: F64) -> Arc {
+  Arc { ..self, from: @angle(first), to: @angle(last) }
+}
+
+// Returns the place after a share of the arc, to the nearest millimeter.
+pub fn Arc.place(self, share: F64) -> (Int, Int) {
+  angle = @angle(share)
+  (cos, sin) = (angle.cos(), angle.sin())
+  (x, y) = @arm
+  (@center.0 + whole(x * cos - y * sin), @center.1 + whole(x * sin + y * cos))
+}
+
+// Returns those of the circle's rightmost, highest, leftmost and lowest places that the arc passes.
+pub fn Arc.extremes(self) -> List<(Int, Int)> {
+  radius = whole(@radius())
+  least_angle = @arm.1.atan2(@arm.0) + min(@from, @to)
+  var places = List<(Int, Int)>()
+  for quarter, (right, up) in [(1, 0), (0, 1), (-1, 0), (0, -1)] {
+    if (tau * F64(quarter) / 4 - least_angle).floor_mod(tau) <= (@to - @from).abs() {
+      places.push((@center.0 + right * radius, @center.1 + up * radius))
+    }
+  }
+
+  places
+}
