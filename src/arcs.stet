@@ -38,3 +38,12 @@ pub fn Arc.extremes(self) -> List<(Int, Int)> {
 
   places
 }
+
+// In millimeters, so it's less than what rounding a place can change.
+const most_stray = 0.25
+
+// Returns how many equal straight lines it takes to stay within `most_stray` of the arc. One that
+// spans an angle strays by radius * angle² / 8 at most.
+pub fn Arc.chords_needed(self) -> Int {
+  whole(((@to - @from).abs() * (@radius() / (8 * most_stray)).sqrt()).ceil())
+}

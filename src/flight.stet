@@ -95,10 +95,18 @@ fn trace_followers(edit courses: List<Course>, kites: [Kite]) {
 fn first_stretch(route: Course, length: F64) -> Course {
   var course = Course { start: route.start }, remaining = length
   for piece in route.pieces {
-    if remaining < shortest_piece { break }
-    course.pieces.push(
-      if piece.length > remaining { cut(piece, course.end(), remaining) } else { piece }
-    )
+    if piece.length > remaining {
+      last = cut(piece, course.end(), remaining)
+      if remaining >= shortest_piece {
+        course.pieces.push(last)
+      } else if edit course.pieces.last() is some(previous) {
+        previous.end = last.end
+      }
+
+      break
+    }
+
+    course.pieces.push(piece)
     remaining -= piece.length
   }
 
@@ -141,8 +149,6 @@ fn trace_loop(edit course: Course, way: Way, center: Center, turns: Turns) {
     :beside(offset) => (from.x + offset.right, from.y + offset.up)
   }
 
-  if from.x == center_x and from.y == center_y { return }
-
   circle = Arc {
     center: (center_x, center_y),
     arm: (F64(from.x - center_x), F64(from.y - center_y)),
@@ -150,11 +156,12 @@ fn trace_loop(edit course: Course, way: Way, center: Center, turns: Turns) {
     to: tau * F64(if way == :clockwise { -turns } else { turns }) / 1000,
   }
 
-  pieces = (turns * pieces_per_turn).ceil_div(1000)
+  most_pieces = whole((circle.length() / shortest_piece).floor())
+  pieces = min((turns * pieces_per_turn).ceil_div(1000), most_pieces)
   for piece in 0..pieces {
     arc = circle.between(F64(piece) / F64(pieces), F64(piece + 1) / F64(pieces))
     (x, y) = arc.place(1)
-    course.pieces.push(Piece { end: in_sky(x, y), length: max(arc.length(), shortest_piece), arc })
+    course.pieces.push(Piece { end: in_sky(x, y), length: arc.length(), arc })
   }
 
   // A circle can also leave the sky between two waypoints.
@@ -187,13 +194,40 @@ fn timed(course: Course, start: Micros, duration: Micros) -> Track {
   track
 }
 
-// Returns a frame for each moment after the start at which any kite passes a waypoint. So every
-// kite flies straight and steadily from one frame to the next, and nothing happens unseen between.
+// Returns a frame for each moment after the start at which any kite passes a waypoint, and enough
+// more between those that every kite can be taken to fly straight from one frame to the next.
 pub fn Flight.frames(self) -> List<Frame> {
   var times = @tracks.flat_map(track => track[1..].map(waypoint => waypoint.time))
   times.sort()
   times.dedup()
-  times.map(time => Frame { time, points: @tracks.map(track => position(track, time)) })
+
+  var frames = List<Frame>(), from = @start
+  for to in times {
+    steps = @steps_needed(from, to)
+    for step in 1..steps { frames.push(@frame_at(from + (to - from) * step / steps)) }
+    frames.push(@frame_at(to))
+    from = to
+  }
+
+  frames
+}
+
+fn Flight.frame_at(self, time: Micros) -> Frame {
+  Frame { time, points: @tracks.map(track => position(track, time)) }
+}
+
+// No kite passes a waypoint between the two times.
+fn Flight.steps_needed(self, from: Micros, to: Micros) -> Int {
+  var steps = 1
+  for track in @tracks {
+    next = track.partition_point(waypoint => waypoint.time <= from)
+    if track[next].arc is some(arc) {
+      share = F64(to - from) / F64(track[next].time - track[next - 1].time)
+      steps = max(steps, arc.between(0, share).chords_needed())
+    }
+  }
+
+  steps
 }
 
 // Returns where the kite is, to the nearest millimeter.

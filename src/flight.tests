@@ -100,6 +100,19 @@ test "a follower that stops partway around a loop stops on the circle" {
   expect places(flight, flight.end)[1..] == [(7999, 219_920), (4000, 220_000)]
 }
 
+test "a follower that stops just past a waypoint still ends on the nearest millimeter" {
+  flight = last_flight("""
+    all: line to -4.314,382.159 -2,400 6,400
+    follow Bo Cy Ann: loop anticlockwise around -4,403 turns 1.125 then loop anticlockwise down 3 turns 0.85
+    """)
+  expect places(flight, flight.end)[0] == (-7081, 404_874)  // It's -7080.52 before rounding.
+}
+
+test "even a loop of a millimeter takes the time that its circle does" {
+  flight = last_flight("Bo: loop clockwise left 0.001 turns 0.25")
+  expect flight.end - flight.start == 157
+}
+
 test "every frame has the kites where the model has them" (sketches: Sketches) {
   plan = routines.read(routine_text(sketches))
   model = Model.new(plan)

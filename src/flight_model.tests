@@ -37,6 +37,13 @@ fn Stroke.spot(self, share: F64) -> Spot {
   }
 }
 
+fn Stroke.until(self, share: F64) -> Stroke {
+  match self {
+    :straight(from, _) => :straight(from, @spot(share).rounded())
+    :curved(from, center, sweep) => :curved(from, center, sweep * share)
+  }
+}
+
 fn stroke_of(leg: Leg, from: Spot, index: Size) -> Stroke {
   match leg {
     :line_to(points) => :straight(from, spot_of(points[index]))
@@ -60,11 +67,16 @@ fn Spot.moved(self, offset: routine.Offset) -> Spot {
 data Route { start: Spot, strokes: List<Stroke> = [], length: F64 = 0 }
 
 fn Route.spot(self, share: F64) -> Spot {
-  var left = @length * share, spot = @start
+  var begun = 0.0, spot = @start
   for stroke in @strokes {
-    if left < stroke.length() { return stroke.spot(left / stroke.length()) }
-    left -= stroke.length()
-    spot = stroke.spot(1)
+    length = min(stroke.length(), @length - begun)
+    if length <= 0 { continue }
+
+    flown = stroke.until(length / stroke.length())
+    if @length * share < begun + length { return flown.spot((@length * share - begun) / length) }
+    begun += length
+    spot = flown.spot(1)
+    if begun > @length - 1e-6 { break }
   }
 
   spot

@@ -3,9 +3,11 @@ import math { pi }
 import tasks
 import ./braid { Way }
 import ./braid_model { windings }
+import ./flight_model { Model, Sketches, routine_text }
 import ./picture
 import ./report
 import ./routine as routines { Mistake }
+import ./sky { meters }
 import ./unwinding
 
 const team =
@@ -88,6 +90,49 @@ test "a plait is twisted, though every kite is home and no pair is wrapped" {
   flown = rehearse(routines.read(text))
   expect flown.order == [0, 1, 2] and flown.lookout.calls.is_empty()
   expect report.verdict(flown) == "The lines are twisted: 6 crossings, 6 uncanceled."
+}
+
+// A circles 0,30 at a radius of 20 m, while B hovers at the given place.
+fn loop_past(place: Str) -> Rehearsal {
+  figures = "all: line up 1\nall: line to 0,50 {place}\nA: loop clockwise down 20"
+  rehearse(routines.read("pilot A at 0\npilot B at 30\n" + figures))
+}
+
+test "a close call is judged on the circle, wherever it falls between two waypoints" {
+  for tenths in 0..=50 {
+    angle = (F64(tenths) / 10).to_radians()
+    for (radius, calls) in [(21_998.0, 1), (22_002.0, 0)] {
+      (x, y) = (sky.whole(radius * angle.cos()), sky.whole(30_000 + radius * angle.sin()))
+      expect loop_past("{meters(x)},{meters(y)}").lookout.calls.size == calls
+    }
+  }
+}
+
+test "a kite just inside a circle is wrapped, one just outside isn't, and one on it is hit" {
+  // All three are further out than a straight line between the two nearest waypoints.
+  expect report.verdict(loop_past("0.872,49.971")).starts_with("The lines are twisted")
+  expect report.verdict(loop_past("0.872,49.991")) == "The lines are clear: all 2 crossings cancel."
+  expect loop_past("0.872,49.981").has_hit()
+}
+
+test "a moment of a routine is in a close call just when the model's kites are too close" (
+  sketches: Sketches,
+) {
+  plan = routines.read(routine_text(sketches))
+  model = Model.new(plan)
+  flown = rehearse(plan)
+  for time in flown.figures[0].flight.end..flown.now.time by 20_011 {
+    for second in 0..4 {
+      for first in 0..second {
+        apart = model.spot(first, time).distance_to(model.spot(second, time))
+        calls = flown.lookout.calls.filter(
+          call => call.first == first and call.second == second and call.start <= time <= call.end
+        )
+        if apart < 1998 { expect calls is [call] and F64(call.nearest) < apart + 2 }
+        if apart > 2002 { expect calls.is_empty() }
+      }
+    }
+  }
 }
 
 fn run_whole(text: Str) -> Size {
