@@ -43,7 +43,7 @@ test "a near miss is flagged, and its crossing stays in the lines" with scenario
        1.42 s    1. Ann over Bo, left to right (1 uncanceled)
 
     Closer than 2 m:
-       1.33 s  Ann and Bo until 1.50 s, down to 1.2 m
+       1.34 s  Ann and Bo until 1.50 s, down to 1.2 m
 
     The lines are twisted: 1 crossing, 1 uncanceled.
 

@@ -24,6 +24,16 @@ pub spec fn place_at(from: Point, to: Point, moment: Instant) -> Scaled {
   }
 }
 
+// The whole microseconds of a step that are gone at that moment, and those still to go.
+pub spec fn time_gone(duration: Int, moment: Instant) -> Int {
+  opaque
+  (duration * moment.gone).floor_div(moment.gone + moment.to_go)
+}
+
+pub spec fn time_to_go(duration: Int, moment: Instant) -> Int {
+  time_gone(duration, Instant { gone: moment.to_go, to_go: moment.gone })
+}
+
 pub fn whole(number: F64) -> Int {
   number.round().to_int() else panic("lengths and times fit an Int")
 }

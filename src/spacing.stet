@@ -1,7 +1,7 @@
 // Flags the moments at which two kites are closer than the chosen distance.
 import ./flight { Frame }
 import ./routine { Kite }
-import ./sky { Instant, Length, Micros, Point, place_at, reach }
+import ./sky { Instant, Length, Micros, Point, place_at, reach, time_gone, time_to_go }
 
 part proofs/spacing
 
@@ -23,12 +23,17 @@ pub type Lookout {
     at < @calls.size and @calls[at].first == pair.0 and @calls[at].second == pair.1
   }
 
-pub spec fn is_flagged(calls: [CloseCall], first: Kite, second: Kite) -> Bool {
-  any call in calls { call.first == first and call.second == second }
+// Every moment of the step at which two kites are too close is within the times of one of their
+// calls.
+pub spec fn flags_step(calls: [CloseCall], from: Frame, to: Frame, distance: Length) -> Bool {
+  opaque
+  every second in 0..from.points.size {
+    every first in 0..second { flags_pair(calls, from, to, first, second, distance) }
+  }
 }
 
-// The two kites are closer than `distance` at some moment of the step.
-pub spec fn get_too_close(
+spec fn flags_pair(
+  calls: [CloseCall],
   from: Frame,
   to: Frame,
   first: Kite,
@@ -36,7 +41,19 @@ pub spec fn get_too_close(
   distance: Length,
 ) -> Bool {
   opaque
-  any moment: Instant { is_too_close(from, to, first, second, distance, moment) }
+  every moment: Instant {
+    if is_too_close(from, to, first, second, distance, moment) {
+      any call in calls {
+        call.first == first and call.second == second and spans(call, from, to, moment)
+      }
+    }
+  }
+}
+
+// The call begins no later than the moment, and ends no earlier.
+spec fn spans(call: CloseCall, from: Frame, to: Frame, moment: Instant) -> Bool {
+  call.start <= from.time + time_gone(to.time - from.time, moment)
+    and call.end >= to.time - time_to_go(to.time - from.time, moment)
 }
 
 spec fn is_too_close(
@@ -61,6 +78,8 @@ spec fn square(x: Int, y: Int) -> Int {
 }
 
 pub fn Lookout.new(distance: Length, start: Frame) -> Lookout {
+  claim result.distance == distance and flags_step(result.calls, start, start, distance)
+
   var lookout = Lookout { distance }
   lookout.watch(start, start)
   lookout
@@ -68,63 +87,86 @@ pub fn Lookout.new(distance: Length, start: Frame) -> Lookout {
 
 // Watches every pair through the step from one frame to the next.
 pub fn Lookout.watch(edit self, from: Frame, to: Frame) {
-  // No pair that gets too close is missed, however briefly it does, and no flag is ever dropped.
-  claim every second in 0..from.points.size {
-    every first in 0..second {
-      if get_too_close(from, to, first, second, @distance) { is_flagged(@calls, first, second) }
-    }
-  }
-
-  claim keeps_flags(old @calls, @calls)
+  require from.time <= to.time, from.points.size == to.points.size
+  claim flags_step(@calls, from, to, @distance) and keeps_flags(old @calls, @calls)
+  claim @distance == old @distance
 
   for second in 0..from.points.size {
+    invariant keeps_flags(old @calls, @calls)
+    invariant every b in 0..second {
+      every a in 0..b { flags_pair(@calls, from, to, a, b, @distance) }
+    }
+
     spec so_far = @calls
     for first in 0..second {
       invariant keeps_flags(so_far, @calls)
+      invariant every a in 0..first { flags_pair(@calls, from, to, a, second, @distance) }
 
-      if close_call(from, to, first, second, @distance) is some(call) {
-        gap = gap_between(from.points[first], from.points[second])
-        @flag(call, goes_on: is_within(gap, @distance))
-      }
+      @watch_pair(from, to, first, second)
     }
   }
 }
 
+// No call is dropped or shortened.
 pub spec fn keeps_flags(before: [CloseCall], after: [CloseCall]) -> Bool {
+  opaque
   before.size <= after.size and every at in 0..before.size {
-    after[at].first == before[at].first and after[at].second == before[at].second
+    after[at].first == before[at].first
+      and after[at].second == before[at].second
+      and after[at].start <= before[at].start
+      and after[at].end >= before[at].end
+  }
+}
+
+fn Lookout.watch_pair(edit self, from: Frame, to: Frame, first: Kite, second: Kite) {
+  require from.time <= to.time
+  claim flags_pair(@calls, from, to, first, second, @distance) and keeps_flags(old @calls, @calls)
+
+  if close_call(from, to, first, second, @distance) is some(call) {
+    gap = gap_between(from.points[first], from.points[second])
+    @flag(call, goes_on: is_within(gap, @distance))
   }
 }
 
 // Returns the part of the step in which the two kites are too close, if there is one.
 fn close_call(from: Frame, to: Frame, first: Kite, second: Kite, distance: Length) -> CloseCall? {
-  claim if get_too_close(from, to, first, second, distance) { result is not none }
+  require from.time <= to.time
   claim if result is some(call) { call.first == first and call.second == second }
+  claim every moment: Instant {
+    if is_too_close(from, to, first, second, distance, moment) {
+      result is some(call) and spans(call, from, to, moment)
+    }
+  } by {
+    gap_is_short(from, to, first, second, distance, moment)
+  }
 
   before = gap_between(from.points[first], from.points[second])
   after = gap_between(to.points[first], to.points[second])
-  if not comes_within(before, after, distance) {
-    proof stay_apart(from, to, first, second, distance, before, after)
-    return none
-  }
+  if not comes_within(before, after, distance) { return none }
 
-  spell = measure(before, after, distance)
-  duration = F64(to.time - from.time)
+  duration = to.time - from.time
   CloseCall {
     first,
     second,
-    start: from.time + whole_part(spell.enters * duration),
-    end: to.time - whole_part((1 - spell.leaves) * duration),
-    nearest: min(whole_part(spell.nearest), distance - 1),  // The exact test has the last word.
+    start: from.time + time_apart(before, after, distance, duration),
+    end: to.time - time_apart(after, before, distance, duration),
+    nearest: min(least_length(before, after), distance - 1),  // The exact test has the last word.
   }
 }
 
 fn Lookout.flag(edit self, call: CloseCall, goes_on: Bool) {
-  claim is_flagged(@calls, call.first, call.second) and keeps_flags(old @calls, @calls)
+  claim keeps_flags(old @calls, @calls)
+  claim any kept in @calls {
+    kept.first == call.first
+      and kept.second == call.second
+      and kept.start <= call.start
+      and kept.end >= call.end
+  }
 
   if goes_on and @latest.get((call.first, call.second)) is some(at) {
     edit earlier = @calls[at]
-    earlier.end = call.end
+    earlier.start = min(earlier.start, call.start)
+    earlier.end = max(earlier.end, call.end)
     earlier.nearest = min(earlier.nearest, call.nearest)
   } else {
     @latest[(call.first, call.second)] = @calls.size
@@ -154,30 +196,66 @@ fn comes_within(before: Gap, after: Gap, distance: Length) -> Bool {
   area * area < i128(distance * distance) * i128(dx * dx + dy * dy)
 }
 
-// The shares of a step after which a close call begins and ends, and the least distance in it.
-data Spell { enters: F64, leaves: F64, nearest: F64 }
+// Returns for how many microseconds of a step a gap that gets too short is still long enough.
+fn time_apart(before: Gap, after: Gap, distance: Length, duration: Micros) -> Micros {
+  require duration >= 0
+  claim every moment: Instant {
+    is_apart(before, after, distance, moment) or result <= time_gone(duration, moment)
+  }
 
-fn measure(before: Gap, after: Gap, distance: Length) -> Spell {
+  var low = 0, high = if is_within(before, distance) { 0 } else { duration }
+  while high - low > 1 {
+    invariant 0 <= low <= high <= duration
+    invariant low == 0 or is_approaching(before, after, distance, low, duration)
+
+    middle = low + (high - low) / 2
+    if is_yet_to_come(before, after, distance, middle, duration) {
+      low = middle
+    } else {
+      high = middle
+    }
+  }
+
+  prove every moment: Instant {
+    is_apart(before, after, distance, moment) or low <= time_gone(duration, moment)
+  } by {
+    apart_until(before, after, distance, low, duration, moment)
+  }
+
+  low
+}
+
+// After `time` of the step, the gap is still long enough and hasn't begun to grow.
+fn is_yet_to_come(
+  before: Gap,
+  after: Gap,
+  distance: Length,
+  time: Micros,
+  duration: Micros,
+) -> Bool {
+  claim result == is_approaching(before, after, distance, time, duration)
+
+  // The longest step, across the sky at the lowest speed, is under 2^35 microseconds, so these fit.
+  dx = i128(after.x - before.x)
+  dy = i128(after.y - before.y)
+  x = i128(before.x) * i128(duration) + dx * i128(time)
+  y = i128(before.y) * i128(duration) + dy * i128(time)
+  least = i128(distance) * i128(duration)
+  x * x + y * y >= least * least and x * dx + y * dy <= 0
+}
+
+// Returns the shortest that the gap gets, rounded down.
+fn least_length(before: Gap, after: Gap) -> Int {
   dx = after.x - before.x
   dy = after.y - before.y
-  if dx == 0 and dy == 0 {
-    return Spell { enters: 0, leaves: 1, nearest: length_of(before) }
+  is_least_between = before.x * dx + before.y * dy < 0 < after.x * dx + after.y * dy
+  least = if is_least_between {
+    F64(before.x * dy - before.y * dx).abs() / F64(dx * dx + dy * dy).sqrt()
+  } else {
+    min(length_of(before), length_of(after))
   }
 
-  // The gap moves along a line, which misses zero by `miss` after the share `closest` of the step.
-  travel = F64(dx * dx + dy * dy).sqrt()
-  miss = F64(before.x * dy - before.y * dx).abs() / travel
-  closest = -F64(before.x * dx + before.y * dy) / (travel * travel)
-  half = max(F64(distance * distance) - miss * miss, 0).sqrt() / travel
-  Spell {
-    enters: (closest - half).clamp(0, 1),
-    leaves: (closest + half).clamp(0, 1),
-    nearest: if 0 < closest < 1 { miss } else { min(length_of(before), length_of(after)) },
-  }
+  sky.whole(least.floor())
 }
 
 fn length_of(gap: Gap) -> F64 { F64(gap.x * gap.x + gap.y * gap.y).sqrt() }
-
-fn whole_part(number: F64) -> Int {
-  number.floor().to_int() else panic("it's a length or a time")
-}

@@ -40,6 +40,16 @@ test "flying through another kite is a hit" {
   expect calls_along([(-700, 4700), (1400, 5600)], 500).map(call => call.is_hit()) == [true]
 }
 
+test "the longest step that a routine can have gets exact times" {
+  // Two kites swap corners of the sky at 0.1 m/s.
+  (low, high) = (Point { x: -reach, y: 0 }, Point { x: reach, y: reach })
+  start = Frame { time: 0, points: [low, high] }
+  var lookout = Lookout.new(2000, start)
+  lookout.watch(start, Frame { time: 22_360_679_775, points: [high, low] })
+  expect lookout.calls
+    == [CloseCall { first: 0, second: 1, start: 11_170_339_887, end: 11_190_339_888, nearest: 0 }]
+}
+
 type Nearby = Int where -9 <= it <= 9
 
 test "a moment is inside a call exactly when the kites are too close" (

@@ -1,4 +1,4 @@
-// Why the test in `comes_within` misses no moment of a step.
+// Why a close call's times miss no moment of a step.
 part of spacing
 
 spec fn is_apart(before: Gap, after: Gap, distance: Length, moment: Instant) -> Bool {
@@ -64,21 +64,87 @@ proof fn scaled(low: Int, high: Int, factor: Int) {
   claim low * factor <= high * factor
 }
 
-// The same, in terms of the kites and not of the gap between them.
-proof fn stay_apart(
+spec fn is_approaching(
+  before: Gap,
+  after: Gap,
+  distance: Length,
+  time: Int,
+  duration: Int,
+) -> Bool {
+  opaque
+  dx = after.x - before.x
+  dy = after.y - before.y
+  x = before.x * duration + dx * time
+  y = before.y * duration + dy * time
+  square(x, y) >= square(distance * duration, 0) and x * dx + y * dy <= 0
+}
+
+// A gap that's long enough and still shrinking was long enough at every earlier moment.
+proof fn apart_until(
+  before: Gap,
+  after: Gap,
+  distance: Length,
+  time: Int,
+  duration: Int,
+  moment: Instant,
+) {
+  require 0 <= time <= duration,
+    time == 0 or is_approaching(before, after, distance, time, duration)
+  claim is_apart(before, after, distance, moment) or time <= time_gone(duration, moment)
+
+  whole = moment.gone + moment.to_go
+  earlier_by = time * whole - duration * moment.gone
+  if time > time_gone(duration, moment) {
+    prove earlier_by > 0 and time > 0
+    dx = after.x - before.x
+    dy = after.y - before.y
+    x = before.x * duration + dx * time
+    y = before.y * duration + dy * time
+    now_x = before.x * moment.to_go + after.x * moment.gone
+    now_y = before.y * moment.to_go + after.y * moment.gone
+    parting(x, y, -dx, -dy, whole, earlier_by, square(distance * duration, 0))
+    prove x * whole + -dx * earlier_by == now_x * duration
+    prove y * whole + -dy * earlier_by == now_y * duration
+    unscaled(now_x, now_y, distance, whole, duration)
+  }
+}
+
+proof fn unscaled(x: Int, y: Int, distance: Int, whole: Int, factor: Int) {
+  require factor > 0, square(x * factor, y * factor) >= square(distance * factor, 0) * whole * whole
+  claim square(x, y) >= square(distance * whole, 0)
+
+  prove square(x, y) * (factor * factor) >= square(distance * whole, 0) * (factor * factor)
+}
+
+// Kites that are too close have a short gap, whether the step is flown forward or backward.
+proof fn gap_is_short(
   from: Frame,
   to: Frame,
   first: Kite,
   second: Kite,
   distance: Length,
-  before: Gap,
-  after: Gap,
+  moment: Instant,
 ) {
   require max(first, second) < min(from.points.size, to.points.size)
-  require before == gap_between(from.points[first], from.points[second])
-  require after == gap_between(to.points[first], to.points[second])
-  require every moment: Instant { is_apart(before, after, distance, moment) }
-  claim not get_too_close(from, to, first, second, distance)
+  require is_too_close(from, to, first, second, distance, moment)
 
-  prove every moment: Instant { not is_too_close(from, to, first, second, distance, moment) }
+  spec before = gap_between(from.points[first], from.points[second])
+  spec after = gap_between(to.points[first], to.points[second])
+  claim not is_apart(before, after, distance, moment)
+  claim not is_apart(after, before, distance, Instant { gone: moment.to_go, to_go: moment.gone })
+}
+
+proof fn pair_stays_flagged(
+  before: [CloseCall],
+  after: [CloseCall],
+  from: Frame,
+  to: Frame,
+  first: Kite,
+  second: Kite,
+  distance: Length,
+) {
+  about keeps_flags(before, after), flags_pair(before, from, to, first, second, distance)
+  claim if keeps_flags(before, after) and flags_pair(before, from, to, first, second, distance) {
+    flags_pair(after, from, to, first, second, distance)
+  }
 }
