@@ -2,7 +2,9 @@
 import ./braid { Swap, Way }
 import ./flight { Frame }
 import ./routine { Kite }
-import ./sky { Instant, Micros, Point, place_at }
+import ./sky { Instant, Micros, Point, place_at, time_gone }
+
+part proofs/crossings
 
 // The kite `left` passes to the right of the kite `right`.
 pub data Crossing { time: Micros, left: Kite, right: Kite, swap: Swap }
@@ -23,13 +25,11 @@ data Meeting { place: Size, gap: Int, closing: Int }
 // side until it has really passed, so touching that line and turning back is no crossing.
 pub fn cross(edit order: List<Kite>, from: Frame, to: Frame) -> List<Crossing> {
   require from.points.size == to.points.size, order.all(kite => kite < to.points.size)
-  proved require has_no_repeats(order)
+  proved require has_no_repeats(order) and is_left_to_right(order, from.points)
   claim has_no_repeats(order) and is_permutation(order, old order)
 
   // The order is where the kites really are.
-  claim every place in 0..order.size - 1 {
-    to.points[order[place]].x <= to.points[order[place + 1]].x
-  }
+  claim is_left_to_right(order, to.points)
 
   // Two kites that changed sides are recorded once, the right way around, and others not at all.
   claim every right in 0..order.size {
@@ -37,8 +37,12 @@ pub fn cross(edit order: List<Kite>, from: Frame, to: Frame) -> List<Crossing> {
   }
 
   claim every crossing in result { has_higher_on_top(crossing, from.points, to.points) }
+  claim every crossing in result { is_on_time(crossing, from, to) }
+  claim is_earliest_first(result, from.points, to.points)
+  claim rearranges(result, old order, order)
 
   spec start = order
+  spec var now = Instant { gone: 0, to_go: 1 }
   var found = List<Crossing>()
   prove every place in 0..order.size { place_of(start, order[place]) == place }
   while next_meeting(order, from.points, to.points) is some(meeting) {
@@ -55,6 +59,14 @@ pub fn cross(edit order: List<Kite>, from: Frame, to: Frame) -> List<Crossing> {
       }
     }
 
+    invariant rearranges(found, start, order)
+    invariant every crossing in found { is_on_time(crossing, from, to) }
+    invariant is_earliest_first(found, from.points, to.points)
+    invariant if found.last() is some(last) { last.moment(from.points, to.points) == now }
+    invariant is_in_order_at(order, from.points, to.points, now)
+
+    spec before = order
+    spec earlier = found
     left = order[meeting.place]
     right = order[meeting.place + 1]
     elapsed = (to.time - from.time).mul_div(meeting.gap, meeting.closing, :floor)
@@ -63,6 +75,11 @@ pub fn cross(edit order: List<Kite>, from: Frame, to: Frame) -> List<Crossing> {
     crossing = Crossing { time: from.time + elapsed, left, right, swap }
     found.push(crossing)
     order.swap(meeting.place, meeting.place + 1)
+
+    proof first_pass_keeps_order(before, order, from.points, to.points, meeting.place, now)
+    proof one_more_swap(earlier, crossing, start, before, order)
+    proof on_time(crossing, from, to, meeting.gap, meeting.closing)
+    spec now = crossing.moment(from.points, to.points) else now
   }
 
   found
@@ -72,6 +89,57 @@ pub spec fn has_no_repeats(order: [Kite]) -> Bool {
   every b in 0..order.size {
     every a in 0..b { order[a] != order[b] }
   }
+}
+
+pub spec fn is_left_to_right(order: [Kite], points: [Point]) -> Bool {
+  (every kite in order { kite < points.size })
+    and every place in 0..order.size - 1 { points[order[place]].x <= points[order[place + 1]].x }
+}
+
+// Taken in turn, the crossings' swaps lead from the order `start` to the order `end`, and each is
+// at the place where its own two kites then are.
+pub spec fn rearranges(found: [Crossing], start: [Kite], end: [Kite]) -> Bool {
+  last = found.last() else return start == end
+  place = last.swap.place
+  if place + 1 >= end.size or end[place] != last.right or end[place + 1] != last.left {
+    return false
+  }
+
+  before = end.with_item_at(place, last.left).with_item_at(place + 1, last.right)
+  rearranges(found[..found.size - 1], start, before)
+}
+
+// The moment of the step at which `left` passes to the right of `right`, if it does.
+spec fn passing(left: Kite, right: Kite, from: [Point], to: [Point]) -> Instant? {
+  opaque
+  if max(left, right) >= min(from.size, to.size) { return none }
+  if from[left].x > from[right].x or to[left].x <= to[right].x { return none }
+  Instant { gone: from[right].x - from[left].x, to_go: to[left].x - to[right].x }
+}
+
+spec fn Crossing.moment(self, from: [Point], to: [Point]) -> Instant? {
+  passing(@left, @right, from, to)
+}
+
+// The two kites really pass, and the crossing has that time, rounded down to a microsecond.
+pub spec fn is_on_time(crossing: Crossing, from: Frame, to: Frame) -> Bool {
+  opaque
+  crossing.moment(from.points, to.points) is some(moment)
+    and crossing.time == from.time + time_gone(to.time - from.time, moment)
+}
+
+// This goes by the exact moments, since even within a microsecond the order can change the tangle.
+pub spec fn is_earliest_first(found: [Crossing], from: [Point], to: [Point]) -> Bool {
+  every at in 1..found.size {
+    found[at - 1].moment(from, to) is some(earlier)
+      and found[at].moment(from, to) is some(later)
+      and is_no_later(earlier, later)
+  }
+}
+
+spec fn is_no_later(a: Instant, b: Instant) -> Bool {
+  opaque
+  a.gone * b.to_go <= b.gone * a.to_go
 }
 
 pub spec fn place_of(order: [Kite], kite: Kite) -> Int { order.find(kite) else order.size }
@@ -102,13 +170,21 @@ pub spec fn has_higher_on_top(crossing: Crossing, from: [Point], to: [Point]) ->
 // Returns the first meeting of two neighbors that end the step the other way around. Only neighbors
 // can be next, and taking just those keeps the braid whole when three kites meet at once.
 fn next_meeting(order: [Kite], from: [Point], to: [Point]) -> Meeting? {
+  proved require from.size == to.size and have_yet_to_pass(order, from, to)
   claim match result {
     some(meeting) => meeting.place < order.size - 1 and has_passed(order, to, meeting.place)
     none => every place in 0..order.size - 1 { not has_passed(order, to, place) }
   }
 
+  claim if result is some(meeting) { is_first_meeting(meeting, order, from, to, order.size - 1) }
+
   var first: Meeting? = none
   for place in 0..order.size - 1 {
+    invariant match first {
+      some(best) => is_first_meeting(best, order, from, to, place)
+      none => every at in 0..place { not has_passed(order, to, at) }
+    }
+
     left = order[place]
     right = order[place + 1]
     overshoot = to[left].x - to[right].x
@@ -116,6 +192,16 @@ fn next_meeting(order: [Kite], from: [Point], to: [Point]) -> Meeting? {
 
     gap = from[right].x - from[left].x
     meeting = Meeting { place, gap, closing: gap + overshoot }
+    prove passing(left, right, from, to) is some(moment)
+      and moment.gone == gap
+      and moment.to_go == overshoot
+    proof if first is some(best) {
+      compare_meetings(
+        Instant { gone: best.gap, to_go: best.closing - best.gap },
+        Instant { gone: gap, to_go: overshoot },
+      )
+    }
+
     if first is some(earlier) and earlier.gap * meeting.closing <= meeting.gap * earlier.closing {
       continue
     }

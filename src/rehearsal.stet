@@ -26,11 +26,13 @@ pub type Rehearsal {
 }
   // What's left is always the same tangle as all the recorded crossings together.
   claim same_tangle(swaps_of(@entries), @tangle.swaps)
-  claim crossings.has_no_repeats(@order)
+  claim crossings.has_no_repeats(@order) and crossings.is_left_to_right(@order, @now.points)
 
 pub spec fn swaps_of(entries: [Entry]) -> [Swap] { entries.map(entry => entry.crossing.swap) }
 
 pub fn rehearse(routine: Routine) -> Rehearsal {
+  require routine.pilots.map(pilot => pilot.launches).is_sorted()
+
   start = flight.launch(routine.pilots)
   var rehearsal = Rehearsal {
     pilots: routine.pilots,
@@ -47,9 +49,10 @@ pub fn Rehearsal.fly(edit self, figure: Figure) {
   flown = flight.fly(figure, @now, @pilots)
   first_entry = @entries.size
   for frame in take flown.frames() {
-    for crossing in crossings.cross(edit @order, @now, frame) { @record(crossing) }
+    found = crossings.cross(edit @order, @now, frame)
     @lookout.watch(@now, frame)
     @now = frame
+    for crossing in found { @record(crossing) }
   }
 
   @figures.push(Flown { lines: figure.lines, flight: flown, first_entry, end_entry: @entries.size })
