@@ -26,19 +26,8 @@ data Meeting { place: Size, gap: Int, closing: Int }
 pub fn cross(edit order: List<Kite>, from: Frame, to: Frame) -> List<Crossing> {
   require from.points.size == to.points.size, order.all(kite => kite < to.points.size)
   proved require has_no_repeats(order) and is_left_to_right(order, from.points)
-  claim has_no_repeats(order) and is_permutation(order, old order)
-
-  // The order is where the kites really are.
-  claim is_left_to_right(order, to.points)
-
-  // Two kites that changed sides are recorded once, the right way around, and others not at all.
-  claim every right in 0..order.size {
-    every left in 0..right { is_recorded(result, old order, order[left], order[right]) }
-  }
-
-  claim every crossing in result { has_higher_on_top(crossing, from.points, to.points) }
-  claim every crossing in result { is_on_time(crossing, from, to) }
-  claim is_earliest_first(result, from.points, to.points)
+  claim has_no_repeats(order) and is_left_to_right(order, to.points)
+  claim records_step(result, from, to, old order, order)
   claim rearranges(result, old order, order)
 
   spec start = order
@@ -83,6 +72,25 @@ pub fn cross(edit order: List<Kite>, from: Frame, to: Frame) -> List<Crossing> {
   }
 
   found
+}
+
+// `found` is the true record of a step that takes the order `start` to the order `end`.
+pub spec fn records_step(
+  found: [Crossing],
+  from: Frame,
+  to: Frame,
+  start: [Kite],
+  end: [Kite],
+) -> Bool {
+  opaque
+  is_permutation(end, start)
+    and is_left_to_right(end, to.points)
+    and is_earliest_first(found, from.points, to.points)
+    and found.all(crossing => has_higher_on_top(crossing, from.points, to.points))
+    and found.all(crossing => is_on_time(crossing, from, to))
+    and every right in 0..end.size {
+      every left in 0..right { is_recorded(found, start, end[left], end[right]) }
+    }
 }
 
 pub spec fn has_no_repeats(order: [Kite]) -> Bool {
@@ -148,6 +156,7 @@ pub spec fn passes(found: [Crossing], left: Kite, right: Kite) -> Int {
   found.count(crossing => crossing.left == left and crossing.right == right)
 }
 
+// Two kites that changed sides are recorded once, the right way around, and others not at all.
 // `left` is now to the left of `right`, and `start` is the order that the kites were in.
 pub spec fn is_recorded(found: [Crossing], start: [Kite], left: Kite, right: Kite) -> Bool {
   changed_sides = place_of(start, right) < place_of(start, left)

@@ -197,12 +197,36 @@ fn timed(course: Course, start: Micros, duration: Micros) -> Track {
 // Returns a frame for each moment after the start at which any kite passes a waypoint, and enough
 // more between those that every kite can be taken to fly straight from one frame to the next.
 pub fn Flight.frames(self) -> List<Frame> {
+  // No corner is cut.
+  claim every track in @tracks {
+    every at in 1..track.size {
+      any frame in result { frame.time == track[at].time }
+    }
+  }
+
   var times = @tracks.flat_map(track => track[1..].map(waypoint => waypoint.time))
+  prove every track in @tracks {
+    every at in 1..track.size { times.has(track[at].time) }
+  } by {
+    prove track[1..].map(waypoint => waypoint.time)[at - 1] == track[at].time
+  }
+
   times.sort()
+  prove every track in @tracks {
+    every at in 1..track.size { times.has(track[at].time) }
+  }
+
   times.dedup()
+  prove every track in @tracks {
+    every at in 1..track.size { times.has(track[at].time) }
+  }
 
   var frames = List<Frame>(), from = @start
-  for to in times {
+  for done, to in times {
+    invariant every at in 0..done {
+      any frame in frames { frame.time == times[at] }
+    }
+
     steps = @steps_needed(from, to)
     for step in 1..steps { frames.push(@frame_at(from + (to - from) * step / steps)) }
     frames.push(@frame_at(to))

@@ -1,10 +1,11 @@
 // Flies a routine figure by figure, and keeps the record of what happened.
 import ./braid { Swap, Tangle }
 import ./braid_laws as laws { same_tangle }
-import ./crossings { Crossing }
+import ./crossings { Crossing, rearranges, records_step }
 import ./flight { Flight, Frame }
 import ./routine { Figure, Kite, Pilot, Routine }
-import ./spacing { Lookout }
+import ./sky { Point }
+import ./spacing { Lookout, flags_step }
 
 // A crossing, and what it did to the tangle: the first `kept` swaps stayed, and `added` replaced
 // the rest.
@@ -13,7 +14,23 @@ pub data Entry { crossing: Crossing, kept: Size, added: List<Swap> }
 pub fn Entry.uncanceled(self) -> Int { @kept + @added.size }
 
 // A figure as it was flown. Its crossings are the entries from `first_entry` up to `end_entry`.
-pub data Flown { lines: List<Text>, flight: Flight, first_entry: Size, end_entry: Size }
+pub type Flown {
+  pub readonly lines: List<Text>,
+  pub readonly flight: Flight,
+  pub readonly first_entry: Size,
+  pub readonly end_entry: Size,
+  frames: ProofOnly<List<Frame>>,
+}
+  claim @frames == @flight.frames()
+
+// For claims: one step of the flight, the kites' order at its start and end, and its crossings.
+pub spec data Step {
+  from: Frame,
+  to: Frame,
+  start: List<Kite>,
+  end: List<Kite>,
+  found: List<Crossing>,
+}
 
 pub type Rehearsal {
   pub readonly pilots: List<Pilot>,
@@ -23,22 +40,73 @@ pub type Rehearsal {
   pub readonly entries: List<Entry> = [],
   pub readonly tangle: Tangle = Tangle.new(),
   pub readonly lookout: Lookout,
+  pub readonly steps: ProofOnly<List<Step>>,
 }
+  // The steps lead from the launch to now, with none left out.
+  claim is_unbroken(@steps) and is_launch(@steps[0], @pilots)
+  claim @steps.last() is some(last) and last.to == @now and last.end == @order
+
+  // The record has each step's crossings, and no others. Each swaps its own kites' lines.
+  claim crossings_of(@entries) == @steps.flat_map(step => step.found)
+  claim every step in @steps {
+    records_step(step.found, step.from, step.to, step.start, step.end)
+  }
+  claim rearranges(crossings_of(@entries), @steps[0].start, @order)
+
+  // Every moment at which two kites were too close is flagged.
+  claim every step in @steps {
+    flags_step(@lookout.calls, step.from, step.to, @lookout.distance)
+  }
+
   // What's left is always the same tangle as all the recorded crossings together.
   claim same_tangle(swaps_of(@entries), @tangle.swaps)
   claim crossings.has_no_repeats(@order) and crossings.is_left_to_right(@order, @now.points)
 
 pub spec fn swaps_of(entries: [Entry]) -> [Swap] { entries.map(entry => entry.crossing.swap) }
 
+pub spec fn crossings_of(entries: [Entry]) -> [Crossing] { entries.map(entry => entry.crossing) }
+
+spec fn is_unbroken(steps: [Step]) -> Bool {
+  steps.size > 0 and every at in 1..steps.size {
+    steps[at].from == steps[at - 1].to and steps[at].start == steps[at - 1].end
+  }
+}
+
+// The first step takes no time, and has the kites on the ground, in their pilots' order.
+spec fn is_launch(step: Step, pilots: [Pilot]) -> Bool {
+  step.from == step.to
+    and step.to.time == 0
+    and step.start.size == pilots.size
+    and step.to.points.size == pilots.size
+    and every kite, pilot in pilots {
+      step.start[kite] == kite and step.to.points[kite] == Point { x: pilot.launches, y: 0 }
+    }
+}
+
+// The steps after the launch go through just the frames of the figures, in order.
+pub spec fn Rehearsal.covers_its_figures(self) -> Bool {
+  frames_reached(@steps[1..]) == @figures.flat_map(figure => figure.frames)
+}
+
+spec fn frames_reached(steps: [Step]) -> [Frame] { steps.map(step => step.to) }
+
 pub fn rehearse(routine: Routine) -> Rehearsal {
   require routine.pilots.map(pilot => pilot.launches).is_sorted()
+  claim if succeeds {
+    result.pilots == routine.pilots
+      and result.lookout.distance == routine.distance
+      and result.figures.map(figure => figure.lines) == routine.figures.map(figure => figure.lines)
+      and result.covers_its_figures()
+  }
 
   start = flight.launch(routine.pilots)
+  order: List<Kite> = List.filled_by(routine.pilots.size, kite => kite)
   var rehearsal = Rehearsal {
     pilots: routine.pilots,
     now: start,
-    order: List.filled_by(routine.pilots.size, kite => kite),
+    order,
     lookout: Lookout.new(routine.distance, start),
+    steps: proof_only([Step { from: start, to: start, start: order, end: order, found: [] }]),
   }
 
   for figure in routine.figures { rehearsal.fly(figure) }
@@ -46,25 +114,71 @@ pub fn rehearse(routine: Routine) -> Rehearsal {
 }
 
 pub fn Rehearsal.fly(edit self, figure: Figure) {
-  flown = flight.fly(figure, @now, @pilots)
-  first_entry = @entries.size
-  for frame in take flown.frames() {
-    found = crossings.cross(edit @order, @now, frame)
-    @lookout.watch(@now, frame)
-    @now = frame
-    for crossing in found { @record(crossing) }
+  claim @pilots == old @pilots and @lookout.distance == old @lookout.distance
+  claim if (old self).covers_its_figures() { @covers_its_figures() }
+  claim if succeeds {
+    @figures.last() is some(added)
+      and identical(@figures, old @figures + [added])
+      and added.lines == figure.lines
+      and identical(added.flight, flight.fly(figure, old @now, @pilots))
   }
 
-  @figures.push(Flown { lines: figure.lines, flight: flown, first_entry, end_entry: @entries.size })
+  flown = flight.fly(figure, @now, @pilots)
+  first_entry = @entries.size
+  frames = flown.frames()
+  for at, frame in frames {
+    invariant frames_reached(@steps[1..]) == frames_reached((old @steps)[1..]) + frames[..at]
+
+    @step_to(frame)
+  }
+
+  @figures.push(Flown {
+    lines: figure.lines,
+    flight: flown,
+    first_entry,
+    end_entry: @entries.size,
+    frames: proof_only(frames),
+  })
 }
 
-fn Rehearsal.record(edit self, crossing: Crossing) {
-  spec recorded = swaps_of(@entries)
-  before = copy @tangle.swaps
-  @tangle.add([crossing.swap])
-  kept = common_start(before, @tangle.swaps)
-  @entries.push(Entry { crossing, kept, added: @tangle.swaps[kept..] })
-  prove swaps_of(@entries) == recorded + [crossing.swap]
+fn Rehearsal.step_to(edit self, frame: Frame) {
+  claim frames_reached(@steps[1..]) == frames_reached((old @steps)[1..]) + [frame]
+  claim @pilots == old @pilots and @lookout.distance == old @lookout.distance
+  claim identical(@figures, old @figures)
+
+  spec start = @order
+  spec recorded = crossings_of(@entries)
+  spec calls = @lookout.calls
+  found = crossings.cross(edit @order, @now, frame)
+  record(edit @entries, edit @tangle, found)
+  @lookout.watch(@now, frame)
+
+  proof crossings.rearranges_in_turn(recorded, found, @steps[0].start, start, @order)
+  prove every step in @steps {
+    flags_step(@lookout.calls, step.from, step.to, @lookout.distance)
+  } by {
+    spacing.step_stays_flagged(calls, @lookout.calls, step.from, step.to, @lookout.distance)
+  }
+
+  @steps = proof_only(@steps + [Step { from: @now, to: frame, start, end: @order, found }])
+  @now = frame
+}
+
+fn record(edit entries: List<Entry>, edit tangle: Tangle, found: [Crossing]) {
+  proved require same_tangle(swaps_of(entries), tangle.swaps)
+  claim same_tangle(swaps_of(entries), tangle.swaps)
+  claim crossings_of(entries) == crossings_of(old entries) + found
+
+  for at, crossing in found {
+    invariant crossings_of(entries) == crossings_of(old entries) + found[..at]
+
+    spec recorded = swaps_of(entries)
+    before = copy tangle.swaps
+    tangle.add([crossing.swap])
+    kept = common_start(before, tangle.swaps)
+    entries.push(Entry { crossing, kept, added: tangle.swaps[kept..] })
+    prove swaps_of(entries) == recorded + [crossing.swap]
+  }
 }
 
 fn common_start(a: [Swap], b: [Swap]) -> Size {

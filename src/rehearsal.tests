@@ -14,7 +14,7 @@ const team =
   "pilot A at -6\npilot B at -2\npilot C at 2\npilot D at 6\ndistance 0.05\nall: line up 100\n"
 
 type Reach = Int where 1 <= it <= 9
-type Step = Int where -9 <= it <= 9
+type Shift = Int where -9 <= it <= 9
 
 table Group | names: Str {
   first     | "A"
@@ -24,7 +24,7 @@ table Group | names: Str {
   jumbled   | "follow B D A"
 }
 
-type Shape = line(Reach, Reach, Bool) | circle(Way, Reach, Reach) | wheel(Way, Step, Reach)
+type Shape = line(Reach, Reach, Bool) | circle(Way, Reach, Reach) | wheel(Way, Shift, Reach)
 type Figures = List<(Group, Shape)> where it.size <= 4
 
 fn written(figures: Figures) -> Text {

@@ -118,6 +118,17 @@ pub spec fn keeps_flags(before: [CloseCall], after: [CloseCall]) -> Bool {
   }
 }
 
+pub proof fn step_stays_flagged(
+  before: [CloseCall],
+  after: [CloseCall],
+  from: Frame,
+  to: Frame,
+  distance: Length,
+) {
+  require keeps_flags(before, after), flags_step(before, from, to, distance)
+  claim flags_step(after, from, to, distance)
+}
+
 fn Lookout.watch_pair(edit self, from: Frame, to: Frame, first: Kite, second: Kite) {
   require from.time <= to.time
   claim flags_pair(@calls, from, to, first, second, @distance) and keeps_flags(old @calls, @calls)

@@ -14,6 +14,7 @@ pub data Unwinding { speed: Speed, moves: List<Move>, rehearsal: Rehearsal }
 // There are no moves if the lines are clear already.
 pub fn unwind(plan: Routine, flown: Rehearsal) -> Unwinding {
   claim result.rehearsal.is_clear()
+  claim if flown.covers_its_figures() { result.rehearsal.covers_its_figures() }
 
   moves = if flown.is_clear() { List<Move>() } else { propose(plan, flown) }
   speed = gentle_speed(plan)

@@ -148,6 +148,23 @@ proof fn one_more_swap(
   prove after.with_item_at(place, next.left).with_item_at(place + 1, next.right) == before
 }
 
+pub proof fn rearranges_in_turn(
+  first: [Crossing],
+  second: [Crossing],
+  start: [Kite],
+  middle: [Kite],
+  end: [Kite],
+) {
+  require rearranges(first, start, middle), rearranges(second, middle, end)
+  claim rearranges(first + second, start, end)
+
+  if second.last() is some(last) {
+    before =
+      end.with_item_at(last.swap.place, last.left).with_item_at(last.swap.place + 1, last.right)
+    rearranges_in_turn(first, second[..second.size - 1], start, middle, before)
+  }
+}
+
 proof fn on_time(crossing: Crossing, from: Frame, to: Frame, gap: Int, closing: Int) {
   spec elapsed = crossing.time - from.time
 
