@@ -151,13 +151,13 @@ table Group | names: Str       | others: Str {
 pub data Sketch { group: Group, first: Shape, second: Shape?, alongside: Shape? }
 pub type Sketches = List<Sketch> where it.size <= 3
 
-pub fn routine_text(sketches: Sketches) -> Text {
-  var text = "pilot A at -6\npilot B at -2\npilot C at 2\npilot D at 6\nall: line up 400\n"
+pub fn routine_text(sketches: Sketches, height: Int = 400) -> Text {
+  var text = "pilot A at -6\npilot B at -2\npilot C at 2\npilot D at 6\nall: line up {height}\n"
   for sketch in sketches {
-    text.add("{sketch.group.names}: {leg_text(sketch.first)}")
-    if sketch.second is some(shape) { text.add(" then {leg_text(shape)}") }
+    text.add("{sketch.group.names}: {leg_text(sketch.first, height)}")
+    if sketch.second is some(shape) { text.add(" then {leg_text(shape, height)}") }
     if sketch.alongside is some(shape) and sketch.group.others != "" {
-      text.add("\nand {sketch.group.others}: {leg_text(shape)}")
+      text.add("\nand {sketch.group.others}: {leg_text(shape, height)}")
     }
 
     text.add("\n")
@@ -166,11 +166,11 @@ pub fn routine_text(sketches: Sketches) -> Text {
   text
 }
 
-fn leg_text(shape: Shape) -> Text {
+fn leg_text(shape: Shape, height: Int) -> Text {
   match shape {
     :line(right, up) => "line {shift_text(right, "left", "right")} {shift_text(up, "down", "up")}"
     :circle(way, radius, turns) => "loop {way.name} down {radius} turns {meters(turns * 170)}"
-    :wheel(way, x, turns) => "loop {way.name} around {x},403 turns {meters(turns * 125)}"
+    :wheel(way, x, turns) => "loop {way.name} around {x},{height + 3} turns {meters(turns * 125)}"
   }
 }
 

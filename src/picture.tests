@@ -1,0 +1,97 @@
+// These tests play the finished SVG, and compare it with the model of the flight and with the
+// report.
+import ./flight_model { Model, Sketches, Spot, routine_text }
+import ./player { Player, Shape, numbers_in }
+import ./routine { Kite }
+import ./sky { Micros }
+import ./style { kite_color }
+
+const team = "pilot Ann at -3\npilot Bo at 3\npilot Cy at 30\nspeed 10\nall: line up 10\n"
+
+// `plan` is the routine with the report's suggested moves pasted at its end.
+data Showing { plan: Routine, printed: Text, player: Player, end: Micros }
+
+fn show(text: Str) -> Showing {
+  plan = routine.read(text)
+  flown = rehearsal.rehearse(plan)
+  unwound = unwinding.unwind(plan, flown)
+  printed = report.write(plan, flown, unwound)
+  moves = (printed.cut_text("before landing:\n").1 else "").cut_text("\n\n").0
+  Showing {
+    plan: routine.read("{text}\n{moves}"),
+    printed,
+    player: Player.new(draw(plan, flown, unwound)),
+    end: unwound.rehearsal.now.time,
+  }
+}
+
+// The team flies low, to be drawn large, so a few of these routines would hit the ground.
+fn show_sketches(sketches: Sketches) -> Showing {
+  show(routine_text(sketches, height: 40)) catch _ { show(routine_text(sketches)) }
+}
+
+// Reads the picture's own rulers, to find the pixel for a place in the sky.
+fn pixel_for(view: [Shape], spot: Spot) -> Spot {
+  zero = view.first_where(shape => shape.text == "0") else panic("the ground has a ruler")
+  mark = view.last_where(shape => shape.get("x") == "8" and shape.get("fill") == "#fff")
+    else panic("so does the sky")
+  ground = zero.y + zero.number("y") - 17
+  scale = (ground - (mark.y + mark.number("y") + 5)) / (numbers_in(mark.text)[0] * 1000)
+  Spot { x: zero.x + zero.number("x") + spot.x * scale, y: ground - spot.y * scale }
+}
+
+fn kite_pixel(view: [Shape], name: Str) -> Spot {
+  label = view.first_where(shape => shape.text == name and shape.get("paint-order") == "stroke")
+    else panic("a kite carries its pilot's name")
+  Spot { x: label.x, y: label.y }
+}
+
+// Of a kite's trail and its line, which have the same color, only the line moves.
+fn line_end(view: [Shape], kite: Kite) -> Spot {
+  line = view.first_where(
+    shape => shape.get("stroke") == kite_color(kite) and shape.animated.size == 4
+  ) else panic("a kite has a line")
+  Spot { x: line.x + line.animated[0], y: line.y + line.animated[1] }
+}
+
+test "a kite is drawn on its circle in a loop, and on the leader's route in a follow" {
+  showing = show("""
+    pilot A at -4
+    pilot B at 0
+    speed 10
+    all: line up 20
+    follow B A: line up 3 then line right 7
+    B: loop clockwise down 5
+    """)
+  (time, name, x, y) = each(
+    (2_200_000, "A", -2.0, 20.0),
+    (2_600_000, "A", 0.0, 22.0),
+    (2_600_000, "B", 3.0, 23.0),
+    (3_392_699, "B", 10.536, 21.536),  // an eighth of a turn
+    (5_356_194, "B", 2.0, 18.0),       // three quarters
+  )
+  view = showing.player.view(time)
+  expect kite_pixel(view, name).distance_to(pixel_for(view, Spot { x: x * 1000, y: y * 1000 })) < 1
+}
+
+test "kites and their lines are drawn where the model has them, through the report's moves too" (
+  sketches: Sketches,
+) {
+  showing = show_sketches(sketches)
+  model = Model.new(showing.plan)
+  for percent in 0..=101 {
+    time = min(showing.end * percent / 100, showing.end + 1_000_000)
+    view = showing.player.view(time)
+    for kite, pilot in showing.plan.pilots {
+      wanted = pixel_for(view, model.spot(kite, time))
+      expect kite_pixel(view, pilot.name).distance_to(wanted) < 1
+      expect line_end(view, kite).distance_to(wanted) < 1
+    }
+  }
+}
+
+test "a viewer that can't animate has the kites where the routine ends" {
+  view = show(team + "Ann: line up 4 then line right 9").player.view(none)
+  expect kite_pixel(view, "Ann").distance_to(pixel_for(view, Spot { x: 6000, y: 14_000 })) < 1
+  expect kite_pixel(view, "Bo").distance_to(pixel_for(view, Spot { x: 3000, y: 10_000 })) < 1
+}
