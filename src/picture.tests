@@ -95,3 +95,77 @@ test "a viewer that can't animate has the kites where the routine ends" {
   expect kite_pixel(view, "Ann").distance_to(pixel_for(view, Spot { x: 6000, y: 14_000 })) < 1
   expect kite_pixel(view, "Bo").distance_to(pixel_for(view, Spot { x: 3000, y: 10_000 })) < 1
 }
+
+fn has_ring(view: [Shape], name: Str) -> Bool {
+  kite = kite_pixel(view, name)
+  view.any(shape => shape.get("r") == "23" and shape.x == kite.x and shape.y == kite.y)
+}
+
+fn ringed(showing: Showing, time: Micros?) -> List<Text> {
+  view = showing.player.view(time)
+  showing.plan.pilots.map(pilot => pilot.name).filter(name => has_ring(view, name))
+}
+
+fn is_cursor_on_red(view: [Shape]) -> Bool {
+  cursor = view.first_where(shape => shape.get("d") == "M0-6V20") else panic("the timeline has one")
+  view.any(
+    mark => mark.tag.name == "rect"
+      and mark.get("fill") == danger
+      and -0.2 <= cursor.x - mark.x - mark.number("x") <= mark.number("width") + 0.2
+  )
+}
+
+test "a close call is shown on its two kites and the timeline for just as long as it lasts" {
+  // Ann is within 2 m of Bo from 1.4 s to 3.6 s.
+  showing = show(team + "Ann: line right 5\nwait 2\nAnn: line left 5")
+  (time, is_close) =
+    each((1_395_000, false), (1_400_010, true), (3_599_990, true), (3_605_000, false))
+  expect ringed(showing, time) == if is_close { ["Ann", "Bo"] } else { [] }
+  expect is_cursor_on_red(showing.player.view(time)) == is_close
+  expect ringed(showing, none).is_empty()
+}
+
+test "a brief close call is shown for 0.4 s" {
+  showing = show(team + "Ann: line right 4.001 then line left 4.001")
+  expect ringed(showing, each(1_400_010, 1_799_990)) == ["Ann", "Bo"]
+  expect ringed(showing, each(1_399_990, 1_800_010)).is_empty()
+}
+
+test "kites that end too close keep their rings, in the last pause and in a still picture" {
+  time: Micros? = each(none, some(4_500_000))
+  expect ringed(show(team + "Ann: line right 5\nwait 1"), time) == ["Ann", "Bo"]
+  expect ringed(show(team + "Ann: line right 5\nwait 1\nAnn: line left 1"), time).is_empty()
+}
+
+fn micros(seconds_text: Str) -> Micros { sky.whole(numbers_in(seconds_text)[0] * 1e6) }
+
+// Says whether one of the report's close calls has these two kites at this time.
+fn is_reported(printed: Str, first: Str, second: Str, time: Micros) -> Bool {
+  printed.lines().any(
+    line => line.words().list()[..] is [start, "s", a, "and", b, "until", end, ..]
+      and a == first
+      and b == second
+      and micros(start) <= time <= micros(end)
+  )
+}
+
+test "whenever the model's kites are too close, the report and the picture say so" (
+  sketches: Sketches,
+) {
+  showing = show_sketches(sketches)
+  model = Model.new(showing.plan)
+  names = showing.plan.pilots.map(pilot => pilot.name)
+  for percent in 0..100 {
+    time = showing.end * percent / 100
+    for second in 0..names.size {
+      for first in 0..second {
+        if model.spot(first, time).distance_to(model.spot(second, time)) >= 1998 { continue }
+        view = showing.player.view(time)
+        expect is_reported(showing.printed, names[first], names[second], time)
+        expect has_ring(view, names[first])
+          and has_ring(view, names[second])
+          and is_cursor_on_red(view)
+      }
+    }
+  }
+}

@@ -1,10 +1,11 @@
 // Draws the sky as the pilots see it, with the kites, their lines and their trails.
 import markup
 import ./animation { Key, Movie, numbers_text, px }
-import ./flight { Track, Waypoint }
+import ./flight { Track, Waypoint, distance }
 import ./rehearsal { Flown, Rehearsal }
 import ./routine { Kite }
 import ./sky { Micros, Point, meters }
+import ./spacing { CloseCall }
 import ./style { kite_color, shortened }
 
 pub const width = 840.0
@@ -152,13 +153,20 @@ fn draw_kite(movie: Movie, camera: Camera, flown: Rehearsal, kite: Kite, track: 
   ring: Html = "<circle r='23' fill='#ff2d2d' fill-opacity='.3' stroke='#ff2d2d' stroke-width='3'/>"
   warnings = flown.lookout.calls
     .filter(call => call.first == kite or call.second == kite)
-    .map(call => movie.during(call.start, max(call.end, call.start + shortest_warning), ring))
+    .map(call => movie.during(call.start, warning_end(call, flown), ring))
   keys = track.map(at => Key { time: at.time, numbers: camera.place(at.point) })
   movie.moved(keys, """
     {warnings}{movie.turned(headings(track), sail)}
     <text y='-19' text-anchor='middle' font-size='12' font-weight='bold' fill='#fff' stroke='#10203a'
       stroke-opacity='.55' stroke-width='2.5' paint-order='stroke'>{shortened(flown.pilots[kite].name, 7)}</text>
     """)
+}
+
+// Kites that end the flight too close keep their warning while the movie pauses there.
+fn warning_end(call: CloseCall, flown: Rehearsal) -> Micros? {
+  final_gap = distance(flown.now.points[call.first], flown.now.points[call.second])
+  if call.end == flown.now.time and final_gap < F64(flown.lookout.distance) { return none }
+  max(call.end, call.start + shortest_warning)
 }
 
 // A kite points the way that it flies, and upward while it hovers.
