@@ -169,3 +169,74 @@ test "whenever the model's kites are too close, the report and the picture say s
     }
   }
 }
+
+// A row of the braid "As flown": the strokes from its blank rectangle on, which share its origin.
+fn flown_rows(view: [Shape], kites: Size) -> List<List<Shape>> {
+  end = view.find_where(shape => shape.text == "After canceling") else panic("there are two braids")
+  var rows = List<List<Shape>>()
+  for at in 0..end {
+    if view[at].get("width") == "100%" { rows.push(view[at + 1..at + kites + 3]) }
+  }
+
+  rows
+}
+
+// Follows the lines up from the pilots' names, and words each crossing as the report does.
+fn read_braid(view: [Shape], names: [Text]) -> List<Text> {
+  var lanes = List<F64>(), crossings = List<Text>()
+  for kite, name in names {
+    label = view.first_where(shape => shape.text == name and shape.get("fill") == kite_color(kite))
+      else panic("each line has its pilot's name")
+    lanes.push(label.number("x"))
+  }
+
+  for row in flown_rows(view, names.size) {
+    var movers = List<(Text, Bool)>()
+    for stroke in row {
+      path = numbers_in(stroke.get("d"))
+      for kite, name in names {
+        if stroke.get("stroke") != kite_color(kite) { continue }
+        expect path[0] == lanes[kite]
+        if stroke.get("d").contains("C") {
+          movers.push((name, path[7] > path[0]))
+          lanes[kite] = path[7]
+        }
+      }
+    }
+
+    [(under, _), (over, is_rightward)] = movers[..] else panic("two lines cross in a row")
+    crossings.push(
+      "{over} over {under}, {if is_rightward { "left to right" } else { "right to left" }}"
+    )
+  }
+
+  crossings
+}
+
+test "the braid as it's painted has the report's crossings, each once" (sketches: Sketches) {
+  showing = show_sketches(sketches)
+  view = showing.player.view(none)
+  listed = showing.printed.lines().filter(line => line.ends_with(" uncanceled)"))
+  painted = read_braid(view, showing.plan.pilots.map(pilot => pilot.name))
+  expect painted.size == listed.size
+  for at, words in painted { expect listed[at].contains(" {at + 1}. {words} (") }
+
+  left = (listed.last()?.cut('(').1 else "0 uncanceled)").trim_suffix(")")
+  expect view.any(shape => shape.text == painted.size.with_noun("crossing", "crossings"))
+  expect view.any(shape => shape.text == if left == "0 uncanceled" { "lines clear" } else { left })
+}
+
+test "a crossing is painted, and a move is named, as it's flown" {
+  // Ann passes over Bo at 2 s, and the routine ends at 2.3 s.
+  showing = show(team + "Ann: line up 4 then line right 9")
+  names = showing.plan.pilots.map(pilot => pilot.name)
+  (time, crossings, caption) = each(
+    (1_999_990, 0, "Ann: line up 4 then line right 9"),
+    (2_000_010, 1, "Ann: line up 4 then line right 9"),
+    (2_300_010, 1, "Unwinding, move 1: Move sideways to 3 m apart"),
+    (showing.end - 10, 2, "Unwinding, move 3: Wheel half a turn anticlockwise: Bo and Ann"),
+  )
+  view = showing.player.view(time)
+  expect read_braid(view, names).size == crossings
+  expect view.filter(shape => shape.get("y") == "-16").map(shape => shape.text) == [caption]
+}
