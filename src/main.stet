@@ -21,6 +21,10 @@ Options is cli.Cli { routine as "ROUTINE", picture as "PICTURE" }
 
 type Failure = bad_routine(Mistake) | cannot_start(Text) | output_lost(Text)
 
+// A routine that's refused changes no file.
+claim before io.save_or_print(_, _) { routine.read returned _ and rehearsal.rehearse returned _ }
+claim never uses files except [io.read_text, io.is_same_file, io.save_or_print]
+
 fn run(options: Options) {
   text = io.read_text(options.routine.path()) catch e { fail Failure.cannot_start("{e}") }
   is_same = io.is_same_file(options.routine.path(), options.picture.path()) catch e {

@@ -89,6 +89,10 @@ test "each failure has its message and exit code" with scenarios {
       == CommandResult { exit_code: 1, stderr: "kites: line 5: Bo's kite would hit the ground\n" }
     expect run_command("x out.svg")
       == CommandResult { exit_code: 2, stderr: "kites: \"x\": no such file or folder\n" }
+    write_file("empty", "")
+    expect run_command("empty out.svg")
+      == CommandResult { exit_code: 1, stderr: "kites: a team needs at least two pilots\n" }
+    expect read_file("out.svg") is none
     expect run_command("").exit_code == 2
     expect run_command("--help").stdout.contains("usage")
   })

@@ -37,6 +37,10 @@ fn suggestion(routine: Routine, start: Micros, unwinding: Unwinding) -> Text {
 }
 
 pub fn verdict(flown: Rehearsal) -> Text {
+  claim result.starts_with(
+    if flown.is_clear() { "The lines are clear" } else { "The lines are twisted" }
+  )
+
   crossed = flown.entries.size
   finding = if not flown.is_clear() {
     "The lines are twisted: {crossed.with_noun("crossing", "crossings")}, {flown.tangle.swaps.size.with_commas()} uncanceled."
