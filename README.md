@@ -42,17 +42,23 @@ The suggested moves are printed in this same form, so you can paste them at the 
 
 ## What's proved, and what isn't
 
-A flight is cut into steps in which every kite flies straight. These are proved:
-- **If the lines are declared clear, the recorded crossings cancel completely,** and what's left after canceling is always the same tangle as the record. "The same" is defined by Dynnikov's coordinates, and that these tell all tangles apart is a published theorem.
-- **In each step, two kites that change sides are recorded exactly once,** the right way around, with the higher one on top. Two that keep their sides aren't recorded.
-- **Two kites that are too close at any instant of a step are named in a close call,** however briefly they are.
+A flight is cut into steps in which every kite flies straight, and the proofs start from those steps. These are proved:
+- **Every step of every figure is checked,** in order, from the launch to the end of the suggested moves.
+- **In each step, two kites that change sides are recorded exactly once,** the right way around, with the higher one on top, and with the time at which they pass. The record has a step's crossings in the order in which they happen, and has nothing else.
+- **Each crossing's place in the braid is that of its own two kites,** when the lines are followed from the pilots' hands.
+- **If the verdict says that the lines are clear, the recorded crossings cancel completely,** and what's left after canceling is always the same tangle as the record. "The same" is defined by Dynnikov's coordinates, and that these tell all tangles apart is a published theorem.
+- **Every instant of every step at which two kites are too close is within the times of one of that pair's close calls,** however brief it is.
+- **The picture is the only file that's written,** and only after the routine has been read and flown.
+
+The proofs are about runs that finish. They don't rule out the command stopping with an internal error.
 
 Checked on every run: the suggested moves are flown, and the command stops with an error unless they leave the lines clear.
 
 Only tested:
+- reading a routine, and refusing one that's wrong
+- that the steps follow the routine's figures. Against an independent model with true circles, kites that are over 2 mm inside the chosen distance are flagged, and those over 2 mm outside it aren't. In between, rounding places to millimeters decides.
+- that nothing is flagged needlessly, a close call's least distance, and so whether it's a hit
 - that crossings which do cancel are always found to (against an independent model of braids)
-- reading a routine, turning its figures into steps, and passing every step to those checks
-- the order and times of crossings, and their places in the braid
-- that a pair's close calls cover every moment at which it's too close, and their least distances
-- that nothing is flagged needlessly, and that the suggested moves cause no new close call
-- the report and the picture
+- that the suggested moves cause no new close call
+- that the report lists every crossing, close call and move
+- the picture: tests play the SVG, and compare its kites and lines with the model, and its close calls, braid and moves with the report
