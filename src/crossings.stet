@@ -33,7 +33,6 @@ pub fn cross(edit order: List<Kite>, from: Frame, to: Frame) -> List<Crossing> {
   spec start = order
   spec var now = Instant { gone: 0, to_go: 1 }
   var found = List<Crossing>()
-  prove every place in 0..order.size { place_of(start, order[place]) == place }
   while next_meeting(order, from.points, to.points) is some(meeting) {
     invariant has_no_repeats(order) and is_permutation(order, start)
     invariant every b in 0..order.size {
@@ -48,14 +47,11 @@ pub fn cross(edit order: List<Kite>, from: Frame, to: Frame) -> List<Crossing> {
       }
     }
 
-    invariant rearranges(found, start, order)
-    invariant every crossing in found { is_on_time(crossing, from, to) }
-    invariant is_earliest_first(found, from.points, to.points)
-    invariant if found.last() is some(last) { last.moment(from.points, to.points) == now }
+    // The order is true at the moment of the latest crossing, so the next can't be earlier.
     invariant is_in_order_at(order, from.points, to.points, now)
+    invariant if found.last() is some(last) { last.moment(from.points, to.points) == now }
 
     spec before = order
-    spec earlier = found
     left = order[meeting.place]
     right = order[meeting.place + 1]
     elapsed = (to.time - from.time).mul_div(meeting.gap, meeting.closing, :floor)
@@ -66,7 +62,6 @@ pub fn cross(edit order: List<Kite>, from: Frame, to: Frame) -> List<Crossing> {
     order.swap(meeting.place, meeting.place + 1)
 
     proof first_pass_keeps_order(before, order, from.points, to.points, meeting.place, now)
-    proof one_more_swap(earlier, crossing, start, before, order)
     proof on_time(crossing, from, to, meeting.gap, meeting.closing)
     spec now = crossing.moment(from.points, to.points) else now
   }

@@ -205,17 +205,7 @@ pub fn Flight.frames(self) -> List<Frame> {
   }
 
   var times = @tracks.flat_map(track => track[1..].map(waypoint => waypoint.time))
-  prove every track in @tracks {
-    every at in 1..track.size { times.has(track[at].time) }
-  } by {
-    prove track[1..].map(waypoint => waypoint.time)[at - 1] == track[at].time
-  }
-
   times.sort()
-  prove every track in @tracks {
-    every at in 1..track.size { times.has(track[at].time) }
-  }
-
   times.dedup()
   prove every track in @tracks {
     every at in 1..track.size { times.has(track[at].time) }

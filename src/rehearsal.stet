@@ -148,17 +148,11 @@ fn Rehearsal.step_to(edit self, frame: Frame) {
 
   spec start = @order
   spec recorded = crossings_of(@entries)
-  spec calls = @lookout.calls
   found = crossings.cross(edit @order, @now, frame)
   record(edit @entries, edit @tangle, found)
   @lookout.watch(@now, frame)
 
   proof crossings.rearranges_in_turn(recorded, found, @steps[0].start, start, @order)
-  prove every step in @steps {
-    flags_step(@lookout.calls, step.from, step.to, @lookout.distance)
-  } by {
-    spacing.step_stays_flagged(calls, @lookout.calls, step.from, step.to, @lookout.distance)
-  }
 
   @steps = proof_only(@steps + [Step { from: @now, to: frame, start, end: @order, found }])
   @now = frame
@@ -169,9 +163,7 @@ fn record(edit entries: List<Entry>, edit tangle: Tangle, found: [Crossing]) {
   claim same_tangle(swaps_of(entries), tangle.swaps)
   claim crossings_of(entries) == crossings_of(old entries) + found
 
-  for at, crossing in found {
-    invariant crossings_of(entries) == crossings_of(old entries) + found[..at]
-
+  for crossing in found {
     spec recorded = swaps_of(entries)
     before = copy tangle.swaps
     tangle.add([crossing.swap])

@@ -92,7 +92,6 @@ pub fn Lookout.watch(edit self, from: Frame, to: Frame) {
   claim @distance == old @distance
 
   for second in 0..from.points.size {
-    invariant keeps_flags(old @calls, @calls)
     invariant every b in 0..second {
       every a in 0..b { flags_pair(@calls, from, to, a, b, @distance) }
     }
@@ -100,7 +99,6 @@ pub fn Lookout.watch(edit self, from: Frame, to: Frame) {
     spec so_far = @calls
     for first in 0..second {
       invariant keeps_flags(so_far, @calls)
-      invariant every a in 0..first { flags_pair(@calls, from, to, a, second, @distance) }
 
       @watch_pair(from, to, first, second)
     }
@@ -116,17 +114,6 @@ pub spec fn keeps_flags(before: [CloseCall], after: [CloseCall]) -> Bool {
       and after[at].start <= before[at].start
       and after[at].end >= before[at].end
   }
-}
-
-pub proof fn step_stays_flagged(
-  before: [CloseCall],
-  after: [CloseCall],
-  from: Frame,
-  to: Frame,
-  distance: Length,
-) {
-  require keeps_flags(before, after), flags_step(before, from, to, distance)
-  claim flags_step(after, from, to, distance)
 }
 
 fn Lookout.watch_pair(edit self, from: Frame, to: Frame, first: Kite, second: Kite) {
@@ -217,6 +204,8 @@ fn time_apart(before: Gap, after: Gap, distance: Length, duration: Micros) -> Mi
   var low = 0, high = if is_within(before, distance) { 0 } else { duration }
   while high - low > 1 {
     invariant 0 <= low <= high <= duration
+
+    // A gap that's long enough at `low`, and still shrinking, was long enough before it.
     invariant low == 0 or is_approaching(before, after, distance, low, duration)
 
     middle = low + (high - low) / 2

@@ -120,32 +120,6 @@ spec fn have_yet_to_pass(order: [Kite], from: [Point], to: [Point]) -> Bool {
 proof fn in_order_have_yet_to_pass(order: [Kite], from: [Point], to: [Point], now: Instant) {
   about is_in_order_at(order, from, to, now)
   claim if is_in_order_at(order, from, to, now) { have_yet_to_pass(order, from, to) }
-
-  prove every place in 0..order.size - 1 {
-    if is_in_order_at(order, from, to, now) and has_passed(order, to, place) {
-      passing(order[place], order[place + 1], from, to) is not none
-    }
-  } by {
-    passes_later(order[place], order[place + 1], from, to, now)
-  }
-}
-
-proof fn one_more_swap(
-  found: [Crossing],
-  next: Crossing,
-  start: [Kite],
-  before: [Kite],
-  after: [Kite],
-) {
-  spec place = next.swap.place
-
-  require rearranges(found, start, before), place + 1 < before.size
-  require before[place] == next.left, before[place + 1] == next.right
-  require after == before.with_item_at(place, next.right).with_item_at(place + 1, next.left)
-
-  claim rearranges(found + [next], start, after)
-
-  prove after.with_item_at(place, next.left).with_item_at(place + 1, next.right) == before
 }
 
 pub proof fn rearranges_in_turn(

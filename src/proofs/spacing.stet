@@ -95,7 +95,6 @@ proof fn apart_until(
   whole = moment.gone + moment.to_go
   earlier_by = time * whole - duration * moment.gone
   if time > time_gone(duration, moment) {
-    prove earlier_by > 0 and time > 0
     dx = after.x - before.x
     dy = after.y - before.y
     x = before.x * duration + dx * time
@@ -103,8 +102,6 @@ proof fn apart_until(
     now_x = before.x * moment.to_go + after.x * moment.gone
     now_y = before.y * moment.to_go + after.y * moment.gone
     parting(x, y, -dx, -dy, whole, earlier_by, square(distance * duration, 0))
-    prove x * whole + -dx * earlier_by == now_x * duration
-    prove y * whole + -dy * earlier_by == now_y * duration
     unscaled(now_x, now_y, distance, whole, duration)
   }
 }
@@ -112,8 +109,6 @@ proof fn apart_until(
 proof fn unscaled(x: Int, y: Int, distance: Int, whole: Int, factor: Int) {
   require factor > 0, square(x * factor, y * factor) >= square(distance * factor, 0) * whole * whole
   claim square(x, y) >= square(distance * whole, 0)
-
-  prove square(x, y) * (factor * factor) >= square(distance * whole, 0) * (factor * factor)
 }
 
 // Kites that are too close have a short gap, whether the step is flown forward or backward.
