@@ -48,7 +48,7 @@ A flight is cut into steps in which every kite flies straight, and the proofs st
 - **Each crossing's place in the braid is that of its own two kites,** when the lines are followed from the pilots' hands.
 - **If the verdict says that the lines are clear, the recorded crossings cancel completely,** and what's left after canceling is always the same tangle as the record. "The same" is defined by Dynnikov's coordinates, and that these tell all tangles apart is a published theorem.
 - **Every instant of every step at which two kites are too close is within the times of one of that pair's close calls,** however brief it is.
-- **The picture is the only file that's written,** and only after the routine has been read and flown.
+- **No file is written until the routine has been read and flown,** so one that's refused changes nothing.
 
 The proofs are about runs that finish. They don't rule out the command stopping with an internal error.
 
