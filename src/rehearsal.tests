@@ -92,6 +92,20 @@ test "a plait is twisted, though every kite is home and no pair is wrapped" {
   expect report.verdict(flown) == "The lines are twisted: 6 crossings, 6 uncanceled."
 }
 
+// A hovers 30 m above B, and C is far to their right.
+const stack = "pilot A at -3\npilot B at 3\npilot C at 200\nall: line to 3,80 3,50 200,50\n"
+
+test "a kite that flies along directly above another doesn't cross it" {
+  figure = """
+    speed 4
+    A: line right 9
+    and B: line right 8 then line right 1
+    and C: loop clockwise up 7
+    """
+  expect report.verdict(rehearse(routines.read(stack + figure)))
+    == "The lines are clear: they never cross."
+}
+
 // A circles 0,30 at a radius of 20 m, while B hovers at the given place.
 fn loop_past(place: Str) -> Rehearsal {
   figures = "all: line up 1\nall: line to 0,50 {place}\nA: loop clockwise down 20"
