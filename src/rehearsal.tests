@@ -106,6 +106,30 @@ test "a kite that flies along directly above another doesn't cross it" {
     == "The lines are clear: they never cross."
 }
 
+type Millimeters = Int where 0 <= it <= 999
+type Hundredths = Int where 1 <= it <= 75
+
+test "kites that stay in one column never cross, however their flights are cut into legs" (
+  speed: Reach,
+  first: (Reach, Millimeters),
+  second: Reach,
+  more_turns: Hundredths,
+) {
+  (a, b) = (first.0 * 1000 + first.1, second * 1000)
+  (radius, turns) = (meters(a), meters(more_turns * 10))
+  (above, below) = each(
+    ("line right {meters(a + b)}", "line right {meters(a)} then line right {meters(b)}"),
+    ("line left {meters(a)} then line left {meters(b)}", "line left {meters(a + b)}"),
+    ("loop clockwise up {radius}", "loop anticlockwise down {radius}"),
+    (
+      "loop clockwise down {radius} turns {meters(250 + more_turns * 10)}",
+      "loop clockwise down {radius} turns 0.25 then loop clockwise left {radius} turns {turns}",
+    ),
+  )
+  figure = "speed {speed}\nA: {above}\nand B: {below}\nand C: loop clockwise up {second}"
+  expect rehearse(routines.read(stack + figure)).entries.is_empty()
+}
+
 // A circles 0,30 at a radius of 20 m, while B hovers at the given place.
 fn loop_past(place: Str) -> Rehearsal {
   figures = "all: line up 1\nall: line to 0,50 {place}\nA: loop clockwise down 20"
