@@ -1,6 +1,6 @@
 // Parts of circles, which are what a loop is made of.
 import math { tau }
-import ./sky { whole }
+import ./sky { nearest_millimeter, whole }
 
 // A kite that starts its loop at `center + arm` turns from the angle `from` to the angle `to`.
 // Those are in radians, anticlockwise from that start. The center may be outside the sky.
@@ -22,17 +22,21 @@ pub fn Arc.place(self, share: F64) -> (Int, Int) {
   angle = @angle(share)
   (cos, sin) = (angle.cos(), angle.sin())
   (x, y) = @arm
-  (@center.0 + whole(x * cos - y * sin), @center.1 + whole(x * sin + y * cos))
+  @beside_center(x * cos - y * sin, x * sin + y * cos)
+}
+
+fn Arc.beside_center(self, right: F64, up: F64) -> (Int, Int) {
+  (@center.0 + nearest_millimeter(right), @center.1 + nearest_millimeter(up))
 }
 
 // Returns those of the circle's rightmost, highest, leftmost and lowest places that the arc passes.
 pub fn Arc.extremes(self) -> List<(Int, Int)> {
-  radius = whole(@radius())
+  radius = @radius()
   least_angle = @arm.1.atan2(@arm.0) + min(@from, @to)
   var places = List<(Int, Int)>()
-  for quarter, (right, up) in [(1, 0), (0, 1), (-1, 0), (0, -1)] {
+  for quarter, (right, up) in [(radius, 0.0), (0.0, radius), (-radius, 0.0), (0.0, -radius)] {
     if (tau * F64(quarter) / 4 - least_angle).floor_mod(tau) <= (@to - @from).abs() {
-      places.push((@center.0 + right * radius, @center.1 + up * radius))
+      places.push(@beside_center(right, up))
     }
   }
 

@@ -3,10 +3,13 @@ import math { tau }
 import ./arcs { Arc }
 import ./braid { Way }
 import ./routine { Center, Figure, Kite, Leg, Mistake, Part, Pilot, Speed, Turns }
-import ./sky { Across, Height, Micros, Point, whole }
+import ./sky { Across, Height, Micros, Point, nearest_millimeter, whole }
 
-// The kite gets here along `arc`, or in a straight line if there is none.
-pub data Waypoint { time: Micros, point: Point, arc: Arc? = none }
+// The kite gets here along `arc`, or in a straight line if there is none. It really does so at
+// `time + remainder`, which is within half a microsecond of `time`.
+pub data Waypoint { time: Micros, remainder: F64 = 0, point: Point, arc: Arc? = none }
+
+fn Waypoint.time_since(self, now: Micros) -> F64 { F64(now - @time) - @remainder }
 
 // A kite flies steadily from each waypoint to the next. Their times strictly rise.
 pub type Track = List<Waypoint>
@@ -120,9 +123,7 @@ fn cut(piece: Piece, from: Point, length: F64) -> Piece {
     return Piece { end: point_on(arc, share), length, arc: arc.between(0, share) }
   }
 
-  x = from.x + whole(F64(piece.end.x - from.x) * share)
-  y = from.y + whole(F64(piece.end.y - from.y) * share)
-  Piece { end: Point { x, y }, length }
+  Piece { end: point_between(from, piece.end, share), length }
 }
 
 // `index` is the kite's position among those that fly the leg.
@@ -168,6 +169,13 @@ fn trace_loop(edit course: Course, way: Way, center: Center, turns: Turns) {
   for (x, y) in circle.extremes() { _ = in_sky(x, y) }
 }
 
+fn point_between(from: Point, to: Point, share: F64) -> Point {
+  Point {
+    x: from.x + nearest_millimeter(F64(to.x - from.x) * share),
+    y: from.y + nearest_millimeter(F64(to.y - from.y) * share),
+  }
+}
+
 fn point_on(arc: Arc, share: F64) -> Point {
   (x, y) = arc.place(share)
   in_sky(x, y) catch _ { panic("a loop that leaves the sky is refused") }
@@ -183,8 +191,13 @@ fn timed(course: Course, start: Micros, duration: Micros) -> Track {
   length = course.length()
   for piece in course.pieces {
     flown += piece.length
-    time = start + whole(F64(duration) * (flown / length))
-    track.push(Waypoint { time, point: piece.end, arc: piece.arc })
+    gone = F64(duration) * (flown / length)
+    track.push(Waypoint {
+      time: start + whole(gone),
+      remainder: gone - gone.round(),
+      point: piece.end,
+      arc: piece.arc,
+    })
   }
 
   if course.pieces.is_empty() and duration > 0 {
@@ -244,27 +257,21 @@ fn Flight.steps_needed(self, from: Micros, to: Micros) -> Int {
   steps
 }
 
-// Returns where the kite is, to the nearest millimeter.
+// Returns where the kite is, to the nearest millimeter. This goes by the waypoints' true times, so
+// that the answer doesn't depend on how the kite's way was cut into pieces.
 pub fn position(track: Track, time: Micros) -> Point {
-  next = track.partition_point(waypoint => waypoint.time <= time)
+  next = track.partition_point(waypoint => waypoint.time_since(time) >= 0)
   from = track[next - 1]
-  if from.time == time { return from.point }
+  gone = from.time_since(time)
+  if gone == 0 { return from.point }
 
   to = track[next]
-  gone = time - from.time
-  span = to.time - from.time
-  if to.arc is some(arc) { return point_on(arc, F64(gone) / F64(span)) }
-
-  Point {
-    x: from.point.x + share_of(to.point.x - from.point.x, gone, span),
-    y: from.point.y + share_of(to.point.y - from.point.y, gone, span),
+  share = gone / (gone - to.time_since(time))
+  if to.arc is some(arc) {
+    point_on(arc, share)
+  } else {
+    point_between(from.point, to.point, share)
   }
-}
-
-// A half always rounds up, so that rounding can't put two kites in the wrong order.
-fn share_of(amount: Int, gone: Micros, span: Micros) -> Int {
-  halves = (2 * amount).mul_div(gone, span, :floor) else panic("a share is no more than the whole")
-  (halves + 1).floor_div(2)
 }
 
 pub fn distance(a: Point, b: Point) -> F64 { F64(a.x - b.x).hypot(F64(a.y - b.y)) }

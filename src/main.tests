@@ -62,7 +62,7 @@ test "a loop that passes a centimeter too close is flagged" with scenarios {
   figures = "all: line to 0,50 21.969,30.959\nA: loop clockwise down 20"
   with_routine("pilot A at 0\npilot B at 30\n" + figures, () => {
     printed = run_command("routine out.svg").stdout
-    expect printed.contains("Closer than 2 m:\n  10.04 s  A and B until 10.10 s, down to 1.99 m\n")
+    expect printed.contains("Closer than 2 m:\n  10.04 s  A and B until 10.10 s, down to 1.989 m\n")
   })
 }
 

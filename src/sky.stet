@@ -38,6 +38,10 @@ pub fn whole(number: F64) -> Int {
   number.round().to_int() else panic("lengths and times fit an Int")
 }
 
+// Rounds a coordinate. Two kites in one column have to stay in one, though a float may put one of
+// them just under a half and the other just over. So the line is drawn a little below the half.
+pub fn nearest_millimeter(coordinate: F64) -> Int { whole((coordinate + 0.500_001).floor()) }
+
 // Writes millimeters as meters, in the way that a routine does.
 pub fn meters(millimeters: Int) -> Text {
   Thousandths.units(millimeters).text().without_trailing_zeros()
