@@ -153,6 +153,11 @@ test "a kite just inside a circle is wrapped, one just outside isn't, and one on
   expect loop_past("0.872,49.981").has_hit()
 }
 
+test "a pair that wheels at exactly the chosen distance gets one close call at most" {
+  text = "pilot A at -1\npilot B at 1\nall: line up 10\nall: loop clockwise around 0,10"
+  expect rehearse(routines.read(text)).lookout.calls.size <= 1
+}
+
 test "a moment of a routine is in a close call just when the model's kites are too close" (
   sketches: Sketches,
 ) {
