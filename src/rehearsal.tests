@@ -158,6 +158,39 @@ test "a pair that wheels at exactly the chosen distance gets one close call at m
   expect rehearse(routines.read(text)).lookout.calls.size <= 1
 }
 
+// Three kites in a row at 40 m, with just the chosen distance between them.
+fn tight_row(gap: Reach, speed: Reach) -> Text {
+  pilots = "pilot A at -{gap}\npilot B at 0\npilot C at {gap}\n"
+  pilots + "distance {gap}\nspeed {speed}\nall: line up 40\n"
+}
+
+test "a pair's close calls aren't split while it wheels at a steady distance" (
+  gap: Reach,
+  speed: Reach,
+  way: Way,
+  center: (Shift, Shift),
+  turns: Hundredths,
+) {
+  wheel = "all: loop {way.name} around {center.0},{40 + center.1} turns {meters(turns * 30)}"
+  calls = rehearse(routines.read(tight_row(gap, speed) + wheel)).lookout.calls
+  for kite in 0..2 { expect calls.count(call => call.first == kite) <= 1 }
+}
+
+test "close calls stay apart when the pair holds exactly the chosen distance between them" (
+  gap: Reach,
+  speed: Reach,
+) {
+  wheel = "A B: loop clockwise around 0,40"
+  figures = each(
+    "A: line right 0.5 then line left 0.5\nwait 1\nA: line right 0.5",
+    "follow B A: line up 20 then line left 20",
+    "{wheel}\nall: loop clockwise up 3\n{wheel}",
+  )
+  expect rehearse(routines.read(tight_row(gap, speed) + figures)).lookout.calls
+      .count(call => call.first == 0 and call.second == 1)
+    == 2
+}
+
 test "a moment of a routine is in a close call just when the model's kites are too close" (
   sketches: Sketches,
 ) {
