@@ -17,7 +17,7 @@
 ## Other rules
 - A kite that stops directly above or below another hasn't crossed it until it goes on past.
 - Kites at exactly the chosen distance aren't flagged. Close calls, crossings and the ground are judged on a loop's true circle, whatever its size.
-- Places are whole millimeters, and each leg ends on one. So a distance between moving kites can be off by up to 2 mm either way, and a formation at exactly the chosen distance may be flagged as it turns.
+- Places are whole millimeters, and each leg ends on one. So a distance between moving kites can be off by up to 2 mm either way, and a pair at exactly the chosen distance may be flagged as it turns. That's one close call, which lasts until the pair stops turning or is 2 mm outside the distance.
 - Kites on the ground are flagged like any others. A hit is a distance under a millimeter, after that rounding.
 - A close call's printed times are rounded outward, and the picture shows it for at least 0.4 s. Kites that end too close stay marked.
 - The verdict is about the routine's end. Touching the ground with twisted lines before then isn't remarked on.

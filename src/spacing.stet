@@ -17,9 +17,9 @@ data Gap { x: Span, y: Span }
 pub type Lookout {
   pub readonly distance: Length,
   pub readonly calls: List<CloseCall> = [],
-  latest: Map<(Kite, Kite), Size> = Map(),  // Each pair's last entry in `calls`.
+  ongoing: Map<(Kite, Kite), Size> = Map(),  // The entries of `calls` that may yet go on.
 }
-  claim every pair, at in @latest {
+  claim every pair, at in @ongoing {
     at < @calls.size and @calls[at].first == pair.0 and @calls[at].second == pair.1
   }
 
@@ -120,10 +120,26 @@ fn Lookout.watch_pair(edit self, from: Frame, to: Frame, first: Kite, second: Ki
   require from.time <= to.time
   claim flags_pair(@calls, from, to, first, second, @distance) and keeps_flags(old @calls, @calls)
 
-  if close_call(from, to, first, second, @distance) is some(call) {
-    gap = gap_between(from.points[first], from.points[second])
-    @flag(call, goes_on: is_within(gap, @distance))
+  if close_call(from, to, first, second, @distance) is some(call) { @flag(call) }
+
+  before = gap_between(from.points[first], from.points[second])
+  after = gap_between(to.points[first], to.points[second])
+  if has_parted(before, after, @distance, to.time - from.time) {
+    _ = @ongoing.swap_remove((first, second))
   }
+}
+
+// In millimeters, the most that rounding two places changes the distance between them.
+const rounding_error = 2
+
+// In a briefer step than this, even a gap that's turning may not change by a millimeter.
+const shortest_hold: Micros = 1000
+
+// Says whether a step ends the pair's close call. Rounding takes kites that turn about each other
+// at just the chosen distance in and out of it many times, which isn't parting.
+fn has_parted(before: Gap, after: Gap, distance: Length, duration: Micros) -> Bool {
+  is_holding = after == before and duration >= shortest_hold
+  length_of(after) >= F64(if is_holding { distance } else { distance + rounding_error })
 }
 
 // Returns the part of the step in which the two kites are too close, if there is one.
@@ -152,7 +168,7 @@ fn close_call(from: Frame, to: Frame, first: Kite, second: Kite, distance: Lengt
   }
 }
 
-fn Lookout.flag(edit self, call: CloseCall, goes_on: Bool) {
+fn Lookout.flag(edit self, call: CloseCall) {
   claim keeps_flags(old @calls, @calls)
   claim any kept in @calls {
     kept.first == call.first
@@ -161,13 +177,13 @@ fn Lookout.flag(edit self, call: CloseCall, goes_on: Bool) {
       and kept.end >= call.end
   }
 
-  if goes_on and @latest.get((call.first, call.second)) is some(at) {
+  if @ongoing.get((call.first, call.second)) is some(at) {
     edit earlier = @calls[at]
     earlier.start = min(earlier.start, call.start)
     earlier.end = max(earlier.end, call.end)
     earlier.nearest = min(earlier.nearest, call.nearest)
   } else {
-    @latest[(call.first, call.second)] = @calls.size
+    @ongoing[(call.first, call.second)] = @calls.size
     @calls.push(call)
   }
 }
