@@ -83,6 +83,20 @@ test "kites that are still too close when the unwinding begins are flagged there
   })
 }
 
+test "the moves for a routine that lands twisted work where the report says to put them"
+    with scenarios {
+  (flying, landing) = (pair + "all: loop clockwise around 0,10\n", "all: line down 10\n")
+  with_routine(flying + landing, () => {
+    (advice, moves) = run_command("routine out.svg").stdout.cut_text("To unwind in").1?.cut('\n')
+      else panic("the lines are twisted")
+    added = moves else ""
+    is_before = advice.contains("before landing")
+    write_file("routine", flying + if is_before { added + landing } else { landing + added })
+    mended = run_command("routine out.svg")
+    expect mended.stderr == "" and mended.stdout.contains("The lines are clear")
+  })
+}
+
 test "each failure has its message and exit code" with scenarios {
   with_routine(pair + "Bo: line down 11", () => {
     expect run_command("routine out.svg")
