@@ -1,4 +1,5 @@
 import ./rehearsal as rehearsals
+import ./report
 import ./routine as routines
 
 const team = "pilot Ann at -6\npilot Bo at -2\npilot Cy at 2\npilot Di at 6\nall: line up 20\n"
@@ -42,15 +43,32 @@ test "the row fits in the sky, wherever the team is and however far apart it has
 type Near = Int where 0 <= it <= 6
 type Scenes = List<[(Near, Near); 4]> where it.size <= 8
 
-test "the moves, added to the routine, clear the lines with no new close call" (scenes: Scenes) {
+fn routine_of(scenes: Scenes) -> Text {
   var text = copy team
   for scene in scenes {
     text.add("all: line to {scene.map(((x, y)) => "{x * 2 - 6},{y * 2}").join(" ")}\n")
   }
 
+  text
+}
+
+test "the moves, added to the routine, clear the lines with no new close call" (scenes: Scenes) {
+  var text = routine_of(scenes)
   before = rehearsals.rehearse(routines.read(text))
   for move in unwound(text).moves { text.add(move.lines.join("\n") + "\n") }
   after = rehearsals.rehearse(routines.read(text))
   expect after.is_clear() and after.order == [0, 1, 2, 3]
   expect after.lookout.calls.size == before.lookout.calls.size
+}
+
+test "the report says where its moves go, and whether they start from the ground" (scenes: Scenes) {
+  text = routine_of(scenes)
+  plan = routines.read(text)
+  flown = rehearsals.rehearse(plan)
+  printed = report.write(plan, flown, unwind(plan, flown))
+  moves = printed.cut_text("add these lines at the end, and land after them:\n").1 else ""
+  expect rehearsals.rehearse(routines.read(text + moves.cut_text("\n\n").0)).is_clear()
+
+  has_landed = scenes.last() is some(scene) and scene.any(((_, y)) => y == 0)
+  expect printed.contains("take out the landing") == (has_landed and not flown.is_clear())
 }
