@@ -38,7 +38,7 @@ Numbers are meters and seconds, with up to three decimals. A point `X,Y` is X to
 - A line that begins with `and` is flown along with the one above it.
 - A figure's kites start and finish together. The one with the longest way flies at `speed`, and kites that aren't named hover.
 
-The suggested moves are printed in this same form, so you can paste them at the end of the routine. They clear the lines, but aren't always the fewest that would.
+The suggested moves are printed in this same form, so you can paste them at the end of the routine. Leave the landing out until the lines are clear, since the moves start from wherever the routine ends. They clear the lines, but aren't always the fewest that would.
 
 ## What's proved, and what isn't
 

@@ -47,7 +47,7 @@ test "a near miss is flagged, and its crossing stays in the lines" with scenario
 
     The lines are twisted: 1 crossing, 1 uncanceled.
 
-    To unwind in 2.07 s, add these lines before landing:
+    To unwind in 2.07 s, add these lines at the end, and land after them:
       speed 3
       # 1. Move sideways to 3 m apart
       all: line to 1.5,10 -1.5,8.8
@@ -83,17 +83,21 @@ test "kites that are still too close when the unwinding begins are flagged there
   })
 }
 
-test "the moves for a routine that lands twisted work where the report says to put them"
-    with scenarios {
-  (flying, landing) = (pair + "all: loop clockwise around 0,10\n", "all: line down 10\n")
-  with_routine(flying + landing, () => {
-    (advice, moves) = run_command("routine out.svg").stdout.cut_text("To unwind in").1?.cut('\n')
-      else panic("the lines are twisted")
-    added = moves else ""
-    is_before = advice.contains("before landing")
-    write_file("routine", flying + if is_before { added + landing } else { landing + added })
-    mended = run_command("routine out.svg")
-    expect mended.stderr == "" and mended.stdout.contains("The lines are clear")
+test "a routine that lands twisted is told so, and its moves work at the end" with scenarios {
+  text = pair + "all: loop clockwise around 0,10\nall: line down 10\n"
+  with_routine(text, () => {
+    printed = run_command("routine out.svg").stdout
+    (advice, some(moves)) =
+      printed.cut_text(" and land after them:\n") else panic("there are moves")
+    expect advice.ends_with("""
+      The lines are twisted: 2 crossings, 2 uncanceled.
+      The routine ends with a kite on the ground, so the moves below start from there.
+      For moves that are all in the air, take out the landing and rehearse again.
+
+      To unwind in 5.47 s, add these lines at the end,
+      """)
+    write_file("routine", text + moves)
+    expect run_command("routine out.svg").stdout.contains("The lines are clear")
   })
 }
 

@@ -16,7 +16,7 @@ fn show(text: Str) -> Showing {
   flown = rehearsal.rehearse(plan)
   unwound = unwinding.unwind(plan, flown)
   printed = report.write(plan, flown, unwound)
-  moves = (printed.cut_text("before landing:\n").1 else "").cut_text("\n\n").0
+  moves = (printed.cut_text("land after them:\n").1 else "").cut_text("\n\n").0
   Showing {
     plan: routine.read("{text}\n{moves}"),
     printed,

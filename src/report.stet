@@ -6,12 +6,19 @@ import ./sky { Micros, meters }
 import ./spacing { CloseCall }
 import ./unwinding { Unwinding }
 
+const landed_twisted = """
+  The routine ends with a kite on the ground, so the moves below start from there.
+  For moves that are all in the air, take out the landing and rehearse again.
+
+  """
+
 pub fn write(routine: Routine, flown: Rehearsal, unwinding: Unwinding) -> Text {
   var text = "{routine.title}: {flown.pilots.size} kites, {seconds(flown.now.time)} s\n\n"
   for figure in flown.figures { text.add(timeline(flown, figure)) }
   text.add("\n" + close_calls(routine, flown.lookout.calls))
   text.add("\n{verdict(flown)}\n")
   if not flown.is_clear() {
+    if flown.now.points.any(point => point.y == 0) { text.add(landed_twisted) }
     text.add("\n" + suggestion(routine, flown.now.time, unwinding))
   }
 
@@ -21,7 +28,7 @@ pub fn write(routine: Routine, flown: Rehearsal, unwinding: Unwinding) -> Text {
 // The moves can be pasted into the routine as they are, so their summaries are comments.
 fn suggestion(routine: Routine, start: Micros, unwinding: Unwinding) -> Text {
   takes = seconds(unwinding.rehearsal.now.time - start)
-  var text = "To unwind in {takes} s, add these lines before landing:\n"
+  var text = "To unwind in {takes} s, add these lines at the end, and land after them:\n"
   text.add("  speed {meters(unwinding.speed)}\n")
   for index, move in unwinding.moves {
     text.add("  # {index + 1}. {move.summary}\n")
