@@ -49,6 +49,10 @@ test "settings, comments and figures are read" {
   ]
 }
 
+test "a title may begin with #" {
+  expect read("title #1 Team\n" + pair + "wait 1").title == "#1 Team"
+}
+
 test "each kind of leg is read" {
   expect legs_of("all: line to -1,2 3,4.5")
     == [:line_to([Point { x: -1000, y: 2000 }, Point { x: 3000, y: 4500 }])]
