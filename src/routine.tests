@@ -53,6 +53,19 @@ test "a title may begin with #" {
   expect read("title #1 Team\n" + pair + "wait 1").title == "#1 Team"
 }
 
+table TitleWord | text: Str {
+  plain         | "Ballet"
+  hash          | "#"
+  numbered      | "#1"
+  colon         | "all:"
+  keyword       | "title"
+}
+
+test "a title is kept as it's written" (first: TitleWord, rest: List<TitleWord>) {
+  title = first.text + rest.map(word => " {word.text}").join("")
+  expect read("title {title}\n" + pair + "wait 1").title == title
+}
+
 test "each kind of leg is read" {
   expect legs_of("all: line to -1,2 3,4.5")
     == [:line_to([Point { x: -1000, y: 2000 }, Point { x: 3000, y: 4500 }])]
