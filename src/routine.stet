@@ -68,7 +68,7 @@ fn Routine.read_line(edit self, line_number: Int, line: Str) {
   words = content.words().list()
   match words[..] {
     [] => {}
-    ["title", _, ..] => @title = line.trim().trim_prefix("title").trim()
+    ["title", ..] if line.trim() != "title" => @title = line.trim().trim_prefix("title").trim()
     ["pilot", name, "at", stands] => @add_pilot(name, stands, stands)
     ["pilot", name, "at", stands, "kite", launches] => @add_pilot(name, stands, launches)
     ["pilot", ..] => fail BadLine { message: "expected `pilot NAME at X`, and perhaps `kite X`" }
