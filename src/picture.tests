@@ -96,6 +96,14 @@ test "a viewer that can't animate has the kites where the routine ends" {
   expect kite_pixel(view, "Bo").distance_to(pixel_for(view, Spot { x: 3000, y: 10_000 })) < 1
 }
 
+test "a viewer that can't animate has no trail of a move that's yet to be flown" {
+  view = show(team + "Ann: line up 4 then line right 9").player.view(none)
+  trails = view.filter(shape => shape.get("stroke-dasharray") == "100 200")
+
+  // The routine's last figure is drawn in full, and the first move is all still hidden.
+  expect trails.map(trail => trail.tag.get("stroke-dashoffset") else "0") == ["0", "100"]
+}
+
 fn has_ring(view: [Shape], name: Str) -> Bool {
   kite = kite_pixel(view, name)
   view.any(shape => shape.get("r") == "23" and shape.x == kite.x and shape.y == kite.y)
