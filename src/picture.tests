@@ -9,7 +9,7 @@ import ./style { kite_color }
 const team = "pilot Ann at -3\npilot Bo at 3\npilot Cy at 30\nspeed 10\nall: line up 10\n"
 
 // `plan` is the routine with the report's suggested moves pasted at its end.
-data Showing { plan: Routine, printed: Text, player: Player, end: Micros }
+data Showing { plan: Routine, printed: Text, player: Player, routine_end: Micros, end: Micros }
 
 fn show(text: Str) -> Showing {
   plan = routine.read(text)
@@ -21,6 +21,7 @@ fn show(text: Str) -> Showing {
     plan: routine.read("{text}\n{moves}"),
     printed,
     player: Player.new(draw(plan, flown, unwound)),
+    routine_end: flown.now.time,
     end: unwound.rehearsal.now.time,
   }
 }
@@ -102,6 +103,19 @@ test "a viewer that can't animate has no trail of a move that's yet to be flown"
 
   // The routine's last figure is drawn in full, and the first move is all still hidden.
   expect trails.map(trail => trail.tag.get("stroke-dashoffset") else "0") == ["0", "100"]
+}
+
+test "the still picture is the movie at the routine's end" (sketches: Sketches) {
+  showing = show_sketches(sketches)
+  still = showing.player.view(none)
+
+  // The picture's times are rounded to a ten-millionth of its length, so look just after the end.
+  playing = showing.player.view(showing.routine_end + showing.end / 10_000_000 + 1)
+  expect still.size == playing.size
+  for at, shape in still {
+    expect shape.text == playing[at].text and shape.animated.size == playing[at].animated.size
+    for index, number in shape.animated { expect number.is_near(playing[at].animated[index], 0.5) }
+  }
 }
 
 fn has_ring(view: [Shape], name: Str) -> Bool {

@@ -74,6 +74,12 @@ fn Animation.numbers_at(self, time: Micros) -> List<F64> {
   List.filled_by(from.size, at => from[at] + (to[at] - from[at]) * share)
 }
 
+// Returns the numbers that a property has without its animation.
+fn unanimated(tag: html.Tag, target: Str) -> List<F64> {
+  value = tag.get(if target is "translate" | "rotate" { "transform" } else { target }) else "0"
+  if target == "display" { [] } else { numbers_in(value.replace("(", " ").replace(")", " ")) }
+}
+
 // Returns the shapes in the order painted. With no time, they're those of a viewer that can't
 // animate.
 pub fn Player.view(self, time: Micros?) -> List<Shape> {
@@ -97,6 +103,10 @@ pub fn Player.view(self, time: Micros?) -> List<Shape> {
     }
 
     if is_hidden { continue }
+    if time is none and element.animation is some(animation) {
+      animated = unanimated(element.tag, animation.target)
+    }
+
     origins[at] = (x + shift[0], y + shift[1])
     shapes.push(Shape {
       tag: element.tag,
