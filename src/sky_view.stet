@@ -121,7 +121,8 @@ fn draw_trails(movie: Movie, camera: Camera, figure: Flown) -> Html {
   }
 
   movie.during(flight.start, flight.end + trail_lingers, """
-    <g fill='none' stroke-width='2.5' stroke-linejoin='round' stroke-dasharray='100 200' opacity='.6'>
+    <g fill='none' stroke-width='2.5' stroke-linejoin='round' stroke-dasharray='100 200' opacity='.6'
+      stroke-dashoffset='{movie.at_still(keys)}'>
     {movie.animate(:dash_offset, keys)}{trails}</g>
     """)
 }
