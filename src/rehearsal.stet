@@ -60,11 +60,20 @@ pub type Rehearsal {
 
   // What's left is always the same tangle as all the recorded crossings together.
   claim same_tangle(swaps_of(@entries), @tangle.swaps)
+  claim counts_clear_truly(@entries)
   claim crossings.has_no_repeats(@order) and crossings.is_left_to_right(@order, @now.points)
 
 pub spec fn swaps_of(entries: [Entry]) -> [Swap] { entries.map(entry => entry.crossing.swap) }
 
 pub spec fn crossings_of(entries: [Entry]) -> [Crossing] { entries.map(entry => entry.crossing) }
+
+// The report and the picture also say after each crossing how many are uncanceled. If that's none,
+// the crossings up to there cancel completely.
+spec fn counts_clear_truly(entries: [Entry]) -> Bool {
+  every at in 0..entries.size {
+    if entries[at].uncanceled() == 0 { same_tangle(swaps_of(entries[..at + 1]), []) }
+  }
+}
 
 spec fn is_unbroken(steps: [Step]) -> Bool {
   steps.size > 0 and every at in 1..steps.size {
@@ -159,8 +168,8 @@ fn Rehearsal.step_to(edit self, frame: Frame) {
 }
 
 fn record(edit entries: List<Entry>, edit tangle: Tangle, found: [Crossing]) {
-  proved require same_tangle(swaps_of(entries), tangle.swaps)
-  claim same_tangle(swaps_of(entries), tangle.swaps)
+  proved require same_tangle(swaps_of(entries), tangle.swaps) and counts_clear_truly(entries)
+  claim same_tangle(swaps_of(entries), tangle.swaps) and counts_clear_truly(entries)
   claim crossings_of(entries) == crossings_of(old entries) + found
 
   for crossing in found {

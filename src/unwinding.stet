@@ -14,6 +14,8 @@ pub data Unwinding { speed: Speed, moves: List<Move>, rehearsal: Rehearsal }
 // There are no moves if the lines are clear already.
 pub fn unwind(plan: Routine, flown: Rehearsal) -> Unwinding {
   claim result.rehearsal.is_clear()
+  claim result.rehearsal.figures.size >= flown.figures.size
+    and identical(result.rehearsal.figures[..flown.figures.size], flown.figures[..])
   claim if flown.covers_its_figures() { result.rehearsal.covers_its_figures() }
 
   moves = if flown.is_clear() { List<Move>() } else { propose(plan, flown) }
