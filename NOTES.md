@@ -2,6 +2,9 @@
 
 ## Open questions about the spec
 - **What does "cancel" cover?** We take it as anything that real lines shed without the kites moving: a crossing and its opposite, even when other lines have to slide past first. Counting each pair's wraps isn't enough, since three lines can be plaited while no two of them are wrapped.
+- **Does the count of uncanceled crossings have to be the least?** We take it that only "none" has to be exact. If the middle two of four kites wheel once, and then the team wheels once the other way, we say 12 where 10 would do. No fast method always finds the least, but a slower search would find more.
+- **Does "any moment" include a miss of under 2 mm?** We take it that it doesn't: places are whole millimeters, so a loop that passes at 1.9996 m may not be flagged at 2 m. The alternative is to flag everything within 2 mm outside the distance too, and so every loop that passes at exactly the distance.
+- **Should landing with twisted lines be flagged in the middle of a routine?** We judge only the routine's end, and warn if a kite is on the ground then. A team that lands twisted, takes off again and unwinds is told that its lines are clear. The alternative is to list each such touchdown.
 - **Is the sky flat?** We take it as a flat picture, seen from behind the pilots, who stand in one row. Line length, wind and the size of a kite aren't given, so they aren't modeled. Kites are never nearer in the air than in this picture.
 - **What does a kite do while others fly?** It hovers, as a four-line kite can.
 - **Which line is on top when two kites hit dead on?** Nobody can say. We record the line of the pilot further left as on top, flag the hit, and say that the verdict is a guess. A kite that flies straight up or down through another keeps its side.
@@ -20,9 +23,8 @@
 - Places are whole millimeters, and each leg ends on one. So a distance between moving kites can be off by up to 2 mm either way, and a pair at exactly the chosen distance may be flagged as it turns. That's one close call, which lasts until the pair stops turning or is 2 mm outside the distance.
 - Kites on the ground are flagged like any others. A hit is a distance under a millimeter, after that rounding.
 - A close call's printed times are rounded outward, and the picture shows it for at least 0.4 s. Kites that end too close stay marked.
-- The verdict is about the routine's end. Touching the ground with twisted lines before then isn't remarked on.
 - A team has at least two pilots, and its kites start in the pilots' order. A name is one word without `:` or `#`, and isn't a word that can begin a line, such as `all` or `wait`.
 - `#` begins a comment, except in the title.
 - A figure that would take a kite below the ground, or over 1000 m up or to the side, is refused. A speed is from 0.1 to 100 m/s, a loop has at most 100 turns, and a wait is at most an hour.
-- Unwinding begins with a row in front of the pilots, spaced at 1.5 times the chosen distance (rounded up to a meter, and at least 3 m), and is flown at no more than one such space a second. A row that would be over 900 m wide is squeezed. It ends with the kites in the air, in the pilots' order.
+- Unwinding begins with a row in front of the pilots, spaced at 1.5 times the chosen distance (rounded up to a meter, and at least 3 m), and is flown at no more than one such space a second. A row that would be over 900 m wide is squeezed, which can cause close calls. The report lists those, and any close call that's still going on when the unwinding begins, with the times and least distance of its whole spell. Unwinding ends with the kites in the air, in the pilots' order.
 - The picture replaces any file of that name, except the routine itself. A viewer that can't animate shows the moment at which the routine ends.

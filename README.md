@@ -46,7 +46,7 @@ A flight is cut into steps in which every kite flies straight, and the proofs st
 - **Every step of every figure is checked,** in order, from the launch to the end of the suggested moves.
 - **In each step, two kites that change sides are recorded exactly once,** the right way around, with the higher one on top, and with the time at which they pass. The record has a step's crossings in the order in which they happen, and has nothing else.
 - **Each crossing's place in the braid is that of its own two kites,** when the lines are followed from the pilots' hands.
-- **If the verdict says that the lines are clear, the recorded crossings cancel completely,** and what's left after canceling is always the same tangle as the record. "The same" is defined by Dynnikov's coordinates, and that these tell all tangles apart is a published theorem.
+- **If the verdict says that the lines are clear, the recorded crossings cancel completely.** So do the crossings up to any that's counted as leaving none uncanceled. What's left after canceling is always the same tangle as the record. "The same" is defined by Dynnikov's coordinates, and that these tell all tangles apart is a published theorem.
 - **Every instant of every step at which two kites are too close is within the times of one of that pair's close calls,** however brief it is.
 - **No file is written until the routine has been read and flown,** so one that's refused changes nothing.
 
@@ -56,9 +56,9 @@ Checked on every run: the suggested moves are flown, and the command stops with 
 
 Only tested:
 - reading a routine, and refusing one that's wrong
-- that the steps follow the routine's figures. Against an independent model with true circles, kites that are over 2 mm inside the chosen distance are flagged, and those over 2 mm outside it aren't. In between, rounding places to millimeters decides.
-- that nothing is flagged needlessly, a close call's least distance, and so whether it's a hit
-- that crossings which do cancel are always found to (against an independent model of braids)
-- that the suggested moves cause no new close call
+- that the steps follow the routine's figures. Against an independent model with true circles, kites that are over 2 mm inside the chosen distance are flagged, and those over 2 mm outside it aren't. In between, rounding places to millimeters decides. Kites that fly one directly above the other get no crossing.
+- that nothing is flagged needlessly, where one close call ends and the next begins, a close call's least distance, and so whether it's a hit
+- that lines whose crossings cancel completely are always found to be clear (against an independent model of braids). If they don't, the count of uncanceled ones may be more than the least possible.
+- that the suggested moves cause no new close call, unless their row has to be squeezed to fit the sky
 - that the report lists every crossing, close call and move
 - the picture: tests play the SVG, and compare its kites and lines with the model, and its close calls, braid and moves with the report
