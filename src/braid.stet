@@ -143,7 +143,6 @@ fn remove_handle(
       proof {
         laws.slides_past(inner, closing, first, second, third)
         laws.rewrite(whole, done, [inner, closing], [closing, first, second, third], rest)
-        prove waiting.reversed() == [first, second, third] + rest
       }
     } else {
       waiting.push(inner)

@@ -232,6 +232,7 @@ pub proof fn cancels_across(swaps: [Swap], at: Int, next: Swap) {
     opposites_cancel(last, next)
     same_inside(rest, [last, next], [], [])
   } else {
+    // `last` is of other lines, so `next` slides past it.
     same_inside(rest, [last, next], [next, last], [])
     cancels_across(rest, at, next)
   }
