@@ -2,8 +2,6 @@
 
 ## Open questions about the spec
 - **What does "cancel" cover?** We take it as anything that real lines shed without the kites moving: a crossing and its opposite, even when other lines have to slide past first. Counting each pair's wraps isn't enough, since three lines can be plaited while no two of them are wrapped.
-- **Does the count of uncanceled crossings have to be the least?** We take it that only "none" has to be exact. If the middle two of four kites wheel once, and then the team wheels once the other way, we say 12 where 10 would do. No fast method always finds the least, but a slower search would find more.
-- **Does "any moment" include a miss of under 2 mm?** We take it that it doesn't: places are whole millimeters, so a loop that passes at 1.9996 m may not be flagged at 2 m. The alternative is to flag everything within 2 mm outside the distance too, and so every loop that passes at exactly the distance.
 - **Should landing with twisted lines be flagged in the middle of a routine?** We judge only the routine's end, and warn if a kite is on the ground then. A team that lands twisted, takes off again and unwinds is told that its lines are clear. The alternative is to list each such touchdown.
 - **Is the sky flat?** We take it as a flat picture, seen from behind the pilots, who stand in one row. Line length, wind and the size of a kite aren't given, so they aren't modeled. Kites are never nearer in the air than in this picture.
 - **What does a kite do while others fly?** It hovers, as a four-line kite can.
@@ -11,8 +9,8 @@
 
 ## Rules that must always hold
 1. Every crossing is recorded once, with its two kites and its direction. The higher kite's line is the one that passes over.
-2. The lines are declared clear only when the recorded crossings cancel completely, and they always are then.
-3. Any moment when two kites are closer than the chosen distance is flagged, however brief.
+2. The lines are declared clear only when the recorded crossings cancel completely, and they always are then. Only "none" has to be exact: any other count of uncanceled crossings needn't be the least.
+3. Any moment when two kites are closer than the chosen distance is flagged, however brief. A miss of under 2 mm needn't be flagged, and a pair that turns at exactly the chosen distance may be.
 4. Flying the suggested moves leaves the lines clear.
 5. The picture shows the same flight, crossings and moves as the report.
 6. A routine that can't be read or flown is refused with its line number, and no file is changed.
