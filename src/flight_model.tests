@@ -177,3 +177,44 @@ fn leg_text(shape: Shape, height: Int) -> Text {
 fn shift_text(shift: Shift, back: Str, forward: Str) -> Text {
   if shift < 0 { "{back} {-shift}" } else { "{forward} {shift + 1}" }
 }
+
+// Routines to try, in which three kites keep launching, touching the ground and landing.
+table Flier | who: Str {
+  left      | "A"
+  middle    | "B"
+  right     | "C"
+}
+
+type Column = Int where 0 <= it <= 4
+
+pub type Hop =
+  | scatter([(Column, Bool); 3])
+  | land(Flier, Column)
+  | touch(Flier, Column)
+  | arch(Flier, Way, Reach)
+  | skim(Flier)
+  | chase(Reach)
+  | rest
+
+pub type Hops = List<Hop> where it.size <= 8
+
+pub const hopping_team = "pilot A at 0\npilot B at 5\npilot C at 10\nwait 1\n"
+
+pub fn hop_text(hop: Hop) -> Text {
+  match hop {
+    :scatter(places) => {
+      points = places.map(((column, is_up)) => "{column * 3},{if is_up { 6 } else { 0 }}")
+      "C A B: line to {points.join(" ")}\n"
+    }
+    :land(flier, column) => "{flier.who}: line to {column * 3},0\n"
+    :touch(flier, column) => "{flier.who}: line to {column * 3},0 then line up 4\n"
+    :arch(flier, :clockwise, radius) => "{flier.who}: loop clockwise right {radius} turns 0.5\n"
+    :arch(flier, :anticlockwise, radius) =>
+      "{flier.who}: loop anticlockwise left {radius} turns 0.5\n"
+
+    // This rises 16 mm and comes down again, all between two waypoints.
+    :skim(flier) => "{flier.who}: loop clockwise right 1 down 31.821 turns 0.01\n"
+    :chase(height) => "follow B A: line up {height} then line down {height}\n"
+    :rest => "wait 1\n"
+  }
+}
