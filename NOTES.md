@@ -2,7 +2,6 @@
 
 ## Open questions about the spec
 - **What does "cancel" cover?** We take it as anything that real lines shed without the kites moving: a crossing and its opposite, even when other lines have to slide past first. Counting each pair's wraps isn't enough, since three lines can be plaited while no two of them are wrapped.
-- **Should landing with twisted lines be flagged in the middle of a routine?** We judge only the routine's end, and warn if a kite is on the ground then. A team that lands twisted, takes off again and unwinds is told that its lines are clear. The alternative is to list each such touchdown.
 - **Is the sky flat?** We take it as a flat picture, seen from behind the pilots, who stand in one row. Line length, wind and the size of a kite aren't given, so they aren't modeled. Kites are never nearer in the air than in this picture.
 - **What does a kite do while others fly?** It hovers, as a four-line kite can.
 - **Which line is on top when two kites hit dead on?** Nobody can say. We record the line of the pilot further left as on top, flag the hit, and say that the verdict is a guess. A kite that flies straight up or down through another keeps its side.
@@ -14,6 +13,7 @@
 4. Flying the suggested moves leaves the lines clear.
 5. The picture shows the same flight, crossings and moves as the report.
 6. A routine that can't be read or flown is refused with its line number, and no file is changed.
+7. Every landing with twisted lines is reported once, wherever it comes, and no landing with clear lines is.
 
 ## Other rules
 - A kite that stops directly above or below another hasn't crossed it until it goes on past.
@@ -21,6 +21,8 @@
 - Places are whole millimeters, and each leg ends on one. So a distance between moving kites can be off by up to 2 mm either way, and a pair at exactly the chosen distance may be flagged as it turns. That's one close call, which lasts until the pair stops turning or is 2 mm outside the distance.
 - Kites on the ground are flagged like any others. A hit is a distance under a millimeter, after that rounding.
 - A close call's printed times are rounded outward, and the picture shows it for at least 0.4 s. Kites that end too close stay marked.
+- A kite lands when it ends a figure at height 0, having been above the ground at some moment of that figure, its start included. Touching the ground partway isn't a landing, and nor is waiting on it or sliding along it. A landing is twisted if the crossings up to the end of that figure don't cancel completely, whichever kites' lines they're in.
+- The report lists twisted landings between the close calls and the verdict, in a section that's left out if there are none. Each such figure has one row, with its end time, the kites that land in the pilots' order, and the running count.
 - A team has at least two pilots, and its kites start in the pilots' order. A name is one word without `:` or `#`, and isn't a word that can begin a line, such as `all` or `wait`.
 - `#` begins a comment, except in the title.
 - A figure that would take a kite below the ground, or over 1000 m up or to the side, is refused. A speed is from 0.1 to 100 m/s, a loop has at most 100 turns, and a wait is at most an hour.

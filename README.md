@@ -1,6 +1,6 @@
 # Kite Team Rehearsal
 
-Kite teams can fly with their lines twisted together, as long as they undo the twists before landing. This command flies a routine on paper. It times the figures, records which line passes over which, cancels the crossings that undo each other, flags kites that come too close, and suggests moves that unwind what's left.
+Kite teams can fly with their lines twisted together, as long as they undo the twists before landing. This command flies a routine on paper. It times the figures, records which line passes over which, cancels the crossings that undo each other, flags kites that come too close or land with the lines twisted, and suggests moves that unwind what's left.
 
     stet build
     tmp/main examples/sunday.kites tmp/sunday.svg
@@ -48,6 +48,7 @@ A flight is cut into steps in which every kite flies straight, and the proofs st
 - **Each crossing's place in the braid is that of its own two kites,** when the lines are followed from the pilots' hands.
 - **If the verdict says that the lines are clear, the recorded crossings cancel completely.** So do the crossings up to any that's counted as leaving none uncanceled. What's left after canceling is always the same tangle as the record. "The same" is defined by Dynnikov's coordinates, and that these tell all tangles apart is a published theorem.
 - **Every instant of every step at which two kites are too close is within the times of one of that pair's close calls,** however brief it is.
+- **Every landing that's found counts as twisted, unless the crossings up to then cancel completely.** Finding which kites land, and which crossings came before, is only tested.
 - **No file is written until the routine has been read and flown,** so one that's refused changes nothing.
 
 The proofs are about runs that finish. They don't rule out the command stopping with an internal error.
@@ -61,4 +62,5 @@ Only tested:
 - that lines whose crossings cancel completely are always found to be clear (against an independent model of braids). If they don't, the count of uncanceled ones may be more than the least possible.
 - that the suggested moves cause no new close call, unless their row has to be squeezed to fit the sky
 - that the report lists every crossing, close call and move
+- that it lists each twisted landing once, and no landing with clear lines (against the two models)
 - the picture: tests play the SVG, and compare its kites and lines with the model, and its close calls, braid and moves with the report

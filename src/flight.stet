@@ -207,6 +207,23 @@ fn timed(course: Course, start: Micros, duration: Micros) -> Track {
   track
 }
 
+// Returns the kites that end the figure on the ground after being above it, in the pilots' order.
+pub fn Flight.landing_kites(self) -> List<Kite> {
+  var kites = List<Kite>()
+  for kite, track in @tracks {
+    if track[track.size - 1].point.y == 0 and track.any(waypoint => waypoint.is_airborne()) {
+      kites.push(kite)
+    }
+  }
+
+  kites
+}
+
+// Says whether the kite is above the ground here, or at the top of the arc that leads here.
+fn Waypoint.is_airborne(self) -> Bool {
+  @point.y > 0 or (@arc is some(arc) and arc.extremes().any(((_, y)) => y > 0))
+}
+
 // Returns a frame for each moment after the start at which any kite passes a waypoint, and enough
 // more between those that every kite can be taken to fly straight from one frame to the next.
 pub fn Flight.frames(self) -> List<Frame> {

@@ -129,3 +129,15 @@ test "every frame has the kites where the model has them" (sketches: Sketches) {
 
   expect F64(now.time) == model.end
 }
+
+test "a kite lands from a loop that's above the ground only between two waypoints" {
+  flight = last_flight("all: line down 20\nBo: loop clockwise right 1 down 31.821 turns 0.01")
+  expect flight.tracks[1].all(waypoint => waypoint.point.y == 0)
+  expect flight.landing_kites() == [1]
+}
+
+test "a kite lands from a millimeter up, but not by stopping there or in a figure of no time" {
+  expect last_flight("Bo: line down 19.999").landing_kites().is_empty()
+  expect last_flight("Bo: line down 19.999\nBo: line down 0.001").landing_kites() == [1]
+  expect last_flight("Bo: line down 20\nBo: line to 0,0").landing_kites().is_empty()
+}

@@ -238,7 +238,8 @@ fn read_braid(view: [Shape], names: [Text]) -> List<Text> {
 test "the braid as it's painted has the report's crossings, each once" (sketches: Sketches) {
   showing = show_sketches(sketches)
   view = showing.player.view(none)
-  listed = showing.printed.lines().filter(line => line.ends_with(" uncanceled)"))
+  before_landings = showing.printed.cut_text("Landed with").0
+  listed = before_landings.lines().filter(line => line.ends_with(" uncanceled)"))
   painted = read_braid(view, showing.plan.pilots.map(pilot => pilot.name))
   expect painted.size == listed.size
   for at, words in painted { expect listed[at].contains(" {at + 1}. {words} (") }

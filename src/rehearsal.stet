@@ -4,7 +4,7 @@ import ./braid_laws as laws { same_tangle }
 import ./crossings { Crossing, rearranges, records_step }
 import ./flight { Flight, Frame }
 import ./routine { Figure, Kite, Pilot, Routine }
-import ./sky { Point }
+import ./sky { Micros, Point }
 import ./spacing { Lookout, flags_step }
 
 // A crossing, and what it did to the tangle: the first `kept` swaps stayed, and `added` replaced
@@ -192,6 +192,28 @@ pub fn Rehearsal.is_clear(self) -> Bool {
   claim if result { same_tangle(swaps_of(@entries), []) }
 
   @tangle.is_clear()
+}
+
+// The end of a figure at which `kites` land, with the running count of uncanceled crossings.
+pub data Landing { time: Micros, kites: List<Kite>, uncanceled: Int }
+
+pub fn Rehearsal.twisted_landings(self) -> List<Landing> {
+  // No kite lands unremarked, unless the crossings up to then cancel completely.
+  claim every figure in @figures {
+    figure.flight.landing_kites().is_empty()
+      or same_tangle(swaps_of(@entries[..figure.end_entry]), [])
+      or any landing in result {
+        landing.time == figure.flight.end and landing.kites == figure.flight.landing_kites()
+      }
+  }
+
+  @figures
+    .map(figure => Landing {
+      time: figure.flight.end,
+      kites: figure.flight.landing_kites(),
+      uncanceled: @entries[..figure.end_entry].last()?.uncanceled() else 0,
+    })
+    .filter(landing => not landing.kites.is_empty() and landing.uncanceled > 0)
 }
 
 // After a hit, nobody can say which line went over.

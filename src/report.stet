@@ -1,12 +1,12 @@
 // Words the outcome of a rehearsal for the team leader.
 import ./crossings { Crossing }
-import ./rehearsal { Flown, Rehearsal }
+import ./rehearsal { Flown, Landing, Rehearsal }
 import ./routine { Pilot, Routine }
 import ./sky { Micros, meters }
 import ./spacing { CloseCall }
-import ./unwinding { Unwinding }
+import ./unwinding { Unwinding, listed }
 
-const landed_twisted = """
+const ends_on_ground = """
   The routine ends with a kite on the ground, so the moves below start from there.
   For moves that are all in the air, take out the landing and rehearse again.
 
@@ -16,9 +16,11 @@ pub fn write(routine: Routine, flown: Rehearsal, unwinding: Unwinding) -> Text {
   var text = "{routine.title}: {flown.pilots.size} kites, {seconds(flown.now.time)} s\n\n"
   for figure in flown.figures { text.add(timeline(flown, figure)) }
   text.add("\n" + close_calls(routine, flown.lookout.calls))
+  landings = flown.twisted_landings()
+  if not landings.is_empty() { text.add("\n" + landed_twisted(landings, flown.pilots)) }
   text.add("\n{verdict(flown)}\n")
   if not flown.is_clear() {
-    if flown.now.points.any(point => point.y == 0) { text.add(landed_twisted) }
+    if flown.now.points.any(point => point.y == 0) { text.add(ends_on_ground) }
     text.add("\n" + suggestion(routine, flown.now.time, unwinding))
   }
 
@@ -91,6 +93,16 @@ fn close_calls(routine: Routine, calls: [CloseCall]) -> Text {
     // The end is rounded up, so that the printed times cover the whole spell.
     until = seconds(call.end.round_up(10_000))
     text.add("{time_column(call.start)}{pair} until {until} s, {how_near}\n")
+  }
+
+  text
+}
+
+fn landed_twisted(landings: [Landing], pilots: [Pilot]) -> Text {
+  var text = "Landed with the lines twisted:\n"
+  for landing in landings {
+    names = listed(landing.kites.map(kite => pilots[kite].name))
+    text.add("{time_column(landing.time)}{names} ({landing.uncanceled} uncanceled)\n")
   }
 
   text

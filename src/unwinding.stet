@@ -226,7 +226,8 @@ fn write_turn(turn: Turn, row: Row, names: [Text]) -> Move {
   }
 }
 
-// Joins two or more names, as in "Ann, Bo and Cy".
-fn listed(names: [Text]) -> Text {
+// Joins one or more names, as in "Ann, Bo and Cy".
+pub fn listed(names: [Text]) -> Text {
+  if names is [only] { return only }
   "{names[..names.size - 1].join(", ")} and {names[names.size - 1]}"
 }
