@@ -11,7 +11,7 @@
 2. The lines are declared clear only when the recorded crossings cancel completely, and they always are then. Only "none" has to be exact: any other count of uncanceled crossings needn't be the least.
 3. Any moment when two kites are closer than the chosen distance is flagged, however brief. A miss of under 2 mm needn't be flagged, and a pair that turns at exactly the chosen distance may be.
 4. Flying the suggested moves leaves the lines clear.
-5. The picture shows the same flight, crossings and moves as the report.
+5. The picture shows the same flight, crossings, twisted landings and moves as the report.
 6. A routine that can't be read or flown is refused with its line number, and no file is changed.
 7. Every landing with twisted lines is reported once, wherever it comes, and no landing with clear lines is.
 
@@ -23,6 +23,7 @@
 - A close call's printed times are rounded outward, and the picture shows it for at least 0.4 s. Kites that end too close stay marked.
 - A kite lands when it ends a figure at height 0, having been above the ground at some moment of that figure, its start included. Touching the ground partway isn't a landing, and nor is waiting on it or sliding along it. A landing is twisted if the crossings up to the end of that figure don't cancel completely, whichever kites' lines they're in.
 - The report lists twisted landings between the close calls and the verdict, in a section that's left out if there are none. Each such figure has one row, with its end time, the kites that land in the pilots' order, and the running count.
+- The picture marks each twisted landing with an amber arrowhead on the timeline. If there are any, it counts them just above the verdict.
 - A team has at least two pilots, and its kites start in the pilots' order. A name is one word without `:` or `#`, and isn't a word that can begin a line, such as `all` or `wait`.
 - `#` begins a comment, except in the title.
 - A figure that would take a kite below the ground, or over 1000 m up or to the side, is refused. A speed is from 0.1 to 100 m/s, a loop has at most 100 turns, and a wait is at most an hour.

@@ -2,7 +2,7 @@
 import markup
 import ./animation { Key, Movie, px }
 import ./braid_view
-import ./rehearsal { Rehearsal }
+import ./rehearsal { Landing, Rehearsal }
 import ./report { seconds }
 import ./routine { Routine }
 import ./sky { meters }
@@ -44,7 +44,7 @@ pub fn draw(plan: Routine, flown: Rehearsal, unwound: Unwinding) -> Text {
     <g transform='translate({border} {timeline_top})'>
     {draw_captions(movie, flown, unwound)}
     {draw_timeline(movie, plan, whole)}
-    {draw_verdict(flown)}
+    {draw_landings(flown.twisted_landings(), whole)}{draw_verdict(flown)}
     {draw_moves(movie, flown, unwound)}
     </g>
     </svg>
@@ -70,9 +70,12 @@ fn draw_captions(movie: Movie, flown: Rehearsal, unwound: Unwinding) -> List<Htm
   captions
 }
 
+// In pixels per microsecond.
+fn timeline_scale(whole: Rehearsal) -> F64 { sky_view.width / F64(max(whole.now.time, 1)) }
+
 // A bar with a block for each figure, and a red mark for each close call.
 fn draw_timeline(movie: Movie, plan: Routine, whole: Rehearsal) -> Html {
-  scale = sky_view.width / F64(max(whole.now.time, 1))
+  scale = timeline_scale(whole)
   var blocks = List<Html>()
   for at, figure in whole.figures {
     x = F64(figure.flight.start) * scale
@@ -98,6 +101,21 @@ fn draw_timeline(movie: Movie, plan: Routine, whole: Rehearsal) -> Html {
     <text x='{sky_view.width}' y='36' text-anchor='end'>{seconds(whole.now.time)} s</text>
     </g>
     """
+}
+
+// Marks each twisted landing on the timeline, and counts them just above the verdict. The mark is
+// an arrowhead, to differ from a close call's in shape as well as in color.
+fn draw_landings(landings: [Landing], whole: Rehearsal) -> Html {
+  if landings.is_empty() { return "" }
+
+  var marks = List<Html>()
+  for landing in landings {
+    x = F64(landing.time) * timeline_scale(whole)
+    marks.push("<path d='M{px(x)} 0l-7-11h14z' fill='{twisted}' stroke='{page}'/>")
+  }
+
+  count = landings.size.with_noun("twisted landing", "twisted landings")
+  "{marks}<text x='240' y='36' font-size='12' font-weight='bold' fill='{twisted}'>{count}</text>"
 }
 
 fn draw_verdict(flown: Rehearsal) -> Html {

@@ -1,6 +1,6 @@
 // These tests play the finished SVG, and compare it with the model of the flight and with the
 // report.
-import ./flight_model { Model, Sketches, Spot, routine_text }
+import ./flight_model { Hops, Model, Sketches, Spot, hop_text, hopping_team, routine_text }
 import ./player { Player, Shape, numbers_in }
 import ./routine { Kite }
 import ./sky { Micros }
@@ -190,6 +190,26 @@ test "whenever the model's kites are too close, the report and the picture say s
       }
     }
   }
+}
+
+test "the picture marks and counts just the report's twisted landings" (hops: Hops) {
+  showing = show(hopping_team + hops.map(hop => hop_text(hop)).join(""))
+  rows = (showing.printed.cut_text("Landed with the lines twisted:\n").1 else "").cut_text("\n\n").0
+  times = rows.lines().map(row => micros(row))
+  view = showing.player.view(each(none, some(0), some(showing.end)))
+  marks = view
+    .filter(shape => shape.tag.name == "path" and shape.get("fill") == twisted)
+    .map(shape => numbers_in(shape.get("d"))[0])
+  expect marks.size == times.size
+  scale = sky_view.width / F64(showing.end)
+  for at, time in times {
+    // The report rounds a time down to a hundredth of a second.
+    expect F64(time) * scale - 0.1 <= marks[at] <= F64(time + 10_000) * scale + 0.1
+  }
+
+  counts = view.map(shape => shape.text).filter(text => text.contains("twisted landing"))
+  wanted = times.size.with_noun("twisted landing", "twisted landings")
+  expect counts == if times.is_empty() { [] } else { [wanted] }
 }
 
 // A row of the braid "As flown": the strokes from its blank rectangle on, which share its origin.
