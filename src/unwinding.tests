@@ -72,3 +72,50 @@ test "the report says where its moves go, and whether they start from the ground
   has_landed = scenes.last() is some(scene) and scene.any(((_, y)) => y == 0)
   expect printed.contains("take out the landing") == (has_landed and not flown.is_clear())
 }
+
+// Six kites in a row 30 m up. In each figure, those left and right of a split wheel at once.
+type Split = Int where 2 <= it <= 4
+type Spin = (Way, HalfTurns)
+type HalfTurns = Int where 1 <= it <= 4
+type Wheelings = List<(Split, Spin, Spin)> where it.size <= 3
+
+const six: List<Text> = ["A", "B", "C", "D", "E", "F"]
+
+fn six_pilots() -> Text {
+  List.filled_by(6, kite => "pilot {six[kite]} at {kite * 4}\n").join("")
+}
+
+fn wheeling_routine(wheelings: Wheelings) -> Text {
+  var text = six_pilots() + "all: line up 30\n", names = copy six
+  for (split, left, right) in wheelings {
+    for (first, end, (way, half_turns)) in [(0, Int(split), left), (Int(split), 6, right)] {
+      if first > 0 { text.add("and ") }
+      text.add("{names[first..end].join(" ")}: loop {way.name} ")
+      text.add("around {(first + end - 1) * 2},30 turns {meters(half_turns * 500)}\n")
+      if half_turns % 2 == 1 { names[first..end].reverse() }
+    }
+  }
+
+  text
+}
+
+fn Move.fliers(self) -> List<Text> {
+  names = @lines.flat_map(line => line.cut(':').0.words().map(word => "{word}"))
+  six.filter(name => names.has(name) or names.has("all"))
+}
+
+fn Move.wheel_way(self) -> Way? {
+  if not @summary.starts_with("Wheel") { return none }
+  if @summary.contains("anticlockwise") { Way.anticlockwise } else { Way.clockwise }
+}
+
+test "no kites are told to wheel the same way twice running" (wheelings: Wheelings) {
+  moves = unwound(wheeling_routine(wheelings)).moves
+  for at, move in moves {
+    way = move.wheel_way() else continue
+    kites = move.fliers()
+    next = moves[at + 1..].first_where(later => later.fliers().any(name => kites.has(name)))
+      else continue
+    expect next.fliers() != kites or next.wheel_way() != way
+  }
+}
