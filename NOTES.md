@@ -1,6 +1,7 @@
 # Notes
 
 ## Open questions about the spec
+- **May joining wheels change whose close call it is?** In a row that's squeezed tighter than the chosen distance (over 300 m, for four kites), neighbors are always too close, and joining changes who is next to whom. There are no more close calls than before, so we take it that none is added. The alternative is not to join across other moves in such a row.
 - **What does "cancel" cover?** We take it as anything that real lines shed without the kites moving: a crossing and its opposite, even when other lines have to slide past first. Counting each pair's wraps isn't enough, since three lines can be plaited while no two of them are wrapped.
 - **Is the sky flat?** We take it as a flat picture, seen from behind the pilots, who stand in one row. Line length, wind and the size of a kite aren't given, so they aren't modeled. Kites are never nearer in the air than in this picture.
 - **What does a kite do while others fly?** It hovers, as a four-line kite can.
@@ -10,7 +11,7 @@
 1. Every crossing is recorded once, with its two kites and its direction. The higher kite's line is the one that passes over.
 2. The lines are declared clear only when the recorded crossings cancel completely, and they always are then. Only "none" has to be exact: any other count of uncanceled crossings needn't be the least.
 3. Any moment when two kites are closer than the chosen distance is flagged, however brief. A miss of under 2 mm needn't be flagged, and a pair that turns at exactly the chosen distance may be.
-4. Flying the suggested moves leaves the lines clear.
+4. Flying the suggested moves leaves the lines clear, and joining wheels adds no close call.
 5. The picture shows the same flight, crossings, twisted landings and moves as the report.
 6. A routine that can't be read or flown is refused with its line number, and no file is changed.
 7. Every landing with twisted lines is reported once, wherever it comes, and no landing with clear lines is.
@@ -28,4 +29,5 @@
 - `#` begins a comment, except in the title.
 - A figure that would take a kite below the ground, or over 1000 m up or to the side, is refused. A speed is from 0.1 to 100 m/s, a loop has at most 100 turns, and a wait is at most an hour.
 - Unwinding begins with a row in front of the pilots, spaced at 1.5 times the chosen distance (rounded up to a meter, and at least 3 m), and is flown at no more than one such space a second. A row that would be over 900 m wide is squeezed, which can cause close calls. The report lists those, and any close call that's still going on when the unwinding begins, with the times and least distance of its whole spell. Unwinding ends with the kites in the air, in the pilots' order.
+- When the same kites wheel the same way twice in the unwinding, and no move in between flies any of them, the two wheels are one move, in the place of the earlier one. A move has at most 100 turns, and the rest goes into another, in the place of the first half turn that didn't fit.
 - The picture replaces any file of that name, except the routine itself. A viewer that can't animate shows the moment at which the routine ends.

@@ -61,6 +61,7 @@ Only tested:
 - that nothing is flagged needlessly, where one close call ends and the next begins, a close call's least distance, and so whether it's a hit
 - that lines whose crossings cancel completely are always found to be clear (against an independent model of braids). If they don't, the count of uncanceled ones may be more than the least possible.
 - that the suggested moves cause no new close call, unless their row has to be squeezed to fit the sky
+- that wheels of the same kites are joined into one move, and that this adds no close call
 - that the report lists every crossing, close call and move
 - that it lists each twisted landing once, and no landing with clear lines (against the two models)
 - the picture: tests play the SVG, and compare its kites and lines with the model, and its close calls, twisted landings, braid and moves with the report

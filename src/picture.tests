@@ -283,3 +283,23 @@ test "a crossing is painted, and a move is named, as it's flown" {
   expect read_braid(view, names).size == crossings
   expect view.filter(shape => shape.get("y") == "-16").map(shape => shape.text) == [caption]
 }
+
+test "the picture lists and flies the joined wheels" {
+  showing = show(
+    routine_text([], height: 16) + """
+      A B: loop clockwise around -4,16 turns 2
+      and C D: loop anticlockwise around 4,16 turns 2
+      """
+  )
+  listed = showing.player.view(none).filter(shape => shape.get("font-size") == "13")
+  expect listed.map(shape => shape.text) == [
+    "1. Move sideways to 3 m apart",
+    "2. Wheel 2 turns clockwise: C and D",
+    "3. Wheel 2 turns anticlockwise: A and B",
+  ]
+
+  // Three quarters of a turn into the first wheel, A hasn't moved.
+  view = showing.player.view(showing.routine_end + 500_000 + 2_356_194)
+  expect kite_pixel(view, "C").distance_to(pixel_for(view, Spot { x: 3000, y: 14_500 })) < 1
+  expect kite_pixel(view, "A").distance_to(pixel_for(view, Spot { x: -4500, y: 16_000 })) < 1
+}

@@ -81,6 +81,15 @@ fn Turn.swaps(self) -> List<Swap> {
   swaps
 }
 
+fn Turn.shares_kites(self, wheel: Wheel) -> Bool {
+  (left, right) = match self {
+    :wheel(Wheel { first, last, .. }) => (first, last)
+    :pass(Pass { from, to, .. }) => (min(from, to), max(from, to))
+  }
+
+  left <= wheel.last and wheel.first <= right
+}
+
 // Each time, takes the turn that leaves the least. Undoing just the outermost swap is one of the
 // choices, so the tangle always shrinks.
 fn choose_turns(tangle: [Swap], kites: Size) -> List<Turn> {
@@ -123,14 +132,17 @@ fn turns_with(swap: Swap, kites: Size) -> List<Turn> {
 
 const most_half_turns = 200  // That's as many as one loop of a routine may have.
 
+// Joins each half turn of a wheel to the last move of any of its kites, if that's the same wheel.
+// The moves in between are elsewhere in the row, so going before them changes nothing in the lines.
 fn merge_wheels(turns: [Turn]) -> List<Turn> {
   var merged = List<Turn>()
   for turn in turns {
     if turn is :wheel(next)
-        and merged.last() is some(:wheel(earlier))
+        and merged.find_last_where(other => other.shares_kites(next)) is some(at)
+        and merged[at] is :wheel(earlier)
         and Wheel { ..earlier, half_turns: 1 } == next
         and earlier.half_turns < most_half_turns {
-      merged[merged.size - 1] = :wheel(Wheel { ..earlier, half_turns: earlier.half_turns + 1 })
+      merged[at] = :wheel(Wheel { ..earlier, half_turns: earlier.half_turns + 1 })
     } else {
       merged.push(turn)
     }

@@ -1,3 +1,4 @@
+import ./braid_model { windings }
 import ./rehearsal as rehearsals
 import ./report
 import ./routine as routines
@@ -118,4 +119,86 @@ test "no kites are told to wheel the same way twice running" (wheelings: Wheelin
       else continue
     expect next.fliers() != kites or next.wheel_way() != way
   }
+}
+
+test "a joined wheel has at most 100 turns, and the rest goes into another" {
+  wraps = """
+    Ann Bo: loop clockwise around -4,20 turns 50.5
+    and Cy Di: loop anticlockwise around 4,20 turns 50.5
+
+    """
+  expect summaries(wraps + wraps)[1..] == [
+    "Wheel 100 turns clockwise: Cy and Di",
+    "Wheel 100 turns anticlockwise: Ann and Bo",
+    "Wheel one turn clockwise: Cy and Di",
+    "Wheel one turn anticlockwise: Ann and Bo",
+  ]
+}
+
+fn half_wheel(first: Size, last: Size, way: Way = :clockwise) -> Turn {
+  :wheel(Wheel { first, last, way })
+}
+
+fn passing(from: Size, to: Size) -> Turn { :pass(Pass { from, to, way: :clockwise }) }
+
+test "two wheels are joined in the earlier one's place, across a move of other kites" {
+  between = each(half_wheel(0, 1), half_wheel(4, 6), passing(4, 6), passing(6, 4))
+  joined = Turn.wheel(Wheel { first: 2, last: 3, way: :clockwise, half_turns: 2 })
+  expect merge_wheels([half_wheel(2, 3), between, half_wheel(2, 3)]) == [joined, between]
+}
+
+test "two wheels aren't joined across a move that flies any of their kites" {
+  between = each(
+    half_wheel(1, 2),
+    half_wheel(3, 4),
+    half_wheel(1, 4),
+    half_wheel(2, 3, :anticlockwise),
+    passing(0, 2),
+    passing(2, 0),
+    passing(3, 5),
+    passing(5, 3),
+    passing(5, 0),
+  )
+  turns: List<Turn> = [half_wheel(2, 3), between, half_wheel(2, 3)]
+  expect merge_wheels(turns) == turns
+}
+
+// Flies the turns in the row that six kites would form to keep this distance.
+fn fly_turns(turns: [Turn], distance: Int) -> Rehearsal {
+  var text = six_pilots() + "distance {distance}\nwait 1\n", names = copy six
+  plan = routines.read(text)
+  launched = rehearsals.rehearse(plan)
+  row = row_for(plan, launched)
+  for move in form_row(row, launched) { text.add(move.lines.join("\n") + "\n") }
+  for turn in turns {
+    text.add(write_turn(turn, row, names).lines.join("\n") + "\n")
+    for swap in turn.swaps() { names.swap(swap.place, swap.place + 1) }
+  }
+
+  rehearsals.rehearse(routines.read(text))
+}
+
+type Pick = Int where 0 <= it <= 5
+type Picks = List<Pick> where it.size <= 7
+
+test "joining wheels leaves the same tangle and no more close calls, even in a squeezed row" (
+  picks: Picks,
+) {
+  set_time_limit(120s)
+  choices = [
+    half_wheel(0, 1),
+    half_wheel(2, 3, :anticlockwise),
+    half_wheel(4, 5),
+    half_wheel(0, 2),
+    passing(5, 3),
+    passing(2, 4),
+  ]
+  turns = picks.map(pick => choices[pick])
+
+  // Six kites are at most 180 m apart in their row.
+  distance = each(2, 180, 200)
+  apart = fly_turns(turns, distance)
+  joined = fly_turns(merge_wheels(turns), distance)
+  expect windings(6, joined.tangle.swaps) == windings(6, apart.tangle.swaps)
+  expect joined.lookout.calls.size <= apart.lookout.calls.size
 }
