@@ -303,3 +303,46 @@ test "the picture lists and flies the joined wheels" {
   expect kite_pixel(view, "C").distance_to(pixel_for(view, Spot { x: 3000, y: 14_500 })) < 1
   expect kite_pixel(view, "A").distance_to(pixel_for(view, Spot { x: -4500, y: 16_000 })) < 1
 }
+
+// The two braids of a view, each from its title up to what's drawn after it.
+fn braids_of(view: [Shape]) -> List<List<Shape>> {
+  first = view.find_where(shape => shape.text == "As flown") else panic("there are two braids")
+  second =
+    view.find_where(shape => shape.text == "After canceling") else panic("there are two braids")
+  length = view[second..].find_where(shape => shape.x == border) else panic("the timeline is next")
+  [copy view[first..second], copy view[second..second + length]]
+}
+
+// Says whether a strand is at this pixel. One that crosses counts as being in the nearer lane.
+fn is_strand_at(strand: Shape, x: F64, y: F64) -> Bool {
+  path = numbers_in(strand.get("d"))
+  has_crossed = strand.get("d").contains("C") and y - strand.y < path[4]
+  path[path.size - 1] <= y - strand.y <= path[1]
+    and (strand.x + path[if has_crossed { 7 } else { 0 }]).is_near(x, 0.5)
+}
+
+// Returns the color that's painted last where a name meets the braid, at whichever end that is.
+fn color_at_name(braid: [Shape], name: Str) -> Text? {
+  labels = braid.filter(shape => shape.text == name)
+  [label] = labels[..] else panic("a braid names each pilot once")
+  clip = braid.find_where(shape => shape.get("clip-path") != "") else panic("a braid is clipped")
+  top = braid[clip].y
+  bottom = top + numbers_in(braid[clip + 1].get("d"))[1]
+  x = label.x + (numbers_in(label.get("x")).first() else 0)
+  y = (label.y + label.number("y")).clamp(top + 1, bottom - 1)
+  expect y.is_near(label.y + label.number("y"), 20)
+  braid.last_where(shape => shape.tag.name == "path" and is_strand_at(shape, x, y))?.get("stroke")
+}
+
+fn expect_names_on_own_strands(showing: Showing, time: Micros?) {
+  for braid in braids_of(showing.player.view(time)) {
+    for kite, pilot in showing.plan.pilots {
+      expect color_at_name(braid, pilot.name) == kite_color(kite)
+    }
+  }
+}
+
+test "the names are on their own strands after the braids have scrolled" {
+  showing = show(routine_text([], height: 16) + "all: loop clockwise around 0,16 turns 5.5")
+  expect_names_on_own_strands(showing, each(some(0), some(5_000_000), some(27_000_000), none))
+}
