@@ -346,3 +346,26 @@ test "the names are on their own strands after the braids have scrolled" {
   showing = show(routine_text([], height: 16) + "all: loop clockwise around 0,16 turns 5.5")
   expect_names_on_own_strands(showing, each(some(0), some(5_000_000), some(27_000_000), none))
 }
+
+type QuarterTurns = Int where 1 <= it <= 12
+
+fn is_scrolling(showing: Showing, time: Micros) -> Bool {
+  places = [time, time + 1].map(
+    moment => braids_of(showing.player.view(moment)).map(braid => braid[braid.size - 1].y)
+  )
+  places[0] != places[1]
+}
+
+test "whenever the braids are at rest, each name is at an end of its own strand" (
+  sketches: Sketches,
+  quarters: QuarterTurns,
+) {
+  set_time_limit(120s)
+  showing =
+    show(routine_text(sketches) + "all: loop clockwise around 0,400 turns {meters(quarters * 250)}")
+  expect_names_on_own_strands(showing, none)
+  for twelfths in 0..=12 {
+    time = showing.end * twelfths / 12
+    if not is_scrolling(showing, time) { expect_names_on_own_strands(showing, time) }
+  }
+}
