@@ -30,4 +30,5 @@
 - A figure that would take a kite below the ground, or over 1000 m up or to the side, is refused. A speed is from 0.1 to 100 m/s, a loop has at most 100 turns, and a wait is at most an hour.
 - Unwinding begins with a row in front of the pilots, spaced at 1.5 times the chosen distance (rounded up to a meter, and at least 3 m), and is flown at no more than one such space a second. A row that would be over 900 m wide is squeezed, which can cause close calls. The report lists those, and any close call that's still going on when the unwinding begins, with the times and least distance of its whole spell. Unwinding ends with the kites in the air, in the pilots' order.
 - When the same kites wheel the same way twice in the unwinding, and no move in between flies any of them, the two wheels are one move, in the place of the earlier one. A move has at most 100 turns, and the rest goes into another, in the place of the first half turn that didn't fit.
+- In both braids, and in the still picture, each name stands at the top end of its own pilot's strand, and changes lanes with it. It may be off its strand only while the braid is scrolling.
 - The picture replaces any file of that name, except the routine itself. A viewer that can't animate shows the moment at which the routine ends.

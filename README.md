@@ -5,7 +5,7 @@ Kite teams can fly with their lines twisted together, as long as they undo the t
     stet build
     tmp/main examples/sunday.kites tmp/sunday.svg
 
-It prints a report, and saves an animated SVG to open in a browser. That has the sky, the braid growing beside it (as flown, and after canceling), a timeline with the close calls in red and an amber arrowhead at each twisted landing, and the unwinding moves, which are flown after the routine.
+It prints a report, and saves an animated SVG to open in a browser. That has the sky, the braid growing beside it (as flown, and after canceling, with each pilot's name at the top of their strand), a timeline with the close calls in red and an amber arrowhead at each twisted landing, and the unwinding moves, which are flown after the routine.
 
 The exit code is 0 whatever the verdict, 1 for a mistake in the routine, 2 for a wrong command line or a file that can't be read, and 3 if the output can't be written.
 
@@ -64,4 +64,4 @@ Only tested:
 - that wheels of the same kites are joined into one move, and that this adds no close call
 - that the report lists every crossing, close call and move
 - that it lists each twisted landing once, and no landing with clear lines (against the two models)
-- the picture: tests play the SVG, and compare its kites and lines with the model, and its close calls, twisted landings, braid and moves with the report
+- the picture: tests play the SVG, and compare its kites and lines with the model, and its close calls, twisted landings, braid and moves with the report. They also check that each name is on its own strand.

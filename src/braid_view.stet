@@ -2,14 +2,15 @@
 import markup
 import ./animation { Key, Movie, px }
 import ./braid { Swap }
+import ./crossings { Crossing }
 import ./rehearsal { Entry }
 import ./routine { Kite, Pilot }
 import ./sky { Micros }
 import ./sky_view { height }
 import ./style { faint, good, ink, kite_color, panel, shortened, twisted }
 
-const heading = 52.0
-const footing = 28.0
+const heading = 70.0
+const footing = 10.0
 const window = height - heading - footing
 const row_height = 26.0
 const rows_in_view = 15
@@ -35,6 +36,7 @@ pub fn draw_flown(movie: Movie, pilots: [Pilot], entries: [Entry]) -> Html {
   draw(
     movie,
     pilots,
+    entries,
     "As flown",
     flown_changes(entries),
     count => "<tspan fill='{faint}'>{count.with_noun("crossing", "crossings")}</tspan>",
@@ -43,7 +45,7 @@ pub fn draw_flown(movie: Movie, pilots: [Pilot], entries: [Entry]) -> Html {
 
 // What's in the lines at each moment.
 pub fn draw_uncanceled(movie: Movie, pilots: [Pilot], entries: [Entry]) -> Html {
-  draw(movie, pilots, "After canceling", uncanceled_changes(entries), count => {
+  draw(movie, pilots, entries, "After canceling", uncanceled_changes(entries), count => {
     if count == 0 {
       "<tspan fill='{good}'>lines clear</tspan>"
     } else {
@@ -67,6 +69,7 @@ fn uncanceled_changes(entries: [Entry]) -> List<Change> {
 fn draw(
   movie: Movie,
   pilots: [Pilot],
+  entries: [Entry],
   title: Str,
   changes: [Change],
   label: fn(Size) -> Html,
@@ -78,7 +81,8 @@ fn draw(
   for kite, pilot in pilots {
     x = px(lane_x(lane, kite))
     name = shortened(pilot.name, letters)
-    names.push("<text x='{x}' y='{height - 10}' fill='{kite_color(kite)}'>{name}</text>")
+    text: Html = "<text y='{heading - 7}' fill='{kite_color(kite)}'>{name}</text>"
+    names.push(movie.moved(strand_top(entries, kite, lane), text))
     strands.push("<path d='M{x} {window}V0' stroke='{kite_color(kite)}'/>")
   }
 
@@ -95,6 +99,22 @@ fn draw(
 }
 
 fn lane_x(lane: F64, place: Size) -> F64 { 12 + lane * (F64(place) + 0.5) }
+
+// Follows the top end of a kite's strand from lane to lane. The name goes there, since neither
+// scrolling nor canceling changes which strand is at that end.
+fn strand_top(entries: [Entry], kite: Kite, lane: F64) -> List<Key> {
+  var keys: List<Key> = [Key { time: 0, numbers: [lane_x(lane, kite), 0] }]
+  for entry in entries {
+    Crossing { time, left, right, swap } = entry.crossing
+    if kite != left and kite != right { continue }
+
+    // Two keys at one time make the name jump, just as the strand does.
+    places = if kite == left { [swap.place, swap.place + 1] } else { [swap.place + 1, swap.place] }
+    for place in places { keys.push(Key { time, numbers: [lane_x(lane, place), 0] }) }
+  }
+
+  keys
+}
 
 fn draw_counts(movie: Movie, changes: [Change], label: fn(Size) -> Html) -> List<Html> {
   var counts = List<Html>(), since = 0, count: Size = 0

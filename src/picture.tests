@@ -223,13 +223,15 @@ fn flown_rows(view: [Shape], kites: Size) -> List<List<Shape>> {
   rows
 }
 
-// Follows the lines up from the pilots' names, and words each crossing as the report does.
+// Follows the lines up from the pilots' hands to their names, and words each crossing as the report
+// does.
 fn read_braid(view: [Shape], names: [Text]) -> List<Text> {
   var lanes = List<F64>(), crossings = List<Text>()
-  for kite, name in names {
-    label = view.first_where(shape => shape.text == name and shape.get("fill") == kite_color(kite))
-      else panic("each line has its pilot's name")
-    lanes.push(label.number("x"))
+  braid = braids_of(view)[0]
+  for kite in 0..names.size {
+    strand = braid.first_where(shape => shape.get("stroke") == kite_color(kite))
+      else panic("each pilot has a line")
+    lanes.push(strand.number("d"))
   }
 
   for row in flown_rows(view, names.size) {
@@ -250,6 +252,11 @@ fn read_braid(view: [Shape], names: [Text]) -> List<Text> {
     crossings.push(
       "{over} over {under}, {if is_rightward { "left to right" } else { "right to left" }}"
     )
+  }
+
+  for kite, name in names {
+    label = braid.first_where(shape => shape.text == name and shape.get("fill") == kite_color(kite))
+    expect label?.x == braid[0].x + lanes[kite]
   }
 
   crossings
