@@ -21,8 +21,19 @@ data Change { time: Micros, kept: Size, added: List<Swap> }
 
 fn Change.size(self) -> Size { @kept + @added.size }
 
-// One swap, for as long as it's in the braid. `order` has the kites just above it.
-data Row { level: Size, swap: Swap, order: List<Kite>, from: Micros, until: Micros? = none }
+// How many rows have scrolled away, to keep the top of the braid in view.
+fn Change.scrolled(self) -> Size { max(@size() - rows_in_view, 0) }
+
+// One swap, for as long as it's in the braid. `order` has the kites just above it, and `is_seen` is
+// false if it's below the panel all that time.
+data Row {
+  level: Size,
+  swap: Swap,
+  order: List<Kite>,
+  from: Micros,
+  until: Micros? = none,
+  is_seen: Bool = false,
+}
 
 pub fn width(kites: Size) -> F64 { max(F64(kites) * 24 + 24, 184) }
 
@@ -86,8 +97,10 @@ fn draw(
     strands.push("<path d='M{x} {window}V0' stroke='{kite_color(kite)}'/>")
   }
 
-  rows =
-    rows_of(changes, pilots.size).map(row => movie.during(row.from, row.until, draw_row(row, lane)))
+  // Canceling deep in the braid replaces every row above, and most of those are never in view.
+  rows = rows_of(changes, pilots.size)
+    .filter(row => row.is_seen)
+    .map(row => movie.during(row.from, row.until, draw_row(row, lane)))
   """
     <rect width='{across}' height='{height}' fill='{panel}'/>
     <g text-anchor='middle' font-size='12'>
@@ -134,6 +147,9 @@ fn rows_of(changes: [Change], kites: Size) -> List<Row> {
   var stack = List<Size>()
   var order: List<Kite> = List.filled_by(kites, kite => kite)
   for change in changes {
+    // The tip of the last row to scroll away still shows, and the scroll comes before the change.
+    lowest = max(change.scrolled() - 1, 0)
+    for level in lowest..stack.size { rows[stack[level]].is_seen = true }
     for at in stack.split_off(change.kept).reversed() {
       rows[at].until = change.time
       order.swap(rows[at].swap.place, rows[at].swap.place + 1)
@@ -141,7 +157,14 @@ fn rows_of(changes: [Change], kites: Size) -> List<Row> {
 
     for swap in change.added {
       order.swap(swap.place, swap.place + 1)
-      rows.push(Row { level: stack.size, swap, order, from: change.time })
+      rows.push(Row {
+        level: stack.size,
+        swap,
+        order,
+        from: change.time,
+        is_seen: stack.size >= lowest,
+      })
+
       stack.push(rows.size - 1)
     }
   }
@@ -181,7 +204,7 @@ fn crossing_path(from: F64, to: F64) -> Text {
 fn scrolling(changes: [Change]) -> List<Key> {
   var keys: List<Key> = [Key { time: 0, numbers: [0, 0] }], offset = 0.0
   for at, change in changes {
-    wanted = F64(max(change.size() - rows_in_view, 0)) * row_height
+    wanted = F64(change.scrolled()) * row_height
     if wanted == offset { continue }
 
     // The scroll ends as the change comes, so a row is never shown out of view.

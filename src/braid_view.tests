@@ -37,3 +37,15 @@ test "the line that passes over is painted last" {
   svg = draw_row(Row { level: 0, swap: Swap { place: 0, way }, order: [1, 0], from: 0 }, 40).text()
   expect svg.ends_with("stroke='{kite_color(top)}'/></g>")
 }
+
+test "a change deep in the braid draws only the rows that can be seen" {
+  swaps = List.filled(200, Swap { place: 0, way: :clockwise })
+  changes = [
+    Change { time: 1, kept: 0, added: swaps },
+    Change { time: 2, kept: 0, added: swaps[1..] },
+  ]
+  seen = rows_of(changes, 2).filter(row => row.is_seen)
+
+  // One more of the old rows comes into view as the braid scrolls back for the change.
+  expect seen.count(row => row.from == 1) == 17 and seen.count(row => row.from == 2) == 16
+}

@@ -292,12 +292,7 @@ test "a crossing is painted, and a move is named, as it's flown" {
 }
 
 test "the picture lists and flies the joined wheels" {
-  showing = show(
-    routine_text([], height: 16) + """
-      A B: loop clockwise around -4,16 turns 2
-      and C D: loop anticlockwise around 4,16 turns 2
-      """
-  )
+  showing = wheeling_pairs(2)
   listed = showing.player.view(none).filter(shape => shape.get("font-size") == "13")
   expect listed.map(shape => shape.text) == [
     "1. Move sideways to 3 m apart",
@@ -374,5 +369,30 @@ test "whenever the braids are at rest, each name is at an end of its own strand"
   for twelfths in 0..=12 {
     time = showing.end * twelfths / 12
     if not is_scrolling(showing, time) { expect_names_on_own_strands(showing, time) }
+  }
+}
+
+fn wheeling_pairs(turns: Int) -> Showing {
+  show(
+    routine_text([], height: 16) + """
+      A B: loop clockwise around -4,16 turns {turns}
+      and C D: loop anticlockwise around 4,16 turns {turns}
+      """
+  )
+}
+
+test "no row is missing from view while a joined wheel cancels deep in the braid" {
+  showing = wheeling_pairs(12)
+  for step in 0..=300 {
+    braid = braids_of(showing.player.view(showing.end * step / 300))[1]
+    count = braid.first_where(shape => shape.text.ends_with(" uncanceled")) else continue
+    rows = braid.filter(shape => shape.get("width") == "100%").map(shape => shape.y)
+
+    // The rows go down from the top one without a gap, to the last or to the panel's edge.
+    past_edge = rows.find_last_where(y => y >= panels_top + sky_view.height - 10)
+    if past_edge is none { expect F64(rows.size) == numbers_in(count.text)[0] }
+    for at in (past_edge else 0) + 1..rows.size {
+      expect (rows[at - 1] - rows[at]).is_near(26, 0.01)
+    }
   }
 }
