@@ -38,7 +38,7 @@ Numbers are meters and seconds, with up to three decimals. A point `X,Y` is X to
 - A line that begins with `and` is flown along with the one above it.
 - A figure's kites start and finish together. The one with the longest way flies at `speed`, and kites that aren't named hover.
 
-The suggested moves are printed in this same form, so you can paste them at the end of the routine. Leave the landing out until the lines are clear, since the moves start from wherever the routine ends. They clear the lines, but aren't always the fewest that would.
+The suggested moves are printed in this same form, so you can paste them at the end of the routine. Leave the landing out until the lines are clear, since the moves start from wherever the routine ends. Wheels and passes that share no kites are flown together. The moves clear the lines, but aren't always the fewest that would.
 
 ## What's proved, and what isn't
 
@@ -62,6 +62,7 @@ Only tested:
 - that lines whose crossings cancel completely are always found to be clear (against an independent model of braids). If they don't, the count of uncanceled ones may be more than the least possible.
 - that the suggested moves cause no new close call, unless their row has to be squeezed to fit the sky
 - that wheels of the same kites are joined into one move, and that this adds no close call
+- that moves which share no kites are flown together, each as early as it can be
 - that the report lists every crossing, close call and move
 - that it lists each twisted landing once, and no landing with clear lines (against the two models)
 - the picture: tests play the SVG, and compare its kites and lines with the model, and its close calls, twisted landings, braid and moves with the report. They also check that each name is on its own strand.

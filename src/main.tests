@@ -239,7 +239,7 @@ test "a kite can launch and land in one figure" with scenarios {
     """)
 }
 
-test "two pairs that wheel at once are unwound by a move each" with scenarios {
+test "two pairs that wheel at once are unwound at once, by a move each" with scenarios {
   text = """
     pilot A at -6
     pilot B at -2
@@ -268,14 +268,14 @@ test "two pairs that wheel at once are unwound by a move each" with scenarios {
 
     The lines are twisted: 8 crossings, 8 uncanceled.
 
-    To unwind in 13.06 s, add these lines at the end, and land after them:
+    To unwind in 6.78 s, add these lines at the end, and land after them:
       speed 3
       # 1. Move sideways to 3 m apart
       all: line to -4.5,16 -1.5,16 1.5,16 4.5,16
       # 2. Wheel 2 turns clockwise: C and D
       C D: loop clockwise around 3,16 turns 2
       # 3. Wheel 2 turns anticlockwise: A and B
-      A B: loop anticlockwise around -3,16 turns 2
+      and A B: loop anticlockwise around -3,16 turns 2
     """)
 }
 

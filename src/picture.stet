@@ -12,7 +12,7 @@ import ./unwinding { Unwinding }
 
 const border = 20.0
 const panels_top = 56.0
-const timeline_top = panels_top + sky_view.height + 44
+const caption_height = 18.0
 const gutter = 12.0
 const moves_top = 80.0
 const move_columns = 3
@@ -28,6 +28,9 @@ pub fn draw(plan: Routine, flown: Rehearsal, unwound: Unwinding) -> Text {
   flown_left = border + sky_view.width + gutter
   uncanceled_left = flown_left + braid_width + gutter
   width = uncanceled_left + braid_width + border
+  most_captions = whole.figures.map(figure => max(figure.moves().size, 1)).max()
+    else panic("a routine has figures")
+  timeline_top = panels_top + sky_view.height + 26 + F64(most_captions) * caption_height
   height =
     timeline_top + moves_top + F64(unwound.moves.size.ceil_div(move_columns)) * move_height + 8
   svg: Html = """
@@ -42,7 +45,7 @@ pub fn draw(plan: Routine, flown: Rehearsal, unwound: Unwinding) -> Text {
     <g transform='translate({uncanceled_left} {panels_top})'>
     {braid_view.draw_uncanceled(movie, plan.pilots, whole.entries)}</g>
     <g transform='translate({border} {timeline_top})'>
-    {draw_captions(movie, flown, unwound)}
+    {draw_captions(movie, whole)}
     {draw_timeline(movie, plan, whole)}
     {draw_landings(flown.twisted_landings(), whole)}{draw_verdict(flown)}
     {draw_moves(movie, flown, unwound)}
@@ -52,22 +55,38 @@ pub fn draw(plan: Routine, flown: Rehearsal, unwound: Unwinding) -> Text {
   svg.xml() + "\n"
 }
 
-// Says which figure or move is being flown.
-fn draw_captions(movie: Movie, flown: Rehearsal, unwound: Unwinding) -> List<Html> {
-  var captions = List<Html>()
-  for at, figure in unwound.rehearsal.figures {
-    move = at - flown.figures.size
-    (words, color) = if move < 0 {
-      (figure.lines.join(" "), ink)
-    } else {
-      ("Unwinding, move {move + 1}: {unwound.moves[move].summary}", good)
+// Says which figure or moves are being flown.
+fn draw_captions(movie: Movie, whole: Rehearsal) -> List<Html> {
+  var captions = List<Html>(), number = 0
+  for figure in whole.figures {
+    caption = match figure.role {
+      :written => draw_caption([shortened(figure.lines.join(" "), 108)], ink)
+      :moves(moves) => {
+        var lines = List<Text>()
+        for move in moves {
+          number += 1
+          lines.push(shortened("Unwinding, move {number}: {move.summary}", 108))
+        }
+
+        draw_caption(lines, good)
+      }
     }
 
-    caption: Html = "<text y='-16' font-size='14' fill='{color}'>{shortened(words, 108)}</text>"
     captions.push(movie.during(figure.flight.start, figure.flight.end, caption))
   }
 
   captions
+}
+
+// The last line is just above the timeline.
+fn draw_caption(lines: [Text], color: Str) -> Html {
+  var texts = List<Html>()
+  for at, line in lines {
+    y = -16 - F64(lines.size - 1 - at) * caption_height
+    texts.push("<text y='{y}' font-size='14' fill='{color}'>{line}</text>")
+  }
+
+  "{texts}"
 }
 
 // In pixels per microsecond.
@@ -131,14 +150,17 @@ fn draw_moves(movie: Movie, flown: Rehearsal, unwound: Unwinding) -> List<Html> 
   per_column = unwound.moves.size.ceil_div(move_columns)
   light: Html = "<rect width='{move_width - 8}' height='{move_height - 2}' rx='4' fill='#2f7d5b'/>"
   var moves = List<Html>()
-  for at, move in unwound.moves {
-    flight = unwound.rehearsal.figures[flown.figures.size + at].flight
-    x = F64(at / per_column) * move_width
-    y = moves_top + F64(at % per_column) * move_height
-    moves.push("""
-      <g transform='translate({x} {y})'>{movie.during(flight.start, flight.end, light)}
-      <text x='8' y='16' font-size='13' fill='{ink}'>{at + 1}. {shortened(move.summary, 54)}</text></g>
-      """)
+  for figure in unwound.rehearsal.figures[flown.figures.size..] {
+    flight = figure.flight
+    for move in figure.moves() {
+      at = moves.size
+      x = F64(at / per_column) * move_width
+      y = moves_top + F64(at % per_column) * move_height
+      moves.push("""
+        <g transform='translate({x} {y})'>{movie.during(flight.start, flight.end, light)}
+        <text x='8' y='16' font-size='13' fill='{ink}'>{at + 1}. {shortened(move.summary, 54)}</text></g>
+        """)
+    }
   }
 
   moves

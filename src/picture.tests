@@ -300,10 +300,43 @@ test "the picture lists and flies the joined wheels" {
     "3. Wheel 2 turns anticlockwise: A and B",
   ]
 
-  // Three quarters of a turn into the first wheel, A hasn't moved.
+  // Three quarters of a turn into the wheels, C is at the bottom of one and A at the top of the
+  // other.
   view = showing.player.view(showing.routine_end + 500_000 + 2_356_194)
   expect kite_pixel(view, "C").distance_to(pixel_for(view, Spot { x: 3000, y: 14_500 })) < 1
-  expect kite_pixel(view, "A").distance_to(pixel_for(view, Spot { x: -4500, y: 16_000 })) < 1
+  expect kite_pixel(view, "A").distance_to(pixel_for(view, Spot { x: -3000, y: 17_500 })) < 1
+}
+
+// Returns the lines between the sky and the timeline, which mustn't overlap those or one another.
+fn captions_in(view: [Shape]) -> List<Text> {
+  lines = view.filter(
+    shape => shape.x == border
+      and shape.get("y").starts_with("-")
+      and shape.tag.name == "text"
+      and shape.y > panels_top + sky_view.height
+  )
+  var free = panels_top + sky_view.height
+  for line in lines {
+    baseline = line.y + line.number("y")
+    expect baseline - line.number("font-size") >= free and line.number("y") <= -16
+    free = baseline + 3
+  }
+
+  lines.map(line => line.text)
+}
+
+test "suggested moves that are flown together are all named and lit" {
+  showing = wheeling_pairs(2)
+  view = showing.player.view(each(showing.routine_end + 500_010, showing.end - 10))
+  expect captions_in(view) == [
+    "Unwinding, move 2: Wheel 2 turns clockwise: C and D",
+    "Unwinding, move 3: Wheel 2 turns anticlockwise: A and B",
+  ]
+
+  lights = view.filter(shape => shape.get("rx") == "4")
+  listed = view.filter(shape => shape.get("font-size") == "13")
+  expect listed.map(move => lights.any(light => light.x == move.x and light.y == move.y))
+    == [false, true, true]
 }
 
 // The two braids of a view, each from its title up to what's drawn after it.

@@ -6,6 +6,7 @@ import ./flight { Flight, Frame }
 import ./routine { Figure, Kite, Pilot, Routine }
 import ./sky { Micros, Point }
 import ./spacing { Lookout, flags_step }
+import ./unwinding { Move }
 
 // A crossing, and what it did to the tangle: the first `kept` swaps stayed, and `added` replaced
 // the rest.
@@ -13,15 +14,25 @@ pub data Entry { crossing: Crossing, kept: Size, added: List<Swap> }
 
 pub fn Entry.uncanceled(self) -> Int { @kept + @added.size }
 
+// Why a figure is flown.
+pub type Role =
+  | written            // It's in the routine.
+  | moves(List<Move>)  // It unwinds the lines by these moves, all at once.
+
 // A figure as it was flown. Its crossings are the entries from `first_entry` up to `end_entry`.
 pub type Flown {
   pub readonly lines: List<Text>,
+  pub readonly role: Role,
   pub readonly flight: Flight,
   pub readonly first_entry: Size,
   pub readonly end_entry: Size,
   frames: ProofOnly<List<Frame>>,
 }
   claim @frames == @flight.frames()
+
+pub fn Flown.moves(self) -> List<Move> {
+  if @role is :moves(moves) { moves } else { [] }
+}
 
 // For claims: one step of the flight, the kites' order at its start and end, and its crossings.
 pub spec data Step {
@@ -118,11 +129,11 @@ pub fn rehearse(routine: Routine) -> Rehearsal {
     steps: proof_only([Step { from: start, to: start, start: order, end: order, found: [] }]),
   }
 
-  for figure in routine.figures { rehearsal.fly(figure) }
+  for figure in routine.figures { rehearsal.fly(figure, :written) }
   rehearsal
 }
 
-pub fn Rehearsal.fly(edit self, figure: Figure) {
+pub fn Rehearsal.fly(edit self, figure: Figure, role: Role) {
   claim @pilots == old @pilots and @lookout.distance == old @lookout.distance
   claim if (old self).covers_its_figures() { @covers_its_figures() }
   claim if succeeds {
@@ -143,6 +154,7 @@ pub fn Rehearsal.fly(edit self, figure: Figure) {
 
   @figures.push(Flown {
     lines: figure.lines,
+    role,
     flight: flown,
     first_entry,
     end_entry: @entries.size,

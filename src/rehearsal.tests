@@ -8,7 +8,6 @@ import ./picture
 import ./report
 import ./routine as routines { Mistake }
 import ./sky { meters }
-import ./unwinding
 
 const team =
   "pilot A at -6\npilot B at -2\npilot C at 2\npilot D at 6\ndistance 0.05\nall: line up 100\n"

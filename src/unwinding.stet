@@ -2,13 +2,17 @@
 // another. Each move is written as lines of a routine, and it's those lines that are flown.
 import ./braid { Swap, Tangle, Way }
 import ./rehearsal { Rehearsal }
-import ./routine { Mistake, Routine, Speed }
+import ./routine { Figure, Pilot, Routine, Speed }
 import ./sky { meters, reach }
 
-// A move in words, and as one figure of a routine.
+// A move in words, and as lines of a routine. Those begin with `and` if it's flown along with the
+// move before it.
 pub data Move { summary: Text, lines: List<Text> }
 
-// `rehearsal` has the whole routine, and then a figure for each move.
+// Moves that are flown together, as one figure.
+type Group = List<Move>
+
+// `rehearsal` has the whole routine, and then the figures that fly the moves.
 pub data Unwinding { speed: Speed, moves: List<Move>, rehearsal: Rehearsal }
 
 // There are no moves if the lines are clear already.
@@ -18,21 +22,34 @@ pub fn unwind(plan: Routine, flown: Rehearsal) -> Unwinding {
     and identical(result.rehearsal.figures[..flown.figures.size], flown.figures[..])
   claim if flown.covers_its_figures() { result.rehearsal.covers_its_figures() }
 
-  moves = if flown.is_clear() { List<Move>() } else { propose(plan, flown) }
+  groups = if flown.is_clear() { List<Group>() } else { propose(plan, flown) }
   speed = gentle_speed(plan)
-  var extra = Routine { ..plan, speed, figures: [] }, rehearsal = copy flown
-  {
-    for move in moves {
-      for line in move.lines { extra.add_line(0, line) }
-    }
+  var rehearsal = copy flown
+  fly_clear(edit rehearsal, groups, speed)
+  Unwinding { speed, moves: groups.flat_map(group => group), rehearsal }
+}
 
-    for figure in extra.figures { rehearsal.fly(figure) }
-  } catch Mistake(mistake) {
-    panic("a suggested move can't be flown: {mistake.message}")
+// Flies moves that have to leave the lines clear.
+fn fly_clear(edit flown: Rehearsal, groups: [Group], speed: Speed) {
+  for at, figure in read_moves(groups, flown.pilots, speed) {
+    flown.fly(figure, :moves(groups[at])) catch mistake {
+      panic("a suggested move can't be flown: {mistake.message}")
+    }
   }
 
-  if not rehearsal.is_clear() { panic("the suggested moves leave the lines twisted") }
-  Unwinding { speed, moves, rehearsal }
+  if not flown.is_clear() { panic("the suggested moves leave the lines twisted") }
+}
+
+// Returns a figure for each group.
+fn read_moves(groups: [Group], pilots: [Pilot], speed: Speed) -> List<Figure> {
+  var extra = Routine { pilots, speed }
+  for line in groups.flat_map(group => group.flat_map(move => move.lines)) {
+    extra.add_line(0, line) catch mistake {
+      panic("a suggested move can't be read: {mistake.message}")
+    }
+  }
+
+  extra.figures
 }
 
 // The turns are tight, so a kite takes at least a second to go from one place in the row to the
@@ -44,15 +61,32 @@ fn wanted_spacing(plan: Routine) -> Int {
   max((plan.distance * 3 / 2).round_up(1000), least_spacing)
 }
 
-fn propose(plan: Routine, flown: Rehearsal) -> List<Move> {
+fn propose(plan: Routine, flown: Rehearsal) -> List<Group> {
   row = row_for(plan, flown)
-  var moves = form_row(row, flown), order = copy flown.order
-  for turn in merge_wheels(choose_turns(flown.tangle.swaps, order.size)) {
-    moves.push(write_turn(turn, row, order.map(kite => plan.pilots[kite].name)))
-    for swap in turn.swaps() { order.swap(swap.place, swap.place + 1) }
+  turns = merge_wheels(choose_turns(flown.tangle.swaps, flown.order.size))
+  names = flown.order.map(kite => plan.pilots[kite].name)
+  one_by_one(form_row(row, flown)) + write_together(turns, row, names)
+}
+
+fn one_by_one(moves: [Move]) -> List<Group> { moves.map(move => [move]) }
+
+// Puts each turn in the group just after the last that flies any of its kites. A turn keeps to its
+// own stretch of the row, so those of one group are always a whole space apart.
+fn write_together(turns: [Turn], row: Row, take names: List<Text>) -> List<Group> {
+  var groups = List<Group>()
+  var first_free = List.filled(names.size, 0)  // The group that each place's kite could be in.
+  for turn in turns {
+    (left, right) = turn.stretch()
+    at = first_free[left..right + 1].max() else panic("a turn flies kites")
+    for place in left..=right { first_free[place] = at + 1 }
+
+    var move = write_turn(turn, row, names)
+    if at == groups.size { groups.push([]) } else { move.lines[0].insert(0, "and ") }
+    groups[at].push(move)
+    for swap in turn.swaps() { names.swap(swap.place, swap.place + 1) }
   }
 
-  moves
+  groups
 }
 
 // What the kites in a row can do. Its numbers are places in the row.
@@ -81,12 +115,16 @@ fn Turn.swaps(self) -> List<Swap> {
   swaps
 }
 
-fn Turn.shares_kites(self, wheel: Wheel) -> Bool {
-  (left, right) = match self {
+// Returns the leftmost and rightmost places whose kites fly.
+fn Turn.stretch(self) -> (Size, Size) {
+  match self {
     :wheel(Wheel { first, last, .. }) => (first, last)
     :pass(Pass { from, to, .. }) => (min(from, to), max(from, to))
   }
+}
 
+fn Turn.shares_kites(self, wheel: Wheel) -> Bool {
+  (left, right) = @stretch()
   left <= wheel.last and wheel.first <= right
 }
 

@@ -163,28 +163,36 @@ test "two wheels aren't joined across a move that flies any of their kites" {
   expect merge_wheels(turns) == turns
 }
 
-// Flies the turns in the row that six kites would form to keep this distance.
-fn fly_turns(turns: [Turn], distance: Int) -> Rehearsal {
-  var text = six_pilots() + "distance {distance}\nwait 1\n", names = copy six
-  plan = routines.read(text)
-  launched = rehearsals.rehearse(plan)
-  row = row_for(plan, launched)
-  for move in form_row(row, launched) { text.add(move.lines.join("\n") + "\n") }
+fn write_in_turn(turns: [Turn], row: Row) -> List<Move> {
+  var moves = List<Move>(), names = copy six
   for turn in turns {
-    text.add(write_turn(turn, row, names).lines.join("\n") + "\n")
+    moves.push(write_turn(turn, row, names))
     for swap in turn.swaps() { names.swap(swap.place, swap.place + 1) }
   }
 
+  moves
+}
+
+// Flies the turns in the row that six kites would form to keep this distance.
+fn fly_turns(turns: [Turn], distance: Int, together: Bool = false) -> Rehearsal {
+  var text = six_pilots() + "distance {distance}\nwait 1\n"
+  plan = routines.read(text)
+  launched = rehearsals.rehearse(plan)
+  row = row_for(plan, launched)
+  moves = if together {
+    write_together(turns, row, six).flat_map(group => group)
+  } else {
+    write_in_turn(turns, row)
+  }
+
+  for move in form_row(row, launched) + moves { text.add(move.lines.join("\n") + "\n") }
   rehearsals.rehearse(routines.read(text))
 }
 
 type Pick = Int where 0 <= it <= 5
 type Picks = List<Pick> where it.size <= 7
 
-test "joining wheels leaves the same tangle and no more close calls, even in a squeezed row" (
-  picks: Picks,
-) {
-  set_time_limit(120s)
+fn picked_turns(picks: Picks) -> List<Turn> {
   choices = [
     half_wheel(0, 1),
     half_wheel(2, 3, :anticlockwise),
@@ -193,7 +201,14 @@ test "joining wheels leaves the same tangle and no more close calls, even in a s
     passing(5, 3),
     passing(2, 4),
   ]
-  turns = picks.map(pick => choices[pick])
+  picks.map(pick => choices[pick])
+}
+
+test "joining wheels leaves the same tangle and no more close calls, even in a squeezed row" (
+  picks: Picks,
+) {
+  set_time_limit(120s)
+  turns = picked_turns(picks)
 
   // Six kites are at most 180 m apart in their row.
   distance = each(2, 180, 200)
@@ -201,4 +216,31 @@ test "joining wheels leaves the same tangle and no more close calls, even in a s
   joined = fly_turns(merge_wheels(turns), distance)
   expect windings(6, joined.tangle.swaps) == windings(6, apart.tangle.swaps)
   expect joined.lookout.calls.size <= apart.lookout.calls.size
+}
+
+test "each move goes into the figure just after the last that flies any of its kites" (
+  picks: Picks,
+) {
+  row = Row { left: 0, spacing: 3000, height: 20_000 }
+  var figures = List<Group>()
+  for move in write_in_turn(picked_turns(picks), row) {
+    last = figures.find_last_where(
+      figure => figure.any(other => other.fliers().any(name => move.fliers().has(name)))
+    )
+    next = if last is some(at) { at + 1 } else { 0 }
+    if next == figures.size {
+      figures.push([move])
+    } else {
+      figures[next].push(Move { ..move, lines: ["and {move.lines[0]}"] + move.lines[1..] })
+    }
+  }
+
+  expect write_together(picked_turns(picks), row, six) == figures
+}
+
+test "flying moves together leaves the same tangle and places, with no close call" (picks: Picks) {
+  apart = fly_turns(picked_turns(picks), 2)
+  at_once = fly_turns(merge_wheels(picked_turns(picks)), 2, together: true)
+  expect windings(6, at_once.tangle.swaps) == windings(6, apart.tangle.swaps)
+  expect at_once.now.points == apart.now.points and at_once.lookout.calls.is_empty()
 }
