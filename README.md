@@ -38,7 +38,15 @@ Numbers are meters and seconds, with up to three decimals. A point `X,Y` is X to
 - A line that begins with `and` is flown along with the one above it.
 - A figure's kites start and finish together. The one with the longest way flies at `speed`, and kites that aren't named hover.
 
-The suggested moves are printed in this same form, so you can paste them at the end of the routine. Leave the landing out until the lines are clear, since the moves start from wherever the routine ends. Wheels and passes that share no kites are flown together. The moves clear the lines, but aren't always the fewest that would.
+The suggested moves are printed in this same form, so you can paste them at the end of the routine. They start from wherever the routine ends, so for a routine that lands, put `unwind` before the landing instead. Wheels and passes that share no kites are flown together. The moves clear the lines, but aren't always the fewest that would.
+
+## Unwinding in mid-routine
+
+    all: loop clockwise around 0,15
+    unwind
+    all: line down 15
+
+`unwind` may stand wherever `wait` may. If the lines are clear there, it takes no time. Otherwise the team flies the moves that would be suggested if the routine ended there, at the speed that would be suggested, and returns to the places that it had: first up or down, and then sideways. The leftmost pilot's kite takes the leftmost place, and so on, so a kite may not get its own place back. Later figures go on from there, at the routine's own speed. An `unwind` with twisted lines and a kite on the ground is refused.
 
 ## What's proved, and what isn't
 

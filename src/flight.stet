@@ -46,6 +46,7 @@ pub fn fly(figure: Figure, from: Frame, pilots: [Pilot]) -> Flight {
   var courses = from.points.map(start => Course { start })
   duration = match figure.action {
     :wait(pause) => pause * 1000
+    :unwind(_) => 0  // Its moves follow, as figures of their own.
     :fly(speed, parts) => {
       for part in parts { trace_part(edit courses, part, pilots) }
       longest = courses.map(course => course.length()).max() else panic("a team has kites")

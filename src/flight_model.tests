@@ -109,6 +109,7 @@ pub fn Model.new(plan: Routine) -> Model {
     var routes = spots.map(start => Route { start }), duration = 0.0
     match figure.action {
       :wait(pause) => duration = F64(pause) * 1000
+      :unwind(_) => panic("the model needs an `unwind` written out as figures")
       :fly(speed, parts) => for part in parts {
         for index, kite in part.kites {
           routes[kite] = if part.follows and index > 0 {

@@ -92,7 +92,7 @@ test "a routine that lands twisted is told so, and its moves work at the end" wi
     expect advice.ends_with("""
       The lines are twisted: 2 crossings, 2 uncanceled.
       The routine ends with a kite on the ground, so the moves below start from there.
-      For moves that are all in the air, take out the landing and rehearse again.
+      For moves that are all in the air, put `unwind` before the landing.
 
       To unwind in 5.47 s, add these lines at the end,
       """)
@@ -171,7 +171,7 @@ test "a landing is twisted whichever lines are, and sliding or waiting isn't one
 
     The lines are twisted: 2 crossings, 2 uncanceled.
     The routine ends with a kite on the ground, so the moves below start from there.
-    For moves that are all in the air, take out the landing and rehearse again.
+    For moves that are all in the air, put `unwind` before the landing.
 
     To unwind in 7.14 s, add these lines at the end, and land after them:
       speed 3
@@ -369,4 +369,108 @@ test "the picture has the report's verdict, moves and close calls" with scenario
 
     expect svg.contains(">1 close call under 2 m<") and svg.count("<circle r='23'") == 2
   })
+}
+
+test "an `unwind` clears the lines for a landing, and takes no time if they're clear"
+    with scenarios {
+  text = """
+    pilot A at -2
+    pilot B at 2
+    all: line up 16
+    all: loop clockwise around 0,16
+    unwind
+    all: line down 8
+    speed 2
+    all: line down 8
+    unwind
+    """
+  expect_report(text, """
+    Kite team rehearsal: 2 kites, 12.04 s
+
+       0.00 s  all: line up 16
+       2.00 s  all: loop clockwise around 0,16
+       2.39 s    1. A over B, left to right (1 uncanceled)
+       3.17 s    2. B over A, left to right (2 uncanceled)
+       3.57 s  unwind  # at speed 3
+       3.57 s  all: line to -1.5,16 1.5,16  # Move sideways to 3 m apart
+       3.73 s  A B: loop anticlockwise around 0,16 turns 1  # Wheel one turn anticlockwise: A and B
+       4.52 s    3. B over A, right to left (1 uncanceled)
+       6.09 s    4. A over B, right to left (0 uncanceled)
+       6.87 s  all: line to -2,16 2,16  # Return to the places
+       7.04 s  all: line down 8
+       8.04 s  all: line down 8
+      12.04 s  unwind  # already clear
+
+    No kites come closer than 2 m.
+
+    The lines are clear: all 4 crossings cancel.
+    """)
+}
+
+test "after an `unwind`, the kites fill the same places in the pilots' order" with scenarios {
+  text = """
+    pilot A at -4
+    pilot B at 0
+    pilot C at 4
+    all: line up 16
+    A: line up 5 then line right 8
+    unwind
+    all: line to -4,0 0,0 4,0
+    """
+  expect_report(text, """
+    Kite team rehearsal: 3 kites, 13.20 s
+
+       0.00 s  all: line up 16
+       2.00 s  A: line up 5 then line right 8
+       3.12 s    1. A over B, left to right (1 uncanceled)
+       3.62 s  unwind  # at speed 3
+       3.62 s  all: line to 0,21 -3,16 3,16  # Move sideways to 3 m apart
+       4.95 s  all: line to 0,17 -3,17 3,17  # Form a row 17 m up
+       6.29 s  B A: loop anticlockwise around -1.5,17 turns 0.5  # Wheel half a turn anticlockwise: B and A
+       7.07 s    2. A over B, right to left (0 uncanceled)
+       7.86 s  all: line to -3,16 0,21 3,16  # Return to the heights
+       9.19 s  all: line to 0,16 4,21 4,16  # Return to the places
+      10.52 s  all: line to -4,0 0,0 4,0
+
+    No kites come closer than 2 m.
+
+    The lines are clear: all 2 crossings cancel.
+    """)
+}
+
+fn expect_refusal(figures: Str, message: Str) {
+  with_routine("pilot A at -2\npilot B at 2\nall: line up 16\n" + figures, () => {
+    expect run_command("routine out.svg")
+      == CommandResult { exit_code: 1, stderr: "kites: {message}\n" }
+    expect read_file("out.svg") is none
+  })
+}
+
+test "an `unwind` with twisted lines and a kite on the ground is refused" with scenarios {
+  expect_refusal(
+    "all: loop clockwise around 0,16\nB: line down 16\nunwind",
+    "line 6: can't unwind while B's kite is on the ground",
+  )
+}
+
+test "a figure after an `unwind` starts from the kite's new place" with scenarios {
+  expect_refusal(
+    "A: line up 4 then line right 8\nunwind\nA: line down 20",
+    "line 6: A's kite would hit the ground",
+  )
+}
+
+test "an `unwind` may be the whole routine, with the kites on the ground" with scenarios {
+  expect_report(
+    "pilot A at -2\npilot B at 2\n  unwind  # to be sure",
+    """
+      Kite team rehearsal: 2 kites, 0.00 s
+
+         0.00 s  unwind  # already clear
+
+      No kites come closer than 2 m.
+
+      The lines are clear: they never cross.
+      """,
+  )
 }

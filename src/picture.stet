@@ -60,7 +60,7 @@ fn draw_captions(movie: Movie, whole: Rehearsal) -> List<Html> {
   var captions = List<Html>(), number = 0
   for figure in whole.figures {
     caption = match figure.role {
-      :written => draw_caption([shortened(figure.lines.join(" "), 108)], ink)
+      :written | :unwind(_) => draw_caption([shortened(figure.lines.join(" "), 108)], ink)
       :moves(moves) => {
         var lines = List<Text>()
         for move in moves {

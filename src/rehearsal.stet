@@ -3,7 +3,7 @@ import ./braid { Swap, Tangle }
 import ./braid_laws as laws { same_tangle }
 import ./crossings { Crossing, rearranges, records_step }
 import ./flight { Flight, Frame }
-import ./routine { Figure, Kite, Pilot, Routine }
+import ./routine { Figure, Kite, Pilot, Routine, Speed }
 import ./sky { Micros, Point }
 import ./spacing { Lookout, flags_step }
 import ./unwinding { Move }
@@ -16,7 +16,8 @@ pub fn Entry.uncanceled(self) -> Int { @kept + @added.size }
 
 // Why a figure is flown.
 pub type Role =
-  | written            // It's in the routine.
+  | written            // It's a figure or a wait of the routine.
+  | unwind(Speed?)     // It's an `unwind` line, which has no speed if the lines are already clear.
   | moves(List<Move>)  // It unwinds the lines by these moves, all at once.
 
 // A figure as it was flown. Its crossings are the entries from `first_entry` up to `end_entry`.
@@ -110,12 +111,17 @@ pub spec fn Rehearsal.covers_its_figures(self) -> Bool {
 
 spec fn frames_reached(steps: [Step]) -> [Frame] { steps.map(step => step.to) }
 
+// The lines of the figures, apart from those that an unwinding adds.
+pub spec fn written_lines(figures: [Flown]) -> [List<Text>] {
+  figures.flat_map(figure => if figure.role is :written | :unwind(_) { [figure.lines] } else { [] })
+}
+
 pub fn rehearse(routine: Routine) -> Rehearsal {
   require routine.pilots.map(pilot => pilot.launches).is_sorted()
   claim if succeeds {
     result.pilots == routine.pilots
       and result.lookout.distance == routine.distance
-      and result.figures.map(figure => figure.lines) == routine.figures.map(figure => figure.lines)
+      and written_lines(result.figures) == routine.figures.map(figure => figure.lines)
       and result.covers_its_figures()
   }
 
@@ -129,7 +135,13 @@ pub fn rehearse(routine: Routine) -> Rehearsal {
     steps: proof_only([Step { from: start, to: start, start: order, end: order, found: [] }]),
   }
 
-  for figure in routine.figures { rehearsal.fly(figure, :written) }
+  for figure in routine.figures {
+    match figure.action {
+      :unwind(request) => unwinding.unwind_here(edit rehearsal, routine, figure.lines, request)
+      :wait(_) | :fly(_, _) => rehearsal.fly(figure, :written)
+    }
+  }
+
   rehearsal
 }
 

@@ -8,7 +8,7 @@ import ./unwinding { Unwinding, listed }
 
 const ends_on_ground = """
   The routine ends with a kite on the ground, so the moves below start from there.
-  For moves that are all in the air, take out the landing and rehearse again.
+  For moves that are all in the air, put `unwind` before the landing.
 
   """
 
@@ -64,7 +64,7 @@ pub fn verdict(flown: Rehearsal) -> Text {
 
 // Lists a figure and its crossings, with the time of each.
 fn timeline(flown: Rehearsal, figure: Flown) -> Text {
-  var text = "{time_column(figure.flight.start)}{figure.lines.join("\n" + " ".repeat(11))}\n"
+  var text = "{time_column(figure.flight.start)}{commented(figure).join("\n" + " ".repeat(11))}\n"
   for at in figure.first_entry..figure.end_entry {
     entry = flown.entries[at]
     passing = describe(entry.crossing, flown.pilots)
@@ -73,6 +73,20 @@ fn timeline(flown: Rehearsal, figure: Flown) -> Text {
   }
 
   text
+}
+
+// Returns a figure's lines, with a comment on each that begins an `unwind` or one of its moves.
+fn commented(figure: Flown) -> List<Text> {
+  match figure.role {
+    :written => figure.lines
+    :unwind(none) => with_comment(figure.lines, "already clear")
+    :unwind(some(speed)) => with_comment(figure.lines, "at speed {meters(speed)}")
+    :moves(moves) => moves.flat_map(move => with_comment(move.lines, move.summary))
+  }
+}
+
+fn with_comment(lines: [Text], comment: Str) -> List<Text> {
+  ["{lines[0]}  # {comment}"] + lines[1..]
 }
 
 fn describe(crossing: Crossing, pilots: [Pilot]) -> Text {

@@ -20,7 +20,10 @@ pub data Routine {
 
 // `lines` is the figure as it was written.
 pub data Figure { lines: List<Text>, action: Action }
-pub type Action = wait(Pause) | fly(Speed, List<Part>)
+pub type Action = wait(Pause) | fly(Speed, List<Part>) | unwind(Unwind)
+
+// `speed` is the routine's own at that line.
+pub data Unwind { line_number: Int, speed: Speed }
 
 // What some of the kites do in a figure. If they follow, only the first flies the legs itself.
 pub data Part { line_number: Int, kites: List<Kite>, follows: Bool, legs: List<Leg> }
@@ -39,7 +42,9 @@ pub data Mistake { line_number: Int?, message: Text }
 // A mistake in a line whose number the reader doesn't know.
 type BadLine { message: Text }
 
-const keywords: List<Text> = ["all", "and", "follow", "title", "pilot", "distance", "speed", "wait"]
+const keywords: List<Text> = [
+  "all", "and", "follow", "title", "pilot", "distance", "speed", "wait", "unwind",
+]
 
 pub fn read(text: Str) -> Routine {
   var routine = Routine {}
@@ -85,6 +90,10 @@ fn Routine.read_line(edit self, line_number: Int, line: Str) {
       pause = Pause.of(read_thousandths(number))
         else fail BadLine { message: "a wait is from 0.001 to 3600 seconds" }
       @figures.push(Figure { lines: [words.join(" ")], action: :wait(pause) })
+    }
+    ["unwind"] => {
+      request = Unwind { line_number, speed: @speed }
+      @figures.push(Figure { lines: [words.join(" ")], action: :unwind(request) })
     }
     ["and", ..] => {
       part = @read_part(line_number, content.trim().trim_prefix("and"))

@@ -82,6 +82,7 @@ test "a mistake in a line is named, with the line's number" {
     ("dance", "expected a setting, or a figure such as `all: line up 10`"),
     ("pilot Cy 3", "expected `pilot NAME at X`, and perhaps `kite X`"),
     ("pilot all at 3", "`all` can't be a pilot's name"),
+    ("pilot unwind at 3", "`unwind` can't be a pilot's name"),
     ("pilot Ann at 3", "there are two pilots called Ann"),
     ("pilot Cy at 2", "list the pilots from left to right: Cy isn't right of Bo"),
     ("pilot Cy at 3 kite 2", "Cy's kite has to start to the right of Bo's"),
@@ -119,4 +120,6 @@ test "lines that don't fit together are refused" {
   expect mistake_in(flown + "pilot Cy at 9") == "4: the pilots go before the figures"
   expect mistake_in(flown + "distance 3") == "4: the distance goes before the figures"
   expect mistake_in(flown + "and Bo: line up 1") == "4: Bo is already flying in this figure"
+  expect mistake_in(pair + "Ann: line up 1\nunwind\nand Bo: line up 1")
+    == "5: `and` has to come after a line that flies kites"
 }

@@ -2,8 +2,8 @@
 // another. Each move is written as lines of a routine, and it's those lines that are flown.
 import ./braid { Swap, Tangle, Way }
 import ./rehearsal { Rehearsal }
-import ./routine { Figure, Pilot, Routine, Speed }
-import ./sky { meters, reach }
+import ./routine { Figure, Mistake, Pilot, Routine, Speed, Unwind }
+import ./sky { Point, meters, reach }
 
 // A move in words, and as lines of a routine. Those begin with `and` if it's flown along with the
 // move before it.
@@ -23,10 +23,31 @@ pub fn unwind(plan: Routine, flown: Rehearsal) -> Unwinding {
   claim if flown.covers_its_figures() { result.rehearsal.covers_its_figures() }
 
   groups = if flown.is_clear() { List<Group>() } else { propose(plan, flown) }
-  speed = gentle_speed(plan)
+  speed = gentle_speed(plan, plan.speed)
   var rehearsal = copy flown
   fly_clear(edit rehearsal, groups, speed)
   Unwinding { speed, moves: groups.flat_map(group => group), rehearsal }
+}
+
+// Flies an `unwind` line: the moves that would be suggested here, and then back to the same places.
+pub fn unwind_here(edit flown: Rehearsal, plan: Routine, lines: [Text], request: Unwind) {
+  heading = Figure { lines, action: :unwind(request) }
+  places = flown.order.map(kite => flown.now.points[kite])
+  if flown.is_clear() {
+    flown.fly(heading, :unwind(none))
+  } else {
+    if flown.now.points.find_where(point => point.y == 0) is some(kite) {
+      message = "can't unwind while {plan.pilots[kite].name}'s kite is on the ground"
+      fail Mistake { line_number: request.line_number, message }
+    }
+
+    groups = propose(plan, flown) + one_by_one(leave_row(row_for(plan, flown), places))
+    speed = gentle_speed(plan, request.speed)
+    flown.fly(heading, :unwind(speed))
+    fly_clear(edit flown, groups, speed)
+  }
+
+  if flown.now.points != places { panic("an `unwind` leaves the kites out of their places") }
 }
 
 // Flies moves that have to leave the lines clear.
@@ -54,7 +75,7 @@ fn read_moves(groups: [Group], pilots: [Pilot], speed: Speed) -> List<Figure> {
 
 // The turns are tight, so a kite takes at least a second to go from one place in the row to the
 // next.
-fn gentle_speed(plan: Routine) -> Speed { min(plan.speed, wanted_spacing(plan)) }
+fn gentle_speed(plan: Routine, speed: Speed) -> Speed { min(speed, wanted_spacing(plan)) }
 
 // In a pass, two kites come within about 0.85 of the spacing.
 fn wanted_spacing(plan: Routine) -> Int {
@@ -225,20 +246,37 @@ fn form_row(row: Row, flown: Rehearsal) -> List<Move> {
   for place, kite in flown.order { columns[kite] = row.x(place) }
   if columns != points.map(point => Int(point.x)) {
     targets = List.filled_by(points.size, kite => point_text(columns[kite], points[kite].y))
-    moves.push(Move {
-      summary: "Move sideways to {meters(row.spacing)} m apart",
-      lines: ["all: line to {targets.join(" ")}"],
-    })
+    moves.push(all_line_to("Move sideways to {meters(row.spacing)} m apart", targets))
   }
 
   if points.any(point => point.y != row.height) {
-    moves.push(Move {
-      summary: "Form a row {meters(row.height)} m up",
-      lines: ["all: line to {columns.map(x => point_text(x, row.height)).join(" ")}"],
-    })
+    targets = columns.map(x => point_text(x, row.height))
+    moves.push(all_line_to("Form a row {meters(row.height)} m up", targets))
   }
 
   moves
+}
+
+// Takes the kites, in their pilots' order, to places that run from left to right. This is forming
+// the row backward, so it crosses no lines and cuts no corner either.
+fn leave_row(row: Row, places: [Point]) -> List<Move> {
+  columns = List.filled_by(places.size, kite => row.x(kite))
+  var moves = List<Move>()
+  if places.any(place => place.y != row.height) {
+    targets = List.filled_by(places.size, kite => point_text(columns[kite], places[kite].y))
+    moves.push(all_line_to("Return to the heights", targets))
+  }
+
+  if columns != places.map(place => Int(place.x)) {
+    targets = places.map(place => point_text(place.x, place.y))
+    moves.push(all_line_to("Return to the places", targets))
+  }
+
+  moves
+}
+
+fn all_line_to(summary: Str, targets: [Text]) -> Move {
+  Move { summary, lines: ["all: line to {targets.join(" ")}"] }
 }
 
 // `names` has the pilot of the kite at each place in the row.

@@ -71,7 +71,8 @@ test "the report says where its moves go, and whether they start from the ground
   expect rehearsals.rehearse(routines.read(text + moves.cut_text("\n\n").0)).is_clear()
 
   has_landed = scenes.last() is some(scene) and scene.any(((_, y)) => y == 0)
-  expect printed.contains("take out the landing") == (has_landed and not flown.is_clear())
+  expect printed.contains("put `unwind` before the landing")
+    == (has_landed and not flown.is_clear())
 }
 
 // Six kites in a row 30 m up. In each figure, those left and right of a split wheel at once.
