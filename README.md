@@ -48,6 +48,8 @@ The suggested moves are printed in this same form, so you can paste them at the 
 
 `unwind` may stand wherever `wait` may. If the lines are clear there, it takes no time. Otherwise the team flies the moves that would be suggested if the routine ended there, at the speed that would be suggested, and returns to the places that it had: first up or down, and then sideways. The leftmost pilot's kite takes the leftmost place, and so on, so a kite may not get its own place back. Later figures go on from there, at the routine's own speed. An `unwind` with twisted lines and a kite on the ground is refused.
 
+`unwind in 8` takes exactly 8 seconds, to keep time with the music. All the moves are flown at the lowest speed, in tenths of a meter a second, that fits them in, and the kites hover for the rest. If that's faster than the routine's `speed` at that line, it's refused, and you're told the least time that would do.
+
 ## What's proved, and what isn't
 
 A flight is cut into steps in which every kite flies straight, and the proofs start from those steps. These are proved:

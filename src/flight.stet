@@ -44,14 +44,10 @@ pub fn launch(pilots: [Pilot]) -> Frame {
 // figure's speed, and the others are slower.
 pub fn fly(figure: Figure, from: Frame, pilots: [Pilot]) -> Flight {
   var courses = from.points.map(start => Course { start })
-  duration = match figure.action {
-    :wait(pause) => pause * 1000
-    :unwind(_) => 0  // Its moves follow, as figures of their own.
-    :fly(speed, parts) => {
-      for part in parts { trace_part(edit courses, part, pilots) }
-      longest = courses.map(course => course.length()).max() else panic("a team has kites")
-      time_to_fly(longest, speed)
-    }
+  duration: Micros = match figure.action {
+    :wait(pause) => pause
+    :unwind(_) => 0  // Its moves and its hovering follow, as figures of their own.
+    :fly(speed, parts) => time_to_fly(trace_parts(edit courses, parts, pilots), speed)
   }
 
   Flight {
@@ -61,7 +57,24 @@ pub fn fly(figure: Figure, from: Frame, pilots: [Pilot]) -> Flight {
   }
 }
 
-fn time_to_fly(length: F64, speed: Speed) -> Micros { whole(length * 1e6 / F64(speed)) }
+// Returns the longest way that a kite flies in each figure that flies any, taking them in turn.
+pub fn longest_ways(figures: [Figure], from: Frame, pilots: [Pilot]) -> List<F64> {
+  var courses = from.points.map(start => Course { start }), ways = List<F64>()
+  for figure in figures {
+    if figure.action is :fly(_, parts) { ways.push(trace_parts(edit courses, parts, pilots)) }
+    courses = courses.map(course => Course { start: course.end() })
+  }
+
+  ways
+}
+
+pub fn time_to_fly(length: F64, speed: Speed) -> Micros { whole(length * 1e6 / F64(speed)) }
+
+// Returns the length of the longest course.
+fn trace_parts(edit courses: List<Course>, parts: [Part], pilots: [Pilot]) -> F64 {
+  for part in parts { trace_part(edit courses, part, pilots) }
+  courses.map(course => course.length()).max() else panic("a team has kites")
+}
 
 // Extends the courses of the part's kites, each of which holds just its starting point so far.
 fn trace_part(edit courses: List<Course>, part: Part, pilots: [Pilot]) {

@@ -108,7 +108,7 @@ pub fn Model.new(plan: Routine) -> Model {
   for figure in plan.figures {
     var routes = spots.map(start => Route { start }), duration = 0.0
     match figure.action {
-      :wait(pause) => duration = F64(pause) * 1000
+      :wait(pause) => duration = F64(pause)
       :unwind(_) => panic("the model needs an `unwind` written out as figures")
       :fly(speed, parts) => for part in parts {
         for index, kite in part.kites {

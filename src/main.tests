@@ -474,3 +474,99 @@ test "an `unwind` may be the whole routine, with the kites on the ground" with s
       """,
   )
 }
+
+test "`unwind in` takes just that long, whether or not the lines are clear" with scenarios {
+  text = """
+    pilot A at -8
+    pilot B at -4
+    pilot C at 0
+    pilot D at 4
+    pilot E at 8
+    all: line up 16
+    C D: loop clockwise around 2,16
+    and A B: loop clockwise around -6,16
+    D E: loop anticlockwise around 6,16
+    unwind in 6
+    unwind in 1.5
+    all: line down 16
+    """
+  expect_report(text, """
+    Kite team rehearsal: 5 kites, 14.64 s
+
+       0.00 s  all: line up 16
+       2.00 s  C D: loop clockwise around 2,16
+               and A B: loop clockwise around -6,16
+       2.39 s    1. A over B, left to right (1 uncanceled)
+       2.39 s    2. C over D, left to right (2 uncanceled)
+       3.17 s    3. B over A, left to right (3 uncanceled)
+       3.17 s    4. D over C, left to right (4 uncanceled)
+       3.57 s  D E: loop anticlockwise around 6,16
+       3.96 s    5. E over D, right to left (5 uncanceled)
+       4.74 s    6. D over E, right to left (6 uncanceled)
+       5.14 s  unwind in 6  # at speed 3.9
+       5.14 s  all: line to -6,16 -3,16 0,16 3,16 6,16  # Move sideways to 3 m apart
+       5.65 s  D E: loop clockwise around 4.5,16 turns 1  # Wheel one turn clockwise: D and E
+               and A B: loop anticlockwise around -4.5,16 turns 1  # Wheel one turn anticlockwise: A and B
+       6.25 s    7. B over A, right to left (5 uncanceled)
+       6.25 s    8. D over E, left to right (4 uncanceled)
+       7.46 s    9. A over B, right to left (3 uncanceled)
+       7.46 s    10. E over D, left to right (2 uncanceled)
+       8.07 s  C D: loop anticlockwise around 1.5,16 turns 1  # Wheel one turn anticlockwise: C and D
+       8.67 s    11. D over C, right to left (1 uncanceled)
+       9.88 s    12. C over D, right to left (0 uncanceled)
+      10.48 s  all: line to -8,16 -4,16 0,16 4,16 8,16  # Return to the places
+      11.14 s  unwind in 1.5  # already clear
+      12.64 s  all: line down 16
+
+    No kites come closer than 2 m.
+
+    The lines are clear: all 12 crossings cancel.
+    """)
+}
+
+test "`unwind in` may be slow, and returns to places that are too close" with scenarios {
+  text = """
+    pilot A at -2
+    pilot B at 2
+    all: line up 16
+    all: loop anticlockwise around 0,16 turns 0.5
+    all: line to 0.7,16 -0.7,16
+    unwind in 5
+    all: line to -2,0 2,0
+    """
+  expect_report(text, """
+    Kite team rehearsal: 2 kites, 9.95 s
+
+       0.00 s  all: line up 16
+       2.00 s  all: loop anticlockwise around 0,16 turns 0.5
+       2.39 s    1. B over A, right to left (1 uncanceled)
+       2.78 s  all: line to 0.7,16 -0.7,16
+       2.94 s  unwind in 5  # at speed 1.3
+       2.94 s  all: line to 1.5,16 -1.5,16  # Move sideways to 3 m apart
+       3.56 s  B A: loop clockwise around 0,16 turns 0.5  # Wheel half a turn clockwise: B and A
+       5.37 s    2. B over A, left to right (0 uncanceled)
+       7.18 s  all: line to -0.7,16 0.7,16  # Return to the places
+       7.94 s  all: line to -2,0 2,0
+
+    Closer than 2 m:
+       2.91 s  A and B until 3.18 s, down to 1.4 m
+       7.57 s  A and B until 8.42 s, down to 1.4 m
+
+    The lines are clear: all 2 crossings cancel.
+    """)
+}
+
+test "an `unwind in` that's too brief is refused, with the least time that would do"
+    with scenarios {
+  expect_refusal(
+    "all: loop clockwise around 0,16 turns 2\nspeed 4.25\nunwind in 4.7\nspeed 20\nall: line down 16",
+    "line 6: at speed 4.25, unwinding needs at least 4.73 seconds",
+  )
+}
+
+test "an `unwind in` that needs over an hour is told that no time would do" with scenarios {
+  expect_refusal(
+    "all: loop clockwise around 0,16 turns 40\nspeed 0.1\nunwind in 3600",
+    "line 6: at speed 0.1, unwinding needs at least 3779.92 seconds, which is more than `unwind in` allows",
+  )
+}

@@ -3,9 +3,9 @@ import markup
 import ./animation { Key, Movie, px }
 import ./braid_view
 import ./rehearsal { Landing, Rehearsal }
-import ./report { seconds }
+import ./report
 import ./routine { Routine }
-import ./sky { meters }
+import ./sky { meters, seconds }
 import ./sky_view
 import ./style { danger, faint, good, ink, page, shortened, twisted }
 import ./unwinding { Unwinding }
@@ -61,6 +61,7 @@ fn draw_captions(movie: Movie, whole: Rehearsal) -> List<Html> {
   for figure in whole.figures {
     caption = match figure.role {
       :written | :unwind(_) => draw_caption([shortened(figure.lines.join(" "), 108)], ink)
+      :hover => draw_caption(["Hovering, with the lines clear"], ink)
       :moves(moves) => {
         var lines = List<Text>()
         for move in moves {

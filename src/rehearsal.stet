@@ -19,6 +19,7 @@ pub type Role =
   | written            // It's a figure or a wait of the routine.
   | unwind(Speed?)     // It's an `unwind` line, which has no speed if the lines are already clear.
   | moves(List<Move>)  // It unwinds the lines by these moves, all at once.
+  | hover              // It fills the rest of an `unwind in`.
 
 // A figure as it was flown. Its crossings are the entries from `first_entry` up to `end_entry`.
 pub type Flown {

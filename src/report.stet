@@ -2,7 +2,7 @@
 import ./crossings { Crossing }
 import ./rehearsal { Flown, Landing, Rehearsal }
 import ./routine { Pilot, Routine }
-import ./sky { Micros, meters }
+import ./sky { Micros, meters, seconds }
 import ./spacing { CloseCall }
 import ./unwinding { Unwinding, listed }
 
@@ -64,7 +64,10 @@ pub fn verdict(flown: Rehearsal) -> Text {
 
 // Lists a figure and its crossings, with the time of each.
 fn timeline(flown: Rehearsal, figure: Flown) -> Text {
-  var text = "{time_column(figure.flight.start)}{commented(figure).join("\n" + " ".repeat(11))}\n"
+  lines = commented(figure)
+  if lines.is_empty() { return "" }
+
+  var text = "{time_column(figure.flight.start)}{lines.join("\n" + " ".repeat(11))}\n"
   for at in figure.first_entry..figure.end_entry {
     entry = flown.entries[at]
     passing = describe(entry.crossing, flown.pilots)
@@ -82,6 +85,7 @@ fn commented(figure: Flown) -> List<Text> {
     :unwind(none) => with_comment(figure.lines, "already clear")
     :unwind(some(speed)) => with_comment(figure.lines, "at speed {meters(speed)}")
     :moves(moves) => moves.flat_map(move => with_comment(move.lines, move.summary))
+    :hover => []
   }
 }
 
@@ -123,6 +127,3 @@ fn landed_twisted(landings: [Landing], pilots: [Pilot]) -> Text {
 }
 
 fn time_column(time: Micros) -> Text { "{seconds(time).pad_start(7)} s  " }
-
-// Rounds down to hundredths.
-pub fn seconds(time: Micros) -> Text { "{time / 1_000_000}.{(time / 10_000 % 100).zero_pad(2)}" }

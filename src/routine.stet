@@ -2,11 +2,13 @@
 import ./braid { Way }
 import ./sky { Across, Height, Length, Point, Thousandths }
 
+pub const longest_pause = 3_600_000_000
+
 // A kite is known by its pilot's position in the row, counted from the left.
 pub type Kite = Size
-pub type Speed = Int where 100 <= it <= 100_000  // millimeters a second
-pub type Turns = Int where 1 <= it <= 100_000    // thousandths of a turn
-pub type Pause = Int where 1 <= it <= 3_600_000  // milliseconds
+pub type Speed = Int where 100 <= it <= 100_000      // millimeters a second
+pub type Turns = Int where 1 <= it <= 100_000        // thousandths of a turn
+pub type Pause = Int where 1 <= it <= longest_pause  // microseconds
 
 pub data Pilot { name: Text, stands: Across, launches: Across }
 
@@ -22,8 +24,8 @@ pub data Routine {
 pub data Figure { lines: List<Text>, action: Action }
 pub type Action = wait(Pause) | fly(Speed, List<Part>) | unwind(Unwind)
 
-// `speed` is the routine's own at that line.
-pub data Unwind { line_number: Int, speed: Speed }
+// `speed` is the routine's own at that line, and `takes` is the time after `in`.
+pub data Unwind { line_number: Int, speed: Speed, takes: Pause? }
 
 // What some of the kites do in a figure. If they follow, only the first flies the legs itself.
 pub data Part { line_number: Int, kites: List<Kite>, follows: Bool, legs: List<Leg> }
@@ -86,13 +88,18 @@ fn Routine.read_line(edit self, line_number: Int, line: Str) {
     }
     ["speed", number] => @speed = Speed.of(read_thousandths(number))
       else fail BadLine { message: "a speed is from 0.1 to 100 meters a second" }
-    ["wait", number] => {
-      pause = Pause.of(read_thousandths(number))
-        else fail BadLine { message: "a wait is from 0.001 to 3600 seconds" }
-      @figures.push(Figure { lines: [words.join(" ")], action: :wait(pause) })
-    }
-    ["unwind"] => {
-      request = Unwind { line_number, speed: @speed }
+    ["wait", number] => @figures.push(Figure {
+      lines: [words.join(" ")],
+      action: :wait(read_pause(number, "a wait")),
+    })
+    ["unwind", ..] => {
+      takes: Pause? = match words[1..] {
+        [] => none
+        ["in", number] => read_pause(number, "the time to unwind in")
+        else => fail BadLine { message: "expected `unwind`, and perhaps `in SECONDS`" }
+      }
+
+      request = Unwind { line_number, speed: @speed, takes }
       @figures.push(Figure { lines: [words.join(" ")], action: :unwind(request) })
     }
     ["and", ..] => {
@@ -250,6 +257,14 @@ fn read_across(word: Str) -> Across {
 fn read_length(word: Str) -> Length {
   Length.of(read_thousandths(word))
     else fail BadLine { message: "a distance is from 0.001 to 1000 meters" }
+}
+
+fn read_pause(word: Str, what: Str) -> Pause {
+  if read_thousandths(word).checked_mul(1000) is some(micros) and Pause.of(micros) is some(pause) {
+    return pause
+  }
+
+  fail BadLine { message: "{what} is from 0.001 to 3600 seconds" }
 }
 
 fn read_thousandths(word: Str) -> Int {

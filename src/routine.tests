@@ -45,7 +45,7 @@ test "settings, comments and figures are read" {
   ]
   expect routine.figures == [
     Figure { lines: ["Bo: line up 10", "and Ann: line left 1 up 2"], action: :fly(10_000, parts) },
-    Figure { lines: ["wait 1.5"], action: :wait(1500) },
+    Figure { lines: ["wait 1.5"], action: :wait(1_500_000) },
   ]
 }
 
@@ -91,6 +91,11 @@ test "a mistake in a line is named, with the line's number" {
     ("speed 0", "a speed is from 0.1 to 100 meters a second"),
     ("speed 1.0001", "expected a number with at most three decimals, not `1.0001`"),
     ("wait -1", "a wait is from 0.001 to 3600 seconds"),
+    ("wait 9000000000000000", "a wait is from 0.001 to 3600 seconds"),
+    ("unwind in 0", "the time to unwind in is from 0.001 to 3600 seconds"),
+    ("unwind in 3600.001", "the time to unwind in is from 0.001 to 3600 seconds"),
+    ("unwind in", "expected `unwind`, and perhaps `in SECONDS`"),
+    ("unwind 8", "expected `unwind`, and perhaps `in SECONDS`"),
     ("title a\u{1b}[2J", "the line has a control character"),
     ("and Ann: line up 1", "`and` has to come after a line that flies kites"),
     ("follow: line up 1", "expected `all` or some names before the colon"),

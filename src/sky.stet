@@ -47,6 +47,9 @@ pub fn meters(millimeters: Int) -> Text {
   Thousandths.units(millimeters).text().without_trailing_zeros()
 }
 
+// Rounds down to hundredths.
+pub fn seconds(time: Micros) -> Text { "{time / 1_000_000}.{(time / 10_000 % 100).zero_pad(2)}" }
+
 pub type Thousandths = Decimal(3)
 
 expect meters(-1500) == "-1.5" and meters(20_000) == "20" and meters(0) == "0"

@@ -1,9 +1,10 @@
 // Suggests moves that undo what's left in the lines. The kites form a row, and then turn about one
 // another. Each move is written as lines of a routine, and it's those lines that are flown.
 import ./braid { Swap, Tangle, Way }
+import ./flight
 import ./rehearsal { Rehearsal }
-import ./routine { Figure, Mistake, Pilot, Routine, Speed, Unwind }
-import ./sky { Point, meters, reach }
+import ./routine { Figure, Mistake, Pause, Pilot, Routine, Speed, Unwind, longest_pause }
+import ./sky { Micros, Point, meters, reach, seconds }
 
 // A move in words, and as lines of a routine. Those begin with `and` if it's flown along with the
 // move before it.
@@ -32,6 +33,7 @@ pub fn unwind(plan: Routine, flown: Rehearsal) -> Unwinding {
 // Flies an `unwind` line: the moves that would be suggested here, and then back to the same places.
 pub fn unwind_here(edit flown: Rehearsal, plan: Routine, lines: [Text], request: Unwind) {
   heading = Figure { lines, action: :unwind(request) }
+  start = flown.now.time
   places = flown.order.map(kite => flown.now.points[kite])
   if flown.is_clear() {
     flown.fly(heading, :unwind(none))
@@ -42,9 +44,17 @@ pub fn unwind_here(edit flown: Rehearsal, plan: Routine, lines: [Text], request:
     }
 
     groups = propose(plan, flown) + one_by_one(leave_row(row_for(plan, flown), places))
-    speed = gentle_speed(plan, request.speed)
+    speed = match request.takes {
+      some(time) => speed_to_fit(ways_of(groups, flown, request.speed), time, request)
+      none => gentle_speed(plan, request.speed)
+    }
+
     flown.fly(heading, :unwind(speed))
     fly_clear(edit flown, groups, speed)
+  }
+
+  if request.takes is some(time) and flown.now.time != start + time {
+    flown.fly(Figure { lines: [], action: :wait(start + time - flown.now.time) }, :hover)
   }
 
   if flown.now.points != places { panic("an `unwind` leaves the kites out of their places") }
@@ -72,6 +82,35 @@ fn read_moves(groups: [Group], pilots: [Pilot], speed: Speed) -> List<Figure> {
 
   extra.figures
 }
+
+// Returns the longest way in each group, which sets its time at any speed.
+fn ways_of(groups: [Group], flown: Rehearsal, speed: Speed) -> List<F64> {
+  flight.longest_ways(
+    read_moves(groups, flown.pilots, speed),
+    flown.now,
+    flown.pilots,
+  ) catch mistake {
+    panic("a suggested move can't be flown: {mistake.message}")
+  }
+}
+
+const speed_step = 100  // a tenth of a meter a second
+
+// Returns the lowest speed that flies the ways in time, unless that's over the routine's.
+fn speed_to_fit(ways: [F64], time: Pause, request: Unwind) -> Speed {
+  most_steps = request.speed / speed_step
+  for steps in 1..most_steps + 1 {
+    if time_at(steps * speed_step, ways) <= time { return steps * speed_step }
+  }
+
+  least = time_at(most_steps * speed_step, ways).round_up(10_000)
+  var message =
+    "at speed {meters(request.speed)}, unwinding needs at least {seconds(least)} seconds"
+  if least > longest_pause { message.add(", which is more than `unwind in` allows") }
+  fail Mistake { line_number: request.line_number, message }
+}
+
+fn time_at(speed: Speed, ways: [F64]) -> Micros { ways.sum(way => flight.time_to_fly(way, speed)) }
 
 // The turns are tight, so a kite takes at least a second to go from one place in the row to the
 // next.
