@@ -13,6 +13,7 @@ import ./unwinding { Unwinding }
 const border = 20.0
 const panels_top = 56.0
 const caption_height = 18.0
+const letter_width = 0.6  // as a share of the font's size
 const gutter = 12.0
 const moves_top = 80.0
 const move_columns = 3
@@ -45,7 +46,7 @@ pub fn draw(plan: Routine, flown: Rehearsal, unwound: Unwinding) -> Text {
     <g transform='translate({uncanceled_left} {panels_top})'>
     {braid_view.draw_uncanceled(movie, plan.pilots, whole.entries)}</g>
     <g transform='translate({border} {timeline_top})'>
-    {draw_captions(movie, whole)}
+    {draw_captions(movie, flown, whole, width - 2 * border)}
     {draw_timeline(movie, plan, whole)}
     {draw_landings(flown.twisted_landings(), whole)}{draw_verdict(flown)}
     {draw_moves(movie, flown, unwound)}
@@ -55,36 +56,36 @@ pub fn draw(plan: Routine, flown: Rehearsal, unwound: Unwinding) -> Text {
   svg.xml() + "\n"
 }
 
-// Says which figure or moves are being flown.
-fn draw_captions(movie: Movie, whole: Rehearsal) -> List<Html> {
+// Says which figure or moves are being flown. Only the suggested moves have numbers.
+fn draw_captions(movie: Movie, flown: Rehearsal, whole: Rehearsal, width: F64) -> List<Html> {
   var captions = List<Html>(), number = 0
-  for figure in whole.figures {
-    caption = match figure.role {
-      :written | :unwind(_) => draw_caption([shortened(figure.lines.join(" "), 108)], ink)
-      :hover => draw_caption(["Hovering, with the lines clear"], ink)
-      :moves(moves) => {
-        var lines = List<Text>()
-        for move in moves {
-          number += 1
-          lines.push(shortened("Unwinding, move {number}: {move.summary}", 108))
-        }
-
-        draw_caption(lines, good)
+  for at, figure in whole.figures {
+    var lines = List<Text>()
+    match figure.role {
+      :written | :unwind(_) => lines.push(shortened(figure.lines.join(" "), 108))
+      :hover => lines.push("Hovering, with the lines clear")
+      :moves(moves) if at < flown.figures.size =>
+        lines = moves.map(move => "Unwinding: {move.summary}")
+      :moves(moves) => for move in moves {
+        number += 1
+        lines.push(shortened("Unwinding, move {number}: {move.summary}", 108))
       }
     }
 
+    caption = draw_caption(lines, if figure.role is :moves(_) { good } else { ink }, width)
     captions.push(movie.during(figure.flight.start, figure.flight.end, caption))
   }
 
   captions
 }
 
-// The last line is just above the timeline.
-fn draw_caption(lines: [Text], color: Str) -> Html {
+// The last line is just above the timeline. One that's too long for `width` gets smaller letters.
+fn draw_caption(lines: [Text], color: Str, width: F64) -> Html {
   var texts = List<Html>()
   for at, line in lines {
     y = -16 - F64(lines.size - 1 - at) * caption_height
-    texts.push("<text y='{y}' font-size='14' fill='{color}'>{line}</text>")
+    size = min(width / (F64(line.char_count()) * letter_width), 14)
+    texts.push("<text y='{y}' font-size='{px(size)}' fill='{color}'>{line}</text>")
   }
 
   "{texts}"
@@ -97,10 +98,10 @@ fn timeline_scale(whole: Rehearsal) -> F64 { sky_view.width / F64(max(whole.now.
 fn draw_timeline(movie: Movie, plan: Routine, whole: Rehearsal) -> Html {
   scale = timeline_scale(whole)
   var blocks = List<Html>()
-  for at, figure in whole.figures {
+  for figure in whole.figures {
     x = F64(figure.flight.start) * scale
     length = F64(figure.flight.end - figure.flight.start) * scale
-    color = if at < plan.figures.size { "#41598a" } else { "#2f7d5b" }
+    color = if figure.role is :moves(_) { "#2f7d5b" } else { "#41598a" }
     blocks.push(
       "<rect x='{px(x)}' width='{px(length)}' height='14' fill='{color}' stroke='{page}'/>"
     )

@@ -429,3 +429,57 @@ test "no row is missing from view while a joined wheel cancels deep in the braid
     }
   }
 }
+
+// Three pairs wheel, and unwind from 3.57 s. They're done at 13.18 s, and hover until 13.57 s. The
+// routine ends with two of the lines twisted again.
+const three_pairs = """
+  pilot Annabel at -10
+  pilot Bartholomew at -6
+  pilot Cyprian at -2
+  pilot Dionysia at 2
+  pilot Evangeline at 6
+  pilot Ferdinand at 10
+  all: line up 16
+  Annabel Bartholomew: loop clockwise around -8,16
+  and Cyprian Dionysia: loop clockwise around 0,16
+  and Evangeline Ferdinand: loop clockwise around 8,16
+  unwind in 10
+  Cyprian Dionysia: loop anticlockwise around 0,16
+  """
+
+test "each move of an `unwind` is named while it's flown, and only suggested ones are numbered" {
+  showing = show(three_pairs)
+  wheels: List<Text> = [
+    "Unwinding: Wheel one turn anticlockwise: Evangeline and Ferdinand",
+    "Unwinding: Wheel one turn anticlockwise: Cyprian and Dionysia",
+    "Unwinding: Wheel one turn anticlockwise: Annabel and Bartholomew",
+  ]
+  expect captions_in(showing.player.view(3_580_000)) == ["Unwinding: Move sideways to 3 m apart"]
+  expect captions_in(showing.player.view(5_240_000)) == wheels
+  expect captions_in(showing.player.view(11_510_000)) == wheels
+  expect captions_in(showing.player.view(11_530_000)) == ["Unwinding: Return to the places"]
+  expect captions_in(showing.player.view(13_500_000)) == ["Hovering, with the lines clear"]
+  expect captions_in(showing.player.view(showing.end - 10))
+    == ["Unwinding, move 2: Wheel one turn clockwise: Cyprian and Dionysia"]
+  expect showing.player.view(none)
+      .filter(shape => shape.get("font-size") == "13")
+      .map(shape => shape.text)
+    == ["1. Move sideways to 3 m apart", "2. Wheel one turn clockwise: Cyprian and Dionysia"]
+}
+
+test "the timeline gives an `unwind`'s moves the color of the suggested ones" {
+  colors = show(three_pairs).player
+    .view(none)
+    .filter(shape => shape.get("height") == "14" and shape.number("width") > 0)
+    .map(shape => shape.get("fill"))
+  (plain, green) = ("#41598a", "#2f7d5b")
+  expect colors == [plain, plain, green, green, green, plain, plain, green, green]
+}
+
+test "the words of an `unwind`'s move aren't cut, however long the names are" {
+  (a, b) = ("a".repeat(90), "b".repeat(90))
+  figures = "all: line up 16\nall: loop clockwise around 0,16\nunwind"
+  view = show("pilot {a} at -2\npilot {b} at 2\n" + figures).player.view(5_000_000)
+  expect captions_in(view) == ["Unwinding: Wheel one turn anticlockwise: {a} and {b}"]
+  expect view.any(shape => shape.text.ends_with(b) and shape.number("font-size") < 10)
+}
