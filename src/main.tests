@@ -570,3 +570,73 @@ test "an `unwind in` that needs over an hour is told that no time would do" with
     "line 6: at speed 0.1, unwinding needs at least 3779.92 seconds, which is more than `unwind in` allows",
   )
 }
+
+test "an `unwind` keeps to the speed at its line, and a later suggestion to the last"
+    with scenarios {
+  text = """
+    pilot A at -8
+    pilot B at -4
+    pilot C at 0
+    pilot D at 4
+    pilot E at 8
+    all: line up 20
+    all: loop clockwise around 0,20 turns 0.5
+    speed 2.5
+    unwind
+    speed 8
+    A: loop clockwise around -4,20 turns 0.5
+    and B C: line left 4
+    and D E: loop anticlockwise around 6,20
+    """
+  expect_report(text, """
+    Kite team rehearsal: 5 kites, 16.35 s
+
+       0.00 s  all: line up 20
+       2.50 s  all: loop clockwise around 0,20 turns 0.5
+       4.07 s    1. A over B, left to right (1 uncanceled)
+       4.07 s    2. A over C, left to right (2 uncanceled)
+       4.07 s    3. B over C, left to right (3 uncanceled)
+       4.07 s    4. A over D, left to right (4 uncanceled)
+       4.07 s    5. B over D, left to right (5 uncanceled)
+       4.07 s    6. C over D, left to right (6 uncanceled)
+       4.07 s    7. A over E, left to right (7 uncanceled)
+       4.07 s    8. B over E, left to right (8 uncanceled)
+       4.07 s    9. C over E, left to right (9 uncanceled)
+       4.07 s    10. D over E, left to right (10 uncanceled)
+       5.64 s  unwind  # at speed 2.5
+       5.64 s  all: line to 6,20 3,20 0,20 -3,20 -6,20  # Move sideways to 3 m apart
+       6.44 s  all: loop anticlockwise around 0,20 turns 0.5  # Wheel half a turn anticlockwise: everyone
+      10.21 s    11. D over E, right to left (9 uncanceled)
+      10.21 s    12. C over E, right to left (8 uncanceled)
+      10.21 s    13. C over D, right to left (7 uncanceled)
+      10.21 s    14. B over E, right to left (6 uncanceled)
+      10.21 s    15. B over D, right to left (5 uncanceled)
+      10.21 s    16. B over C, right to left (4 uncanceled)
+      10.21 s    17. A over E, right to left (3 uncanceled)
+      10.21 s    18. A over D, right to left (2 uncanceled)
+      10.21 s    19. A over C, right to left (1 uncanceled)
+      10.21 s    20. A over B, right to left (0 uncanceled)
+      13.98 s  all: line to -8,20 -4,20 0,20 4,20 8,20  # Return to the places
+      14.78 s  A: loop clockwise around -4,20 turns 0.5
+               and B C: line left 4
+               and D E: loop anticlockwise around 6,20
+      15.17 s    21. E over D, right to left (1 uncanceled)
+      15.37 s    22. A over B, left to right (2 uncanceled)
+      15.76 s    23. A over C, left to right (3 uncanceled)
+      15.95 s    24. D over E, right to left (4 uncanceled)
+
+    No kites come closer than 2 m.
+
+    The lines are twisted: 24 crossings, 4 uncanceled.
+
+    To unwind in 3.80 s, add these lines at the end, and land after them:
+      speed 3
+      # 1. Move sideways to 3 m apart
+      all: line to 0,20 -6,20 -3,20 3,20 6,20
+      # 2. Wheel one turn clockwise: D and E
+      D E: loop clockwise around 4.5,20 turns 1
+      # 3. A passes over B and C
+      and A: loop anticlockwise around -3,20 turns 0.5
+      and B C: line right 3
+    """)
+}

@@ -5,6 +5,7 @@ import ./player { Player, Shape, numbers_in }
 import ./routine { Kite }
 import ./sky { Micros }
 import ./style { kite_color }
+import ./unwind_model { unwind_by_hand }
 
 const team = "pilot Ann at -3\npilot Bo at 3\npilot Cy at 30\nspeed 10\nall: line up 10\n"
 
@@ -482,4 +483,19 @@ test "the words of an `unwind`'s move aren't cut, however long the names are" {
   view = show("pilot {a} at -2\npilot {b} at 2\n" + figures).player.view(5_000_000)
   expect captions_in(view) == ["Unwinding: Wheel one turn anticlockwise: {a} and {b}"]
   expect view.any(shape => shape.text.ends_with(b) and shape.number("font-size") < 10)
+}
+
+test "the picture flies an `unwind` as the model flies it written out" (sketches: Sketches) {
+  set_time_limit(120s)
+  before = routine_text(sketches)
+  after = "\nA: line up 9 then line right 9"
+  showing = show(before + "unwind" + after)
+  model = Model.new(routine.read(before + unwind_by_hand(before).join("\n") + after))
+  for step in 0..=40 {
+    time = showing.routine_end * step / 40
+    view = showing.player.view(time)
+    for kite, pilot in showing.plan.pilots {
+      expect kite_pixel(view, pilot.name).distance_to(pixel_for(view, model.spot(kite, time))) < 1
+    }
+  }
 }

@@ -232,6 +232,8 @@ const sample = """
   A: loop anticlockwise around 0,12 turns 0.25 # c
   and B: line left 1 up 2
   wait 1
+  B: line up 9 then line left 12
+  unwind in 9
   """
 
 test "a damaged routine is flown or refused, without a panic or a hang" (

@@ -1,7 +1,9 @@
 import ./braid_model { windings }
+import ./flight_model { Model }
 import ./rehearsal as rehearsals
 import ./report
 import ./routine as routines
+import ./unwind_model { unwind_by_hand }
 
 const team = "pilot Ann at -6\npilot Bo at -2\npilot Cy at 2\npilot Di at 6\nall: line up 20\n"
 
@@ -244,4 +246,114 @@ test "flying moves together leaves the same tangle and places, with no close cal
   at_once = fly_turns(merge_wheels(picked_turns(picks)), 2, together: true)
   expect windings(6, at_once.tangle.swaps) == windings(6, apart.tangle.swaps)
   expect at_once.now.points == apart.now.points and at_once.lookout.calls.is_empty()
+}
+
+fn rehearsed(text: Str) -> Rehearsal { rehearsals.rehearse(routines.read(text)) }
+
+// In quarters of a meter a second, so it may be between two tenths, and under the suggested speed.
+type Quarters = Int where 2 <= it <= 40
+
+// Scenes often have kites that are stacked, or in one place.
+fn aloft(scenes: Scenes, speed: Quarters) -> Text {
+  routine_of(scenes) + "all: line up 0.001\nspeed {meters(speed * 250)}\n"
+}
+
+test "an `unwind` flies what a team leader would write by hand" (scenes: Scenes, speed: Quarters) {
+  before = aloft(scenes, speed)
+  after = "\nAnn: line up 3 then line right 5\nspeed 50"
+  by_hand = rehearsed(before + unwind_by_hand(before).join("\n") + after)
+  flown = rehearsed(before + "unwind" + after)
+  expect flown.figures.map(figure => figure.lines).filter(lines => lines != ["unwind"])
+    == by_hand.figures.map(figure => figure.lines)
+  expect flown.now == by_hand.now and flown.entries == by_hand.entries
+  expect flown.lookout.calls == by_hand.lookout.calls
+}
+
+type Meters = Int where 1 <= it <= 4
+
+test "an `unwind` clears the lines, refills the places, and is only too close where they are" (
+  scenes: Scenes,
+  distance: Meters,
+) {
+  text = "distance {distance}\n" + aloft(scenes, 32)
+  before = rehearsed(text)
+  after = rehearsed(text + "unwind")
+  expect after.is_clear() and after.twisted_landings() == before.twisted_landings()
+  places = after.now.points
+  expect places.map(place => place.x).is_sorted()
+  expect places.sorted_by(place => (place.x, place.y))
+    == before.now.points.sorted_by(place => (place.x, place.y))
+  for call in after.lookout.calls[before.lookout.calls.size..] {
+    gap = flight.distance(places[call.first], places[call.second])
+    expect gap < F64(distance * 1000) and F64(call.nearest) == gap.floor()
+  }
+}
+
+test "an `unwind` is refused just when the lines are twisted and a kite is down" (scenes: Scenes) {
+  text = routine_of(scenes)
+  is_down = scenes.last() is some(scene) and scene.any(((_, y)) => y == 0)
+  line = each("unwind", "unwind in 3600")
+  if is_down and not rehearsed(text).is_clear() {
+    expect rehearsed(text + line) fails Mistake { line_number, message }
+      and line_number == 6 + scenes.size
+      and message.contains("ground")
+  } else {
+    expect rehearsed(text + line).is_clear()
+  }
+}
+
+test "stacked places are handed out in the order that their lines had" {
+  // Ann flies over Bo, and comes back to just above or below him, so her line is still right of
+  // his.
+  height = each(15, 25)
+  figures = "Ann: line up 5 then line to 0,25 then line to -2,{height}\nunwind"
+  expect rehearsed(team + figures).now.points[..2]
+    == [Point { x: -2000, y: 20_000 }, Point { x: -2000, y: height * 1000 }]
+}
+
+type Milliseconds = Int where 1 <= it <= 200_000
+
+test "`unwind in` is on time at the lowest speed that the model fits in, or gives the least time" (
+  scenes: Scenes,
+  speed: Quarters,
+  allowed: Milliseconds,
+) {
+  set_time_limit(120s)
+  before = aloft(scenes, speed)
+  start = rehearsed(before).now.time
+  text = before + "unwind in {meters(allowed)}\nspeed 100"
+  by_hand = unwind_by_hand(before)
+  if by_hand.is_empty() {
+    expect rehearsed(text).now.time == start + allowed * 1000
+    return
+  }
+
+  var needed = 0
+  for tenths in 100..=speed * 250 by 100 {
+    pasted = before + "speed {meters(tenths)}\n" + by_hand[1..].join("\n")
+    needed = sky.whole(Model.new(routines.read(pasted)).end) - start
+    if needed > allowed * 1000 { continue }
+
+    flown = rehearsed(text)
+    expect flown.now.time == start + allowed * 1000 and flown.entries == rehearsed(pasted).entries
+    expect flown.figures.any(figure => figure.role == :unwind(tenths))
+    return
+  }
+
+  least = needed.round_up(10_000)
+  expect rehearsed(text) fails Mistake { message, .. }
+    and message.contains(" {seconds(least)} seconds")
+  expect rehearsed(before + "unwind in {seconds(least)}").now.time == start + least
+  expect rehearsed(before + "unwind in {seconds(least - 10_000)}") fails Mistake { .. }
+}
+
+test "moves may fill an `unwind in` exactly, or leave a microsecond, or most of an hour" {
+  (milliseconds, speed, hovers): (Int, Speed, Int) =
+    each((204, 46_200, 0), (616, 15_300, 1), (3_600_000, 100, 3_505_752_220))
+  text =
+    "pilot A at -1.5\npilot B at 1.5\nspeed 100\nall: line up 16\nall: loop clockwise around 0,16\n"
+  flown = rehearsed(text + "unwind in {meters(milliseconds)}")
+  expect flown.now.time == rehearsed(text).now.time + milliseconds * 1000
+  expect flown.figures[2].role == :unwind(speed)
+  expect flown.now.time - flown.figures[3].flight.end == hovers
 }

@@ -1,5 +1,6 @@
 #!/bin/sh
-# Rehearses 500 figures for eight kites, adds the suggested moves, and expects clear lines.
+# Rehearses 500 figures for eight kites, and expects clear lines once it has added `unwind` lines,
+# or the suggested moves.
 set -eu
 
 awk 'BEGIN {
@@ -20,6 +21,11 @@ awk 'BEGIN {
 "$PROGRAM" routine out.svg > report
 grep -q '^The lines are twisted' report
 tail -n 1 out.svg | grep -q '</svg>'
+
+awk '{ print } NR % 100 == 9 { print "unwind in 3600" } NR % 100 == 59 { print "unwind" }' routine > timed
+"$PROGRAM" timed out.svg > timed_report
+grep -q '^The lines are clear: all [0-9,]* crossings cancel.$' timed_report
+grep -q '^No kites come closer' timed_report
 
 sed '1,/^To unwind/d' report >> routine
 "$PROGRAM" routine out.svg > report
