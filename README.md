@@ -53,17 +53,18 @@ The suggested moves are printed in this same form, so you can paste them at the 
 ## What's proved, and what isn't
 
 A flight is cut into steps in which every kite flies straight, and the proofs start from those steps. These are proved:
-- **Every step of every figure is checked,** in order, from the launch to the end of the suggested moves.
+- **Every step of every figure is checked,** in order, from the launch to the end of the suggested moves. That includes the figures that an `unwind` adds.
 - **In each step, two kites that change sides are recorded exactly once,** the right way around, with the higher one on top, and with the time at which they pass. The record has a step's crossings in the order in which they happen, and has nothing else.
 - **Each crossing's place in the braid is that of its own two kites,** when the lines are followed from the pilots' hands.
 - **If the verdict says that the lines are clear, the recorded crossings cancel completely.** So do the crossings up to any that's counted as leaving none uncanceled. What's left after canceling is always the same tangle as the record. "The same" is defined by Dynnikov's coordinates, and that these tell all tangles apart is a published theorem.
 - **Every instant of every step at which two kites are too close is within the times of one of that pair's close calls,** however brief it is.
 - **Every landing that's found counts as twisted, unless the crossings up to then cancel completely.** Finding which kites land, and which crossings came before, is only tested.
+- **An `unwind in` that's accepted takes exactly its time,** however the lines were twisted. Its speed is the lowest whole tenth that fits, and it's refused as too brief only if none fits up to the routine's speed. How long the moves take at a given speed is only tested.
 - **No file is written until the routine has been read and flown,** so one that's refused changes nothing.
 
 The proofs are about runs that finish. They don't rule out the command stopping with an internal error.
 
-Checked on every run: the suggested moves are flown, and the command stops with an error unless they leave the lines clear.
+Checked on every run: the suggested moves are flown, and the command stops with an error unless they leave the lines clear. It also stops unless every `unwind` leaves the lines clear, and the kites in the same places as before, in the pilots' order.
 
 Only tested:
 - reading a routine, and refusing one that's wrong
@@ -73,6 +74,8 @@ Only tested:
 - that the suggested moves cause no new close call, unless their row has to be squeezed to fit the sky
 - that wheels of the same kites are joined into one move, and that this adds no close call
 - that moves which share no kites are flown together, each as early as it can be
+- that an `unwind` flies the suggested moves and the return (against a model that pastes them in), and brings no kites too close unless their places were or the row is squeezed
+- that an `unwind` is refused on the ground, and the least time that a refused `unwind in` gives
 - that the report lists every crossing, close call and move
 - that it lists each twisted landing once, and no landing with clear lines (against the two models)
 - the picture: tests play the SVG, and compare its kites and lines with the model, and its close calls, twisted landings, braid and moves with the report. They also check that each name is on its own strand.

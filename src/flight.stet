@@ -43,6 +43,11 @@ pub fn launch(pilots: [Pilot]) -> Frame {
 // The kites of a figure start and finish together. The one with the longest way to go flies at the
 // figure's speed, and the others are slower.
 pub fn fly(figure: Figure, from: Frame, pilots: [Pilot]) -> Flight {
+  claim if succeeds and figure.action is :wait(pause) {
+    result.tracks.size == from.points.size
+      and every track in result.tracks { track.size == 2 and track[1].time == from.time + pause }
+  }
+
   var courses = from.points.map(start => Course { start })
   duration: Micros = match figure.action {
     :wait(pause) => pause
@@ -201,6 +206,10 @@ fn in_sky(x: Int, y: Int) -> Point {
 }
 
 fn timed(course: Course, start: Micros, duration: Micros) -> Track {
+  claim if course.pieces.is_empty() and duration > 0 {
+    result.size == 2 and result[1].time == start + duration
+  }
+
   var track: Track = [Waypoint { time: start, point: course.start }], flown = 0.0
   length = course.length()
   for piece in course.pieces {
@@ -245,6 +254,12 @@ pub fn Flight.frames(self) -> List<Frame> {
   claim every track in @tracks {
     every at in 1..track.size {
       any frame in result { frame.time == track[at].time }
+    }
+  }
+
+  claim if result.last() is some(last) {
+    any track in @tracks {
+      any at in 1..track.size { track[at].time == last.time }
     }
   }
 

@@ -153,7 +153,12 @@ pub fn Rehearsal.fly(edit self, figure: Figure, role: Role) {
     @figures.last() is some(added)
       and identical(@figures, old @figures + [added])
       and added.lines == figure.lines
+      and added.role == role
       and identical(added.flight, flight.fly(figure, old @now, @pilots))
+  }
+
+  claim if succeeds and figure.action is :wait(pause) and not @now.points.is_empty() {
+    @now.time == (old @now).time + pause
   }
 
   flown = flight.fly(figure, @now, @pilots)
@@ -178,7 +183,7 @@ pub fn Rehearsal.fly(edit self, figure: Figure, role: Role) {
 fn Rehearsal.step_to(edit self, frame: Frame) {
   claim frames_reached(@steps[1..]) == frames_reached((old @steps)[1..]) + [frame]
   claim @pilots == old @pilots and @lookout.distance == old @lookout.distance
-  claim identical(@figures, old @figures)
+  claim identical(@figures, old @figures) and @now == frame
 
   spec start = @order
   spec recorded = crossings_of(@entries)

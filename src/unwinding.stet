@@ -2,7 +2,7 @@
 // another. Each move is written as lines of a routine, and it's those lines that are flown.
 import ./braid { Swap, Tangle, Way }
 import ./flight
-import ./rehearsal { Rehearsal }
+import ./rehearsal { Rehearsal, written_lines }
 import ./routine { Figure, Mistake, Pause, Pilot, Routine, Speed, Unwind, longest_pause }
 import ./sky { Micros, Point, meters, reach, seconds }
 
@@ -31,7 +31,23 @@ pub fn unwind(plan: Routine, flown: Rehearsal) -> Unwinding {
 }
 
 // Flies an `unwind` line: the moves that would be suggested here, and then back to the same places.
-pub fn unwind_here(edit flown: Rehearsal, plan: Routine, lines: [Text], request: Unwind) {
+pub fn unwind_here(edit flown: Rehearsal, plan: Routine, lines: List<Text>, request: Unwind) {
+  claim continues(old flown, flown)
+  claim if succeeds {
+    written_lines(flown.figures) == written_lines((old flown).figures) + [lines]
+  }
+
+  // The lines are clear, and the pilots' kites have the same places, from left to right.
+  claim if succeeds {
+    flown.is_clear()
+      and flown.now.points == (old flown).order.map(kite => (old flown).now.points[kite])
+  }
+
+  // What follows `unwind in` starts exactly that much later.
+  claim if succeeds and request.takes is some(time) and not flown.now.points.is_empty() {
+    flown.now.time == (old flown).now.time + time
+  }
+
   heading = Figure { lines, action: :unwind(request) }
   start = flown.now.time
   places = flown.order.map(kite => flown.now.points[kite])
@@ -57,11 +73,25 @@ pub fn unwind_here(edit flown: Rehearsal, plan: Routine, lines: [Text], request:
     flown.fly(Figure { lines: [], action: :wait(start + time - flown.now.time) }, :hover)
   }
 
-  if flown.now.points != places { panic("an `unwind` leaves the kites out of their places") }
+  if not flown.is_clear() or flown.now.points != places {
+    panic("an `unwind` leaves the lines twisted, or the kites out of their places")
+  }
+}
+
+// The team and its distance stay, and no step goes unchecked.
+spec fn continues(before: Rehearsal, after: Rehearsal) -> Bool {
+  after.pilots == before.pilots
+    and after.lookout.distance == before.lookout.distance
+    and (after.covers_its_figures() or not before.covers_its_figures())
 }
 
 // Flies moves that have to leave the lines clear.
 fn fly_clear(edit flown: Rehearsal, groups: [Group], speed: Speed) {
+  claim flown.is_clear() and continues(old flown, flown)
+  claim written_lines(flown.figures) == written_lines((old flown).figures)
+  claim flown.figures.size >= (old flown).figures.size
+    and identical(flown.figures[..(old flown).figures.size], (old flown).figures[..])
+
   for at, figure in read_moves(groups, flown.pilots, speed) {
     flown.fly(figure, :moves(groups[at])) catch mistake {
       panic("a suggested move can't be flown: {mistake.message}")
@@ -98,6 +128,15 @@ const speed_step = 100  // a tenth of a meter a second
 
 // Returns the lowest speed that flies the ways in time, unless that's over the routine's.
 fn speed_to_fit(ways: [F64], time: Pause, request: Unwind) -> Speed {
+  claim if succeeds {
+    result % 100 == 0 and result <= request.speed and time_at(result, ways) <= time
+  }
+
+  // No speed that fits is passed over, or refused.
+  claim every tenths in 1..request.speed / 100 + 1 {
+    if time_at(tenths * 100, ways) <= time { succeeds and result <= tenths * 100 }
+  }
+
   most_steps = request.speed / speed_step
   for steps in 1..most_steps + 1 {
     if time_at(steps * speed_step, ways) <= time { return steps * speed_step }
