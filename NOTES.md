@@ -1,6 +1,7 @@
 # Notes
 
 ## Open questions about the spec
+- **May flying moves together add close calls in a squeezed row?** It changes which pairs are too close there, and unlike joining wheels, it now and then leaves more close calls than flying them in turn would. We take that as allowed, since the row is squeezed, and flag them all. The alternative is to fly such a row's moves one at a time.
 - **What if an `unwind in` needs over an hour?** No time would be accepted then, since the number has the limits of a wait. The refusal still gives the time that the moves need, and says that it's over the limit.
 - **What does "cancel" cover?** We take it as anything that real lines shed without the kites moving: a crossing and its opposite, even when other lines have to slide past first. Counting each pair's wraps isn't enough, since three lines can be plaited while no two of them are wrapped.
 - **Is the sky flat?** We take it as a flat picture, seen from behind the pilots, who stand in one row. Line length, wind and the size of a kite aren't given, so they aren't modeled. Kites are never nearer in the air than in this picture.
