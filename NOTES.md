@@ -1,12 +1,7 @@
 # Notes
 
 ## Open questions about the spec
-- **May flying moves together add close calls in a squeezed row?** It changes which pairs are too close there, and unlike joining wheels, it now and then leaves more close calls than flying them in turn would. We take that as allowed, since the row is squeezed, and flag them all. The alternative is to fly such a row's moves one at a time.
-- **What if an `unwind in` needs over an hour?** No time would be accepted then, since the number has the limits of a wait. The refusal still gives the time that the moves need, and says that it's over the limit.
-- **What does "cancel" cover?** We take it as anything that real lines shed without the kites moving: a crossing and its opposite, even when other lines have to slide past first. Counting each pair's wraps isn't enough, since three lines can be plaited while no two of them are wrapped.
-- **Is the sky flat?** We take it as a flat picture, seen from behind the pilots, who stand in one row. Line length, wind and the size of a kite aren't given, so they aren't modeled. Kites are never nearer in the air than in this picture.
-- **What does a kite do while others fly?** It hovers, as a four-line kite can.
-- **Which line is on top when two kites hit dead on?** Nobody can say. We record the line of the pilot further left as on top, flag the hit, and say that the verdict is a guess. A kite that flies straight up or down through another keeps its side.
+- **May `unwind here` cause a close call?** A pass comes within as little as 0.84 of the gap, so in a row 2.2 m apart it breaks a distance of 2 m. The ticket would fly it there, but rule 9 forbids that. We keep the rule, and use the usual row whenever the moves would be flagged in a row that isn't too close itself. That includes a wheel at exactly the chosen distance, which rounding flags. The alternative is to stay in the row, and report the close calls.
 
 ## Rules that must always hold
 1. Every crossing is recorded once, with its two kites and its direction. The higher kite's line is the one that passes over.
@@ -16,11 +11,16 @@
 5. The picture shows the same flight, crossings, twisted landings and moves as the report.
 6. A routine that can't be read or flown is refused with its line number, and no file is changed.
 7. Every landing with twisted lines is reported once, wherever it comes, and no landing with clear lines is.
-8. After every `unwind`, the lines are clear, and the kites fill the same places as before it, in the pilots' order.
+8. After every `unwind`, the lines are clear, and the kites fill the same places as before it, in the pilots' order. So `unwind here` leaves each kite just where a plain `unwind` would.
 9. No unwinding brings two kites too close, unless those places were too close already or the row is squeezed.
-10. What follows `unwind in` starts exactly that much later, however the lines were twisted.
+10. What follows `unwind in` or `unwind here in` starts exactly that much later, however the lines were twisted.
+11. A routine that was accepted before `unwind here` was added keeps its report and picture.
 
 ## Other rules
+- Canceling covers anything that real lines shed without the kites moving: a crossing and its opposite, even when other lines have to slide past first. Three lines that are plaited are twisted, though no two of them are wrapped.
+- The sky is a flat picture, seen from behind the pilots, who stand in one row. Line length, wind and the size of a kite aren't modeled.
+- A kite hovers while others fly.
+- When two kites hit dead on, the line of the pilot further left is recorded as on top, the hit is flagged, and the verdict says that it's a guess. A kite that flies straight up or down through another keeps its side.
 - A kite that stops directly above or below another hasn't crossed it until it goes on past.
 - Kites at exactly the chosen distance aren't flagged. Close calls, crossings and the ground are judged on a loop's true circle, whatever its size.
 - Places are whole millimeters, and each leg ends on one. So a distance between moving kites can be off by up to 2 mm either way, and a pair at exactly the chosen distance may be flagged as it turns. That's one close call, which lasts until the pair stops turning or is 2 mm outside the distance.
@@ -29,16 +29,19 @@
 - A kite lands when it ends a figure at height 0, having been above the ground at some moment of that figure, its start included. Touching the ground partway isn't a landing, and nor is waiting on it or sliding along it. A landing is twisted if the crossings up to the end of that figure don't cancel completely, whichever kites' lines they're in.
 - The report lists twisted landings between the close calls and the verdict, in a section that's left out if there are none. Each such figure has one row, with its end time, the kites that land in the pilots' order, and the running count.
 - The picture marks each twisted landing with an amber arrowhead on the timeline. If there are any, it counts them just above the verdict.
-- A team has at least two pilots, and its kites start in the pilots' order. A name is one word without `:` or `#`, and isn't a word that can begin a line, such as `all`, `wait` or `unwind`.
+- A team has at least two pilots, and its kites start in the pilots' order. A name is one word without `:` or `#`, and isn't a word that can begin a line, such as `all`, `wait` or `unwind`. It may be `here`.
 - `#` begins a comment, except in the title.
 - A figure that would take a kite below the ground, or over 1000 m up or to the side, is refused. A speed is from 0.1 to 100 m/s, a loop has at most 100 turns, and a wait is at most an hour.
-- Unwinding begins with a row in front of the pilots, spaced at 1.5 times the chosen distance (rounded up to a meter, and at least 3 m), and is flown at no more than one such space a second, unless `unwind in` needs more. A row that would be over 900 m wide is squeezed, which can cause close calls. Below the suggested moves, the report lists those, and any close call that's still going on when the moves begin, with the times and least distance of its whole spell. Unwinding ends with the kites in the air, in the pilots' order.
+- Except in the kites' own row, unwinding begins by forming the usual row. That's in front of the pilots, spaced at 1.5 times the chosen distance (rounded up to a meter, and at least 3 m), and is flown at no more than one such space a second, unless `unwind in` needs more. A row that would be over 900 m wide is squeezed, which can cause close calls. Below the suggested moves, the report lists those, and any close call that's still going on when the moves begin, with the times and least distance of its whole spell. Unwinding ends with the kites in the air, in the pilots' order.
 - When the same kites wheel the same way twice in the unwinding, and no move in between flies any of them, the two wheels are one move, in the place of the earlier one. A move has at most 100 turns, and the rest goes into another, in the place of the first half turn that didn't fit.
 - After joining, each wheel or pass goes into the figure just after the last one that flies any of its kites, below any moves that are already there. Suggested moves are numbered in that order.
-- In a squeezed row, joining wheels or flying them together may change which pairs are too close.
+- In a squeezed row, joining wheels or flying them together may change which pairs are too close. Flying them together may also give more close calls than flying them in turn would, and all are flagged.
+- `unwind here` stays in the kites' own row if they're at one height and evenly spaced, both to the millimeter, with gaps of at least 1 m. It flies a plain `unwind`'s wheels and passes, in the same figures and words, with this row's centers and gap, and no other moves. Its speed is one gap a second, or the routine's if that's slower. `here` goes straight after `unwind`.
+- If there's no such row, or one of those moves would go below the ground, leave the sky, need a fourth decimal or break rule 9, the line is flown as without `here`, and its row in the report ends in `, in the usual row`. A row whose gap is under the chosen distance is too close already, so the kites stay in it, and every close call is flagged.
+- The speed and any least time of an `unwind here in` come from the moves that would be flown. Too little time is a refusal, and never a reason to use the usual row.
 - An `unwind` returns by "Return to the heights" and then "Return to the places", each left out if nobody would move. Stacked places count in the order that their lines had.
 - In the report, an `unwind` has a row that ends in `# at speed 3` or `# already clear`, and each of its moves' first lines ends in the move's words. Hovering has no row. Its figures count in the routine's length, crossings, close calls and verdict.
-- The least time that a refused `unwind in` gives is for the routine's speed rounded down to a tenth, and is rounded up to hundredths. If a kite is on the ground too, the refusal is for that.
+- The least time that a refused `unwind in` gives is for the routine's speed rounded down to a tenth, and is rounded up to hundredths. If a kite is on the ground too, the refusal is for that. If the moves need over an hour, it still gives that time, and says that it's over the limit.
 - While moves are flown, the picture shows each one's words on a line of its own. Those of an `unwind` are never cut, have no numbers, and aren't in the list of suggested moves. On the timeline they have the color of the suggested moves, and hovering has that of a wait.
 - In both braids, and in the still picture, each name stands at the top end of its own pilot's strand, and changes lanes with it. It may be off its strand only while the braid is scrolling.
 - The picture replaces any file of that name, except the routine itself. A viewer that can't animate shows the moment at which the routine ends.
