@@ -138,7 +138,7 @@ pub fn rehearse(routine: Routine) -> Rehearsal {
 
   for figure in routine.figures {
     match figure.action {
-      :unwind(request) => unwinding.unwind_here(edit rehearsal, routine, figure.lines, request)
+      :unwind(request) => unwinding.fly_unwind(edit rehearsal, routine, figure.lines, request)
       :wait(_) | :fly(_, _) => rehearsal.fly(figure, :written)
     }
   }

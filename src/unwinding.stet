@@ -31,7 +31,7 @@ pub fn unwind(plan: Routine, flown: Rehearsal) -> Unwinding {
 }
 
 // Flies an `unwind` line: the moves that would be suggested here, and then back to the same places.
-pub fn unwind_here(edit flown: Rehearsal, plan: Routine, lines: List<Text>, request: Unwind) {
+pub fn fly_unwind(edit flown: Rehearsal, plan: Routine, lines: List<Text>, request: Unwind) {
   claim continues(old flown, flown)
   claim if succeeds {
     written_lines(flown.figures) == written_lines((old flown).figures) + [lines]
