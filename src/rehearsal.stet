@@ -6,7 +6,7 @@ import ./flight { Flight, Frame }
 import ./routine { Figure, Kite, Pilot, Routine, Speed }
 import ./sky { Micros, Point }
 import ./spacing { Lookout, flags_step }
-import ./unwinding { Move }
+import ./unwinding { Move, Outcome }
 
 // A crossing, and what it did to the tangle: the first `kept` swaps stayed, and `added` replaced
 // the rest.
@@ -17,7 +17,7 @@ pub fn Entry.uncanceled(self) -> Int { @kept + @added.size }
 // Why a figure is flown.
 pub type Role =
   | written            // It's a figure or a wait of the routine.
-  | unwind(Speed?)     // It's an `unwind` line, which has no speed if the lines are already clear.
+  | unwind(Outcome)    // It's an `unwind` line.
   | moves(List<Move>)  // It unwinds the lines by these moves, all at once.
   | hover              // It fills the rest of an `unwind in`.
 

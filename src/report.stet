@@ -82,8 +82,10 @@ fn timeline(flown: Rehearsal, figure: Flown) -> Text {
 fn commented(figure: Flown) -> List<Text> {
   match figure.role {
     :written => figure.lines
-    :unwind(none) => with_comment(figure.lines, "already clear")
-    :unwind(some(speed)) => with_comment(figure.lines, "at speed {meters(speed)}")
+    :unwind(:already_clear) => with_comment(figure.lines, "already clear")
+    :unwind(:as_asked(speed)) => with_comment(figure.lines, "at speed {meters(speed)}")
+    :unwind(:not_here(speed)) =>
+      with_comment(figure.lines, "at speed {meters(speed)}, in the usual row")
     :moves(moves) => moves.flat_map(move => with_comment(move.lines, move.summary))
     :hover => []
   }

@@ -25,7 +25,7 @@ pub data Figure { lines: List<Text>, action: Action }
 pub type Action = wait(Pause) | fly(Speed, List<Part>) | unwind(Unwind)
 
 // `speed` is the routine's own at that line, and `takes` is the time after `in`.
-pub data Unwind { line_number: Int, speed: Speed, takes: Pause? }
+pub data Unwind { line_number: Int, speed: Speed, says_here: Bool, takes: Pause? }
 
 // What some of the kites do in a figure. If they follow, only the first flies the legs itself.
 pub data Part { line_number: Int, kites: List<Kite>, follows: Bool, legs: List<Leg> }
@@ -93,13 +93,15 @@ fn Routine.read_line(edit self, line_number: Int, line: Str) {
       action: :wait(read_pause(number, "a wait")),
     })
     ["unwind", ..] => {
-      takes: Pause? = match words[1..] {
+      says_here = words[1..] is ["here", ..]
+      (name, rest) = if says_here { ("unwind here", words[2..]) } else { ("unwind", words[1..]) }
+      takes: Pause? = match rest {
         [] => none
         ["in", number] => read_pause(number, "the time to unwind in")
-        else => fail BadLine { message: "expected `unwind`, and perhaps `in SECONDS`" }
+        else => fail BadLine { message: "expected `{name}`, and perhaps `in SECONDS`" }
       }
 
-      request = Unwind { line_number, speed: @speed, takes }
+      request = Unwind { line_number, speed: @speed, says_here, takes }
       @figures.push(Figure { lines: [words.join(" ")], action: :unwind(request) })
     }
     ["and", ..] => {

@@ -96,6 +96,10 @@ test "a mistake in a line is named, with the line's number" {
     ("unwind in 3600.001", "the time to unwind in is from 0.001 to 3600 seconds"),
     ("unwind in", "expected `unwind`, and perhaps `in SECONDS`"),
     ("unwind 8", "expected `unwind`, and perhaps `in SECONDS`"),
+    ("unwind in 8 here", "expected `unwind`, and perhaps `in SECONDS`"),
+    ("unwind here 8", "expected `unwind here`, and perhaps `in SECONDS`"),
+    ("unwind here here", "expected `unwind here`, and perhaps `in SECONDS`"),
+    ("unwind here in 0", "the time to unwind in is from 0.001 to 3600 seconds"),
     ("title a\u{1b}[2J", "the line has a control character"),
     ("and Ann: line up 1", "`and` has to come after a line that flies kites"),
     ("follow: line up 1", "expected `all` or some names before the colon"),

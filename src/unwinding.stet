@@ -30,7 +30,16 @@ pub fn unwind(plan: Routine, flown: Rehearsal) -> Unwinding {
   Unwinding { speed, moves: groups.flat_map(group => group), rehearsal }
 }
 
-// Flies an `unwind` line: the moves that would be suggested here, and then back to the same places.
+// What became of an `unwind` line.
+pub type Outcome =
+  | already_clear
+  | as_asked(Speed)
+  | not_here(Speed)  // It says `here`, but has to use the usual row.
+
+// All that an `unwind` flies.
+data Maneuver { groups: List<Group>, speed: Speed }
+
+// Flies an `unwind` line, which clears the lines and ends in the same places.
 pub fn fly_unwind(edit flown: Rehearsal, plan: Routine, lines: List<Text>, request: Unwind) {
   claim continues(old flown, flown)
   claim if succeeds {
@@ -52,20 +61,17 @@ pub fn fly_unwind(edit flown: Rehearsal, plan: Routine, lines: List<Text>, reque
   start = flown.now.time
   places = flown.order.map(kite => flown.now.points[kite])
   if flown.is_clear() {
-    flown.fly(heading, :unwind(none))
+    flown.fly(heading, :unwind(:already_clear))
   } else {
     if flown.now.points.find_where(point => point.y == 0) is some(kite) {
       message = "can't unwind while {plan.pilots[kite].name}'s kite is on the ground"
       fail Mistake { line_number: request.line_number, message }
     }
 
-    groups = propose(plan, flown) + one_by_one(leave_row(row_for(plan, flown), places))
-    speed = match request.takes {
-      some(time) => speed_to_fit(ways_of(groups, flown, request.speed), time, request)
-      none => gentle_speed(plan, request.speed)
-    }
-
-    flown.fly(heading, :unwind(speed))
+    here = if request.says_here { in_own_row(flown, places, request) } else { none }
+    is_as_asked = here is not none or not request.says_here
+    Maneuver { groups, speed } = (here else in_usual_row(plan, flown, places, request))
+    flown.fly(heading, :unwind(if is_as_asked { :as_asked(speed) } else { :not_here(speed) }))
     fly_clear(edit flown, groups, speed)
   }
 
@@ -76,6 +82,37 @@ pub fn fly_unwind(edit flown: Rehearsal, plan: Routine, lines: List<Text>, reque
   if not flown.is_clear() or flown.now.points != places {
     panic("an `unwind` leaves the lines twisted, or the kites out of their places")
   }
+}
+
+// The moves that would be suggested if the routine ended now, and then the return.
+fn in_usual_row(plan: Routine, flown: Rehearsal, places: [Point], request: Unwind) -> Maneuver {
+  groups = propose(plan, flown) + one_by_one(leave_row(row_for(plan, flown), places))
+  speed = match request.takes {
+    some(time) => speed_to_fit(ways_of(groups, flown, request.speed), time, request)
+    none => gentle_speed(plan, request.speed)
+  }
+
+  Maneuver { groups, speed }
+}
+
+// Just the wheels and passes. Returns none unless the places are a row in which they can be flown.
+fn in_own_row(flown: Rehearsal, places: [Point], request: Unwind) -> Maneuver? {
+  row = try row_of(places)
+  turns = turns_to_clear(flown)
+  if not turns.all(turn => row.has_whole_center(turn)) { return none }
+
+  groups = write_together(turns, row, names_in_order(flown))
+  figures = read_moves(groups, flown.pilots, request.speed)
+  ways = flight.longest_ways(figures, flown.now, flown.pilots) catch Mistake(_) {
+    return none  // A move would go below the ground, or leave the sky.
+  }
+
+  speed = match request.takes {
+    some(time) => speed_to_fit(ways, time, request)
+    none => min(request.speed, row.spacing)
+  }
+
+  Maneuver { groups, speed }
 }
 
 // The team and its distance stay, and no step goes unchecked.
@@ -162,9 +199,16 @@ fn wanted_spacing(plan: Routine) -> Int {
 
 fn propose(plan: Routine, flown: Rehearsal) -> List<Group> {
   row = row_for(plan, flown)
-  turns = merge_wheels(choose_turns(flown.tangle.swaps, flown.order.size))
-  names = flown.order.map(kite => plan.pilots[kite].name)
-  one_by_one(form_row(row, flown)) + write_together(turns, row, names)
+  turns = turns_to_clear(flown)
+  one_by_one(form_row(row, flown)) + write_together(turns, row, names_in_order(flown))
+}
+
+fn turns_to_clear(flown: Rehearsal) -> List<Turn> {
+  merge_wheels(choose_turns(flown.tangle.swaps, flown.order.size))
+}
+
+fn names_in_order(flown: Rehearsal) -> List<Text> {
+  flown.order.map(kite => flown.pilots[kite].name)
 }
 
 fn one_by_one(moves: [Move]) -> List<Group> { moves.map(move => [move]) }
@@ -288,11 +332,11 @@ fn merge_wheels(turns: [Turn]) -> List<Turn> {
   merged
 }
 
-// Evenly spaced places at one height, in millimeters. The spacing is even, so that the middle of
-// any two places is a whole number too.
+// Evenly spaced places at one height, in millimeters.
 data Row { left: Int, spacing: Int, height: Int }
 
 const least_spacing = 3000
+const least_own_spacing = 1000
 const ground_clearance = 4000
 const widest_row = 900_000  // The whole team can still wheel inside the sky.
 
@@ -300,9 +344,27 @@ fn Row.x(self, place: Size) -> Int { @left + place * @spacing }
 
 fn Row.middle(self, a: Size, b: Size) -> Text { point_text((@x(a) + @x(b)) / 2, @height) }
 
+// Says whether the turn's center is a whole millimeter, as a routine's points have to be.
+fn Row.has_whole_center(self, turn: Turn) -> Bool {
+  (left, right) = turn.stretch()
+  (@x(left) + @x(right)) % 2 == 0
+}
+
 fn point_text(x: Int, y: Int) -> Text { "{meters(x)},{meters(y)}" }
 
-// The row is in front of the pilots, and as near the kites' present height as leaves room to wheel.
+// Returns the row that places make, from left to right, if it's one that `unwind here` may use.
+fn row_of(places: [Point]) -> Row? {
+  row = Row { left: places[0].x, spacing: places[1].x - places[0].x, height: places[0].y }
+  if row.spacing < least_own_spacing { return none }
+  for at, place in places {
+    if place.x != row.x(at) or place.y != row.height { return none }
+  }
+
+  row
+}
+
+// The usual row is in front of the pilots, and as near the kites' present height as leaves room to
+// wheel. Its spacing is even, so that every turn has a whole center.
 fn row_for(plan: Routine, flown: Rehearsal) -> Row {
   kites = plan.pilots.size
   spacing = min(wanted_spacing(plan), widest_row / (kites - 1) / 2 * 2)

@@ -292,7 +292,7 @@ test "an `unwind` clears the lines, refills the places, and is only too close wh
 test "an `unwind` is refused just when the lines are twisted and a kite is down" (scenes: Scenes) {
   text = routine_of(scenes)
   is_down = scenes.last() is some(scene) and scene.any(((_, y)) => y == 0)
-  line = each("unwind", "unwind in 3600")
+  line = each("unwind", "unwind in 3600", "unwind here", "unwind here in 3600")
   if is_down and not rehearsed(text).is_clear() {
     expect rehearsed(text + line) fails Mistake { line_number, message }
       and line_number == 6 + scenes.size
@@ -336,7 +336,7 @@ test "`unwind in` is on time at the lowest speed that the model fits in, or give
 
     flown = rehearsed(text)
     expect flown.now.time == start + allowed * 1000 and flown.entries == rehearsed(pasted).entries
-    expect flown.figures.any(figure => figure.role == :unwind(tenths))
+    expect flown.figures.any(figure => figure.role == :unwind(:as_asked(tenths)))
     return
   }
 
@@ -354,6 +354,6 @@ test "moves may fill an `unwind in` exactly, or leave a microsecond, or most of 
     "pilot A at -1.5\npilot B at 1.5\nspeed 100\nall: line up 16\nall: loop clockwise around 0,16\n"
   flown = rehearsed(text + "unwind in {meters(milliseconds)}")
   expect flown.now.time == rehearsed(text).now.time + milliseconds * 1000
-  expect flown.figures[2].role == :unwind(speed)
+  expect flown.figures[2].role == :unwind(:as_asked(speed))
   expect flown.now.time - flown.figures[3].flight.end == hovers
 }
