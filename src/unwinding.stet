@@ -3,8 +3,9 @@
 import ./braid { Swap, Tangle, Way }
 import ./flight
 import ./rehearsal { Rehearsal, written_lines }
-import ./routine { Figure, Mistake, Pause, Pilot, Routine, Speed, Unwind, longest_pause }
+import ./routine { Figure, Mistake, Pilot, Routine, Speed, Unwind, longest_pause }
 import ./sky { Micros, Point, meters, reach, seconds }
+import ./spacing { Lookout }
 
 // A move in words, and as lines of a routine. Those begin with `and` if it's flown along with the
 // move before it.
@@ -95,7 +96,7 @@ fn in_usual_row(plan: Routine, flown: Rehearsal, places: [Point], request: Unwin
   Maneuver { groups, speed }
 }
 
-// Just the wheels and passes. Returns none unless the places are a row in which they can be flown.
+// Just the wheels and passes. Returns none unless the places are a row with room to fly them.
 fn in_own_row(flown: Rehearsal, places: [Point], request: Unwind) -> Maneuver? {
   row = try row_of(places)
   turns = turns_to_clear(flown)
@@ -108,11 +109,38 @@ fn in_own_row(flown: Rehearsal, places: [Point], request: Unwind) -> Maneuver? {
   }
 
   speed = match request.takes {
-    some(time) => speed_to_fit(ways, time, request)
+    some(time) => speed_to_fit(ways, time, request) catch too_brief {
+      // These moves only set the least time if they'd be flown in it.
+      quickest = speed_to_fit(ways, least_time(ways, request.speed), request)
+      if adds_close_call(flown, groups, quickest) { return none }
+      fail too_brief
+    }
     none => min(request.speed, row.spacing)
   }
 
+  if adds_close_call(flown, groups, speed) { return none }
   Maneuver { groups, speed }
+}
+
+// Says whether moves would be flagged, though no kites are too close now. They're tried at their
+// own speed, so that each place is rounded as it would be in the rehearsal.
+fn adds_close_call(flown: Rehearsal, groups: [Group], speed: Speed) -> Bool {
+  var lookout = Lookout.new(flown.lookout.distance, flown.now), now = copy flown.now
+  if not lookout.calls.is_empty() { return false }
+
+  for figure in read_moves(groups, flown.pilots, speed) {
+    trial = flight.fly(figure, now, flown.pilots) catch mistake {
+      panic("a suggested move can't be flown: {mistake.message}")
+    }
+
+    for frame in trial.frames() {
+      lookout.watch(now, frame)
+      if not lookout.calls.is_empty() { return true }
+      now = frame
+    }
+  }
+
+  false
 }
 
 // The team and its distance stay, and no step goes unchecked.
@@ -164,7 +192,7 @@ fn ways_of(groups: [Group], flown: Rehearsal, speed: Speed) -> List<F64> {
 const speed_step = 100  // a tenth of a meter a second
 
 // Returns the lowest speed that flies the ways in time, unless that's over the routine's.
-fn speed_to_fit(ways: [F64], time: Pause, request: Unwind) -> Speed {
+fn speed_to_fit(ways: [F64], time: Micros, request: Unwind) -> Speed {
   claim if succeeds {
     result % 100 == 0 and result <= request.speed and time_at(result, ways) <= time
   }
@@ -179,11 +207,16 @@ fn speed_to_fit(ways: [F64], time: Pause, request: Unwind) -> Speed {
     if time_at(steps * speed_step, ways) <= time { return steps * speed_step }
   }
 
-  least = time_at(most_steps * speed_step, ways).round_up(10_000)
+  least = least_time(ways, request.speed)
   var message =
     "at speed {meters(request.speed)}, unwinding needs at least {seconds(least)} seconds"
   if least > longest_pause { message.add(", which is more than `unwind in` allows") }
   fail Mistake { line_number: request.line_number, message }
+}
+
+// Returns the least time, in whole hundredths, that `unwind in` accepts at the routine's speed.
+fn least_time(ways: [F64], speed: Speed) -> Micros {
+  time_at(speed / speed_step * speed_step, ways).round_up(10_000)
 }
 
 fn time_at(speed: Speed, ways: [F64]) -> Micros { ways.sum(way => flight.time_to_fly(way, speed)) }

@@ -357,3 +357,84 @@ test "moves may fill an `unwind in` exactly, or leave a microsecond, or most of 
   expect flown.figures[2].role == :unwind(:as_asked(speed))
   expect flown.now.time - flown.figures[3].flight.end == hovers
 }
+
+// The scenes twist the lines, and the kites then form a row without changing sides.
+fn in_row(scenes: Scenes, gap: Int, height: Int) -> Text {
+  text = routine_of(scenes)
+  var targets: List<Text> = List.filled(4, "")
+  for place, kite in rehearsed(text).order {
+    targets[kite] = "{meters(place * gap - 2001)},{meters(height)}"
+  }
+
+  text + "all: line to {targets.join(" ")}\n"
+}
+
+// Returns what became of the routine's last `unwind`.
+fn outcome_of(text: Str) -> Outcome {
+  for _, figure in reverse rehearsed(text).figures {
+    if figure.role is :unwind(outcome) { return outcome }
+  }
+
+  panic("the routine has an `unwind`")
+}
+
+type Slack = Int where 0 <= it <= 500
+
+test "`unwind here` adds no close call to a row that isn't too close" (
+  scenes: Scenes,
+  slack: Slack,
+) {
+  set_time_limit(120s)
+  text = in_row(scenes, 2000 + slack, 20_000)
+  line = each("unwind here", "unwind here in 200")
+  expect rehearsed(text + line).lookout.calls == rehearsed(text).lookout.calls
+}
+
+// A has gone over B and C, and has to pass back over them.
+fn passed_over(gap: Int, height: Int = 16_000) -> Text {
+  (x, y) = (meters(gap), meters(height))
+  """
+    pilot A at -5
+    pilot B at 0
+    pilot C at 5
+    all: line up 16
+    A: loop clockwise around 0,16 turns 0.5
+    and B C: line left 5
+    all: line to {x},{y} -{x},{y} 0,{y}
+
+    """
+}
+
+// A and B have wheeled once, and have to wheel back.
+fn wheeled(gap: Int, height: Int = 16_000) -> Text {
+  """
+    pilot A at -2
+    pilot B at 2
+    all: line up 16
+    all: loop clockwise around 0,16
+    all: line to 0,{meters(height)} {meters(gap)},{meters(height)}
+
+    """
+}
+
+test "a pass that would come too close is flown in the usual row, but a wheel needs less room" {
+  expect outcome_of(passed_over(2370) + "unwind here") == :not_here(3000)
+  expect outcome_of(passed_over(2380) + "unwind here") == :as_asked(2380)
+  expect outcome_of(wheeled(2002) + "unwind here") == :as_asked(2002)
+
+  // Rounding would get this one flagged.
+  expect outcome_of(wheeled(2000) + "unwind here") == :not_here(3000)
+}
+
+test "kites stay in a row that's too close already" {
+  text = passed_over(1999) + "unwind here"
+  expect outcome_of(text) == :as_asked(1999)
+  expect rehearsed(text).lookout.calls.any(call => call.nearest < 1700)
+}
+
+test "the least time is the usual row's if the kites' own would bring them too close" {
+  text = passed_over(2200)
+  expect rehearsed(text + "unwind here in {each("0.1", "1.37")}") fails Mistake { message, .. }
+    and message == "at speed 8, unwinding needs at least 1.38 seconds"
+  expect outcome_of(text + "unwind here in 1.38") == :not_here(8000)
+}
