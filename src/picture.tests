@@ -468,11 +468,14 @@ test "each move of an `unwind` is named while it's flown, and only suggested one
     == ["1. Move sideways to 3 m apart", "2. Wheel one turn clockwise: Cyprian and Dionysia"]
 }
 
-test "the timeline gives an `unwind`'s moves the color of the suggested ones" {
-  colors = show(three_pairs).player
-    .view(none)
+fn timeline_colors(showing: Showing) -> List<Text> {
+  showing.player.view(none)
     .filter(shape => shape.get("height") == "14" and shape.number("width") > 0)
     .map(shape => shape.get("fill"))
+}
+
+test "the timeline gives an `unwind`'s moves the color of the suggested ones" {
+  colors = timeline_colors(show(three_pairs))
   (plain, green) = ("#41598a", "#2f7d5b")
   expect colors == [plain, plain, green, green, green, plain, plain, green, green]
 }
@@ -498,4 +501,20 @@ test "the picture flies an `unwind` as the model flies it written out" (sketches
       expect kite_pixel(view, pilot.name).distance_to(pixel_for(view, model.spot(kite, time))) < 1
     }
   }
+}
+
+test "`unwind here` is named and colored like an `unwind`, and kites in no move hover" {
+  pilots = "pilot A at -4\npilot B at 0\npilot C at 4\n"
+  before = pilots + "all: line up 16\nA B: loop clockwise around -2,16\n"
+  showing = show(before + "unwind here")
+  model = Model.new(routine.read(before + "speed 4\nA B: loop anticlockwise around -2,16"))
+  for time in 3_580_000..showing.routine_end by 200_000 {
+    view = showing.player.view(time)
+    expect captions_in(view) == ["Unwinding: Wheel one turn anticlockwise: A and B"]
+    for kite, pilot in showing.plan.pilots {
+      expect kite_pixel(view, pilot.name).distance_to(pixel_for(view, model.spot(kite, time))) < 1
+    }
+  }
+
+  expect timeline_colors(showing) == ["#41598a", "#41598a", "#2f7d5b"]
 }

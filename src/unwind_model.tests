@@ -28,3 +28,37 @@ pub fn unwind_by_hand(before: Str) -> List<Text> {
 
   lines + ["speed {meters(plan.speed)}"]
 }
+
+// The same for `unwind here`: takes a plain `unwind`'s wheels and passes, and shifts them to the
+// kites' own row. Returns none if the lines are clear, or the usual row has to be used.
+pub fn unwind_here_by_hand(before: Str) -> List<Text>? {
+  plan = routine.read(before)
+  cut = rehearse(plan)
+  own = cut.now.points.sorted_by(point => point.x)
+  gaps = List.filled_by(own.size - 1, at => own[at + 1].x - own[at].x)
+  gap = gaps[0]
+  is_row = gaps.all(other => other == gap) and own.all(point => point.y == own[0].y)
+  if cut.is_clear() or not is_row or gap < 1000 { return none }
+
+  usual = unwinding.unwind(plan, cut).rehearsal.now.points
+  var lines: List<Text> = ["speed {meters(min(gap, plan.speed))}"]
+  for line in unwind_by_hand(before) {
+    if line.cut_text(" around ") is (start, some(rest)) {
+      center = rest.cut(',').0.to_float() else panic("a point begins with a number")
+      place = (center * 1000 - F64(usual[0].x)) / F64(usual[1].x - usual[0].x)
+      x = (F64(own[0].x) + place * F64(gap)) / 1000
+      turns = rest.cut(' ').1 else panic("a move's loop gives its turns")
+      lines.push("{start} around {x},{meters(own[0].y)} {turns}")
+    } else if line.contains(": line left ") or line.contains(": line right ") {
+      lines.push("{line.cut_last(' ').0} {meters(gap)}")
+    }
+  }
+
+  // A routine is refused for the ground, the edge of the sky or a fourth decimal.
+  pasted = rehearse(routine.read(before + lines.join("\n"))) catch routine.Mistake(_) {
+    return none
+  }
+
+  if gap >= plan.distance and pasted.lookout.calls != cut.lookout.calls { return none }
+  lines + ["speed {meters(plan.speed)}"]
+}

@@ -3,7 +3,7 @@ import ./flight_model { Model }
 import ./rehearsal as rehearsals
 import ./report
 import ./routine as routines
-import ./unwind_model { unwind_by_hand }
+import ./unwind_model { unwind_by_hand, unwind_here_by_hand }
 
 const team = "pilot Ann at -6\npilot Bo at -2\npilot Cy at 2\npilot Di at 6\nall: line up 20\n"
 
@@ -437,4 +437,76 @@ test "the least time is the usual row's if the kites' own would bring them too c
   expect rehearsed(text + "unwind here in {each("0.1", "1.37")}") fails Mistake { message, .. }
     and message == "at speed 8, unwinding needs at least 1.38 seconds"
   expect outcome_of(text + "unwind here in 1.38") == :not_here(8000)
+}
+
+// These are on both sides of the least gap and of the chosen distance, and some are odd.
+const gaps = [998, 1000, 1501, 2000, 2200, 2400, 4000, 5001, 12_000]
+
+// The lowest and the highest leave room for only some moves.
+const heights = [20_000, 1000, 4000, 998_000]
+
+type GapChoice = Int where 0 <= it <= 8
+type HeightChoice = Int where 0 <= it <= 3
+
+fn lines_but_unwinds(flown: Rehearsal) -> List<List<Text>> {
+  flown.figures.filter(figure => figure.role is not :unwind(_)).map(figure => figure.lines)
+}
+
+test "`unwind here` flies what a team leader would write by hand, and ends where `unwind` does" (
+  scenes: Scenes,
+  gap: GapChoice,
+  height: HeightChoice,
+  speed: Quarters,
+) {
+  set_time_limit(120s)
+  before = in_row(scenes, gaps[gap], heights[height]) + "speed {meters(speed * 250)}\n"
+  in_place = unwind_here_by_hand(before)
+  is_usual = in_place is none and not rehearsed(before).is_clear()
+  expect (outcome_of(before + "unwind here") is :not_here(_)) == is_usual
+
+  by_hand = rehearsed(before + (in_place else unwind_by_hand(before)).join("\n"))
+  flown = rehearsed(before + "unwind here\nspeed 50")
+  expect lines_but_unwinds(flown) == lines_but_unwinds(by_hand)
+  expect flown.now == by_hand.now and flown.entries == by_hand.entries
+  expect flown.lookout.calls == by_hand.lookout.calls
+  expect flown.is_clear() and flown.now.points == rehearsed(before + "unwind").now.points
+}
+
+test "`unwind here in` needs just the time that the model's moves take, and takes what it's given" (
+  scenes: Scenes,
+  gap: GapChoice,
+  height: HeightChoice,
+) {
+  set_time_limit(120s)
+  before = in_row(scenes, gaps[gap], heights[height])
+  start = rehearsed(before).now.time
+  expect rehearsed(before + "unwind here in 3600").now.time == start + 3_600_000_000
+
+  by_hand = unwind_here_by_hand(before) else unwind_by_hand(before)
+  if by_hand.is_empty() { return }
+
+  // Without their first line, the moves are flown at the routine's speed.
+  least = (rehearsed(before + by_hand[1..].join("\n")).now.time - start).round_up(10_000)
+  expect rehearsed(before + "unwind here in {seconds(least)}").now.time == start + least
+  too_brief = "unwind here in {seconds(least - 10_000)}"
+  expect rehearsed(before + too_brief) fails Mistake { message, .. }
+    and message.contains(" {seconds(least)} seconds")
+}
+
+test "a row is exact to the millimeter, and its gaps are at least 1 m" {
+  expect outcome_of(wheeled(1000) + "unwind here") == :as_asked(1000)
+  expect outcome_of(wheeled(998) + "unwind here") == :not_here(3000)
+  expect outcome_of(passed_over(999) + "unwind here") == :not_here(3000)
+
+  nudge = "{each("A", "B", "C")}: line {each("left", "right", "up", "down")} 0.001\n"
+  expect outcome_of(passed_over(5000) + nudge + "unwind here") == :not_here(3000)
+}
+
+test "only the moves that are flown have to fit the sky, and have whole centers" {
+  expect outcome_of(passed_over(5000, height: 1) + "unwind here") == :as_asked(5000)
+  expect outcome_of(passed_over(5000, height: 995_000) + "unwind here") == :as_asked(5000)
+  expect outcome_of(passed_over(5000, height: 995_001) + "unwind here") == :not_here(3000)
+  expect outcome_of(passed_over(5001) + "unwind here") == :as_asked(5001)
+  expect outcome_of(wheeled(1_000_000, height: 500_000) + "unwind here") == :as_asked(8000)
+  expect outcome_of(passed_over(1_000_000) + "unwind here") == :not_here(3000)
 }

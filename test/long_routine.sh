@@ -27,6 +27,12 @@ awk '{ print } NR % 100 == 9 { print "unwind in 3600" } NR % 100 == 59 { print "
 grep -q '^The lines are clear: all [0-9,]* crossings cancel.$' timed_report
 grep -q '^No kites come closer' timed_report
 
+sed 's/^unwind/unwind here/' timed > in_row
+"$PROGRAM" in_row out.svg > in_row_report
+grep -q '^The lines are clear: all [0-9,]* crossings cancel.$' in_row_report
+grep -q '^No kites come closer' in_row_report
+[ "$(grep -c 'unwind here.*# at speed [0-9.]*$' in_row_report)" = 10 ]
+
 sed '1,/^To unwind/d' report >> routine
 "$PROGRAM" routine out.svg > report
 grep -q '^The lines are clear: all [0-9,]* crossings cancel.$' report
