@@ -50,6 +50,13 @@ The suggested moves are printed in this same form, so you can paste them at the 
 
 `unwind in 8` takes exactly 8 seconds, to keep time with the music. All the moves are flown at the lowest speed, in tenths of a meter a second, that fits them in, and the kites hover for the rest. If that's faster than the routine's `speed` at that line, it's refused, and you're told the least time that would do.
 
+`unwind here` and `unwind here in 8` stay in the row that the kites are already flying. They have to be at one height and evenly spaced, both to the millimeter, and at least 1 m apart. The team then flies just the wheels and passes, while kites that are in no move hover, and each kite ends where `unwind` would leave it. Without `in`, the speed is one gap a second, or the routine's if that's slower.
+
+The line is flown as it would be without `here`, and the report says `in the usual row`, if:
+- the kites aren't in such a row
+- a move there would go below the ground, leave the sky, or need a center between two millimeters
+- a move there would cause a close call, in a row that isn't too close already. A wheel needs a gap just over the chosen distance, and a pass needs up to 1.2 times that distance.
+
 ## What's proved, and what isn't
 
 A flight is cut into steps in which every kite flies straight, and the proofs start from those steps. These are proved:
@@ -59,12 +66,13 @@ A flight is cut into steps in which every kite flies straight, and the proofs st
 - **If the verdict says that the lines are clear, the recorded crossings cancel completely.** So do the crossings up to any that's counted as leaving none uncanceled. What's left after canceling is always the same tangle as the record. "The same" is defined by Dynnikov's coordinates, and that these tell all tangles apart is a published theorem.
 - **Every instant of every step at which two kites are too close is within the times of one of that pair's close calls,** however brief it is.
 - **Every landing that's found counts as twisted, unless the crossings up to then cancel completely.** Finding which kites land, and which crossings came before, is only tested.
-- **An `unwind in` that's accepted takes exactly its time,** however the lines were twisted. Its speed is the lowest whole tenth that fits, and it's refused as too brief only if none fits up to the routine's speed. How long the moves take at a given speed is only tested.
+- **An `unwind in` that's accepted takes exactly its time,** with or without `here`, and however the lines were twisted. Its speed is the lowest whole tenth that fits, and it's refused as too brief only if none fits up to the routine's speed. How long the moves take at a given speed is only tested.
+- **`unwind here` counts the kites' places as a row just when they're level, evenly spaced and at least 1 m apart,** and the speed that it picks for that row is never over the routine's. Whether the moves fit there is only tested.
 - **No file is written until the routine has been read and flown,** so one that's refused changes nothing.
 
 The proofs are about runs that finish. They don't rule out the command stopping with an internal error.
 
-Checked on every run: the suggested moves are flown, and the command stops with an error unless they leave the lines clear. It also stops unless every `unwind` leaves the lines clear, and the kites in the same places as before, in the pilots' order.
+Checked on every run: the suggested moves are flown, and the command stops with an error unless they leave the lines clear. It also stops unless every `unwind`, with or without `here`, leaves the lines clear, and the kites in the same places as before, in the pilots' order.
 
 Only tested:
 - reading a routine, and refusing one that's wrong
@@ -75,7 +83,8 @@ Only tested:
 - that wheels of the same kites are joined into one move, and that this adds no close call
 - that moves which share no kites are flown together, each as early as it can be
 - that an `unwind` flies the suggested moves and the return (against a model that pastes them in), and brings no kites too close unless their places were or the row is squeezed
-- that an `unwind` is refused on the ground, and the least time that a refused `unwind in` gives
+- that `unwind here` flies the same wheels and passes in the kites' own row, at the right speed, uses the usual row just when it has to (against a model that shifts the moves), and adds no close call unless the row was too close already or the usual one is squeezed
+- that an `unwind` is refused on the ground, and the least time that a refused `unwind in` or `unwind here in` gives
 - that the report lists every crossing, close call and move
 - that it lists each twisted landing once, and no landing with clear lines (against the two models)
 - the picture: tests play the SVG, and compare its kites and lines with the model, and its close calls, twisted landings, braid and moves with the report. They also check that each name is on its own strand.

@@ -98,6 +98,9 @@ fn in_usual_row(plan: Routine, flown: Rehearsal, places: [Point], request: Unwin
 
 // Just the wheels and passes. Returns none unless the places are a row with room to fly them.
 fn in_own_row(flown: Rehearsal, places: [Point], request: Unwind) -> Maneuver? {
+  // However wide the row is, nobody has to fly faster than the routine allows.
+  claim if succeeds and result is some(maneuver) { maneuver.speed <= request.speed }
+
   row = try row_of(places)
   turns = turns_to_clear(flown)
   if not turns.all(turn => row.has_whole_center(turn)) { return none }
@@ -387,6 +390,11 @@ fn point_text(x: Int, y: Int) -> Text { "{meters(x)},{meters(y)}" }
 
 // Returns the row that places make, from left to right, if it's one that `unwind here` may use.
 fn row_of(places: [Point]) -> Row? {
+  claim if result is some(found) { is_filled(found, places) and found.spacing >= 1000 }
+  claim every other: Row {
+    if is_filled(other, places) and other.spacing >= 1000 { result == other }
+  }
+
   row = Row { left: places[0].x, spacing: places[1].x - places[0].x, height: places[0].y }
   if row.spacing < least_own_spacing { return none }
   for at, place in places {
@@ -394,6 +402,12 @@ fn row_of(places: [Point]) -> Row? {
   }
 
   row
+}
+
+spec fn is_filled(row: Row, places: [Point]) -> Bool {
+  every at, place in places {
+    place.x == row.left + at * row.spacing and place.y == row.height
+  }
 }
 
 // The usual row is in front of the pilots, and as near the kites' present height as leaves room to
