@@ -63,16 +63,17 @@ A flight is cut into steps in which every kite flies straight, and the proofs st
 - **Every step of every figure is checked,** in order, from the launch to the end of the suggested moves. That includes the figures that an `unwind` adds.
 - **In each step, two kites that change sides are recorded exactly once,** the right way around, with the higher one on top, and with the time at which they pass. The record has a step's crossings in the order in which they happen, and has nothing else.
 - **Each crossing's place in the braid is that of its own two kites,** when the lines are followed from the pilots' hands.
-- **If the verdict says that the lines are clear, the recorded crossings cancel completely.** So do the crossings up to any that's counted as leaving none uncanceled. What's left after canceling is always the same tangle as the record. "The same" is defined by Dynnikov's coordinates, and that these tell all tangles apart is a published theorem.
+- **If the verdict says that the lines are clear, the recorded crossings cancel completely.** The same goes for the crossings so far, wherever the running count is 0. What's left after canceling is always the same tangle as the record. "The same" is defined by Dynnikov's coordinates, and that these tell all tangles apart is a published theorem.
 - **Every instant of every step at which two kites are too close is within the times of one of that pair's close calls,** however brief it is.
-- **Every landing that's found counts as twisted, unless the crossings up to then cancel completely.** Finding which kites land, and which crossings came before, is only tested.
-- **An `unwind in` that's accepted takes exactly its time,** with or without `here`, and however the lines were twisted. Its speed is the lowest whole tenth that fits, and it's refused as too brief only if none fits up to the routine's speed. How long the moves take at a given speed is only tested.
-- **`unwind here` counts the kites' places as a row just when they're level, evenly spaced and at least 1 m apart,** and the speed that it picks for that row is never over the routine's. Whether the moves fit there is only tested.
+- **Every landing that's found counts as twisted, unless the crossings up to then cancel completely.** Finding which kites land, and which crossings came before, is only tested. A kite lands only if it ends a figure at exactly height 0, so one that rounding leaves a millimeter up is missed.
+- **An `unwind in` that's accepted takes exactly its time,** with or without `here`, and however the lines were twisted.
+- **The search for an `unwind in`'s speed finds the lowest that fits,** in tenths of a meter a second. It gives up only if none fits, up to the routine's speed.
+- **`unwind here` counts the kites' places as a row just when they're level, evenly spaced and at least 1 m apart,** and the speed that it picks for that row is never over the routine's. Whether it then stays in that row is only tested.
 - **No file is written until the routine has been read and flown,** so one that's refused changes nothing.
 
 The proofs are about runs that finish. They don't rule out the command stopping with an internal error.
 
-Checked on every run: the suggested moves are flown, and the command stops with an error unless they leave the lines clear. It also stops unless every `unwind`, with or without `here`, leaves the lines clear, and the kites in the same places as before, in the pilots' order.
+Checked on every run: the suggested moves are flown, and the command stops with an error unless they leave the lines clear. It also stops unless every `unwind`, with or without `here`, leaves the lines clear, and the kites in the same places as before, in the pilots' order. And it stops if the moves of an `unwind in` run over its time.
 
 Only tested:
 - reading a routine, and refusing one that's wrong
@@ -84,6 +85,7 @@ Only tested:
 - that moves which share no kites are flown together, each as early as it can be
 - that an `unwind` flies the suggested moves and the return (against a model that pastes them in), and brings no kites too close unless their places were or the row is squeezed
 - that `unwind here` flies the same wheels and passes in the kites' own row, at the right speed, uses the usual row just when it has to (against a model that shifts the moves), and adds no close call unless the row was too close already or the usual one is squeezed
+- how long an unwinding's moves take, and that they're flown at the speed that was picked for them
 - that an `unwind` is refused on the ground, and the least time that a refused `unwind in` or `unwind here in` gives
 - that the report lists every crossing, close call and move
 - that it lists each twisted landing once, and no landing with clear lines (against the two models)
