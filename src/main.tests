@@ -865,3 +865,89 @@ test "`unwind here` is refused in a row on the ground" with scenarios {
     "line 4: can't unwind while A's kite is on the ground",
   )
 }
+
+test "a twisted landing is listed after a circle that's flown in fifths" with scenarios {
+  text = """
+    pilot A at 0
+    pilot B at 7
+    all: line up 20
+    A: loop clockwise around 7,20 turns 0.2
+    A: loop clockwise around 7,20 turns 0.2
+    A: loop clockwise around 7,20 turns 0.2
+    A: loop clockwise around 7,20 turns 0.2
+    A: loop clockwise around 7,20 turns 0.2
+    A: line down 20
+    wait 2
+    A: line up 20
+    unwind
+    all: line down 20
+    """
+  expect_report(text, """
+    Kite team rehearsal: 2 kites, 22.30 s
+
+       0.00 s  all: line up 20
+       2.50 s  A: loop clockwise around 7,20 turns 0.2
+       3.59 s  A: loop clockwise around 7,20 turns 0.2
+       3.87 s    1. A over B, left to right (1 uncanceled)
+       4.69 s  A: loop clockwise around 7,20 turns 0.2
+       5.79 s  A: loop clockwise around 7,20 turns 0.2
+       6.62 s    2. B over A, left to right (2 uncanceled)
+       6.89 s  A: loop clockwise around 7,20 turns 0.2
+       7.99 s  A: line down 20
+      10.49 s  wait 2
+      12.49 s  A: line up 20
+      14.99 s  unwind  # at speed 3
+      14.99 s  all: line to 1.5,20 4.5,20  # Move sideways to 3 m apart
+      15.83 s  A B: loop anticlockwise around 3,20 turns 1  # Wheel one turn anticlockwise: A and B
+      16.61 s    3. B over A, right to left (1 uncanceled)
+      18.18 s    4. A over B, right to left (0 uncanceled)
+      18.97 s  all: line to 0,20 7,20  # Return to the places
+      19.80 s  all: line down 20
+
+    No kites come closer than 2 m.
+
+    Landed with the lines twisted:
+      10.49 s  A (2 uncanceled)
+
+    The lines are clear: all 4 crossings cancel.
+    """)
+}
+
+test "a pair can land after a wheel that's flown in two parts" with scenarios {
+  text = """
+    pilot A at -2.5
+    pilot B at 2.5
+    all: line up 20
+    all: loop clockwise around 0,20 turns 0.4
+    all: loop clockwise around 0,20 turns 0.6
+    all: line down 20
+    """
+  expect_report(text, """
+    Kite team rehearsal: 2 kites, 6.96 s
+
+       0.00 s  all: line up 20
+       2.50 s  all: loop clockwise around 0,20 turns 0.4
+       2.99 s    1. A over B, left to right (1 uncanceled)
+       3.28 s  all: loop clockwise around 0,20 turns 0.6
+       3.97 s    2. B over A, left to right (2 uncanceled)
+       4.46 s  all: line down 20
+
+    No kites come closer than 2 m.
+
+    Landed with the lines twisted:
+       6.96 s  A and B (2 uncanceled)
+
+    The lines are twisted: 2 crossings, 2 uncanceled.
+    The routine ends with a kite on the ground, so the moves below start from there.
+    For moves that are all in the air, put `unwind` before the landing.
+
+    To unwind in 5.30 s, add these lines at the end, and land after them:
+      speed 3
+      # 1. Move sideways to 3 m apart
+      all: line to -1.5,0 1.5,0
+      # 2. Form a row 5.5 m up
+      all: line to -1.5,5.5 1.5,5.5
+      # 3. Wheel one turn anticlockwise: A and B
+      A B: loop anticlockwise around 0,5.5 turns 1
+    """)
+}
