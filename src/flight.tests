@@ -120,7 +120,8 @@ test "every frame has the kites where the model has them" (sketches: Sketches) {
   for figure in plan.figures {
     for frame in fly(figure, now, plan.pilots).frames() {
       for kite, point in frame.points {
-        expect spot_of(point).distance_to(model.spot(kite, frame.time)) < 1.5
+        // Rounding once moves a place by up to 0.71 mm, however many legs came before.
+        expect spot_of(point).distance_to(model.spot(kite, frame.time)) < 0.75
       }
 
       now = frame

@@ -1,5 +1,6 @@
-// A plain model of a flight, written from README.md, with true circles and no steps. It shares
-// nothing with flight.stet. Its lengths are millimeters, and its times are microseconds.
+// A plain model of a flight, written from README.md, with true circles, no steps and no rounding of
+// places. It shares nothing with flight.stet. Its lengths are millimeters, and its times are
+// microseconds.
 import math { tau }
 import ./braid { Way }
 import ./routine { Kite, Leg, Routine }
@@ -10,9 +11,6 @@ pub data Spot { x: F64, y: F64 }
 pub fn spot_of(point: Point) -> Spot { Spot { x: F64(point.x), y: F64(point.y) } }
 
 pub fn Spot.distance_to(self, other: Spot) -> F64 { (@x - other.x).hypot(@y - other.y) }
-
-// Each leg, and each figure, ends on a whole millimeter.
-fn Spot.rounded(self) -> Spot { Spot { x: @x.round(), y: @y.round() } }
 
 type Stroke = straight(from: Spot, to: Spot) | curved(from: Spot, center: Spot, sweep: F64)
 
@@ -39,7 +37,7 @@ fn Stroke.spot(self, share: F64) -> Spot {
 
 fn Stroke.until(self, share: F64) -> Stroke {
   match self {
-    :straight(from, _) => :straight(from, @spot(share).rounded())
+    :straight(from, _) => :straight(from, @spot(share))
     :curved(from, center, sweep) => :curved(from, center, sweep * share)
   }
 }
@@ -85,7 +83,7 @@ fn Route.spot(self, share: F64) -> Spot {
 fn route_of(legs: [Leg], start: Spot, index: Size) -> Route {
   var route = Route { start }
   for leg in legs {
-    stroke = stroke_of(leg, route.spot(1).rounded(), index)
+    stroke = stroke_of(leg, route.spot(1), index)
     route.strokes.push(stroke)
     route.length += stroke.length()
   }
@@ -123,7 +121,7 @@ pub fn Model.new(plan: Routine) -> Model {
       }
     }
 
-    spots = routes.map(route => route.spot(1).rounded())
+    spots = routes.map(route => route.spot(1))
     acts.push(Act { start: time, duration, routes })
     time += duration
   }
