@@ -14,7 +14,7 @@
 8. After every `unwind`, the lines are clear, and the kites fill the same places as before it, in the pilots' order. So `unwind here` leaves each kite just where a plain `unwind` would.
 9. No unwinding brings two kites too close, unless those places were too close already or the row is squeezed.
 10. What follows `unwind in` or `unwind here in` starts exactly that much later, however the lines were twisted.
-11. A routine that was accepted before `unwind here` was added keeps its report and picture.
+11. A circle flown in parts leaves a kite just where one loop would.
 
 ## Other rules
 - Canceling covers anything that real lines shed without the kites moving: a crossing and its opposite, even when other lines have to slide past first. Three lines that are plaited are twisted, though no two of them are wrapped.
@@ -23,7 +23,8 @@
 - When two kites hit dead on, the line of the pilot further left is recorded as on top, the hit is flagged, and the verdict says that it's a guess. A kite that flies straight up or down through another keeps its side.
 - A kite that stops directly above or below another hasn't crossed it until it goes on past.
 - Kites at exactly the chosen distance aren't flagged. Close calls, crossings and the ground are judged on a loop's true circle, whatever its size.
-- Places are whole millimeters, and each leg ends on one. So a distance between moving kites can be off by up to 2 mm either way, and a pair at exactly the chosen distance may be flagged as it turns. That's one close call, which lasts until the pair stops turning or is 2 mm outside the distance.
+- Rounding doesn't build up: each leg goes on from exactly where the last one ended, in one figure or many, and an `unwind` gives those exact places back. Unwinding moves start from the nearest whole millimeters.
+- Crossings, close calls, rows and the ground are judged on places rounded to the nearest millimeter. So a distance between moving kites can be off by up to 2 mm either way, and a pair at exactly the chosen distance may be flagged as it turns. That's one close call, which lasts until the pair stops turning or is 2 mm outside the distance.
 - Kites on the ground are flagged like any others. A hit is a distance under a millimeter, after that rounding.
 - A close call's printed times are rounded outward, and the picture shows it for at least 0.4 s. Kites that end too close stay marked.
 - A kite lands when it ends a figure at height 0, having been above the ground at some moment of that figure, its start included. Touching the ground partway isn't a landing, and nor is waiting on it or sliding along it. A landing is twisted if the crossings up to the end of that figure don't cancel completely, whichever kites' lines they're in.

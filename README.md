@@ -65,7 +65,7 @@ A flight is cut into steps in which every kite flies straight, and the proofs st
 - **Each crossing's place in the braid is that of its own two kites,** when the lines are followed from the pilots' hands.
 - **If the verdict says that the lines are clear, the recorded crossings cancel completely.** The same goes for the crossings so far, wherever the running count is 0. What's left after canceling is always the same tangle as the record. "The same" is defined by Dynnikov's coordinates, and that these tell all tangles apart is a published theorem.
 - **Every instant of every step at which two kites are too close is within the times of one of that pair's close calls,** however brief it is.
-- **Every landing that's found counts as twisted, unless the crossings up to then cancel completely.** Finding which kites land, and which crossings came before, is only tested. A kite lands only if it ends a figure at exactly height 0, so one that rounding leaves a millimeter up is missed.
+- **Every landing that's found counts as twisted, unless the crossings up to then cancel completely.** Finding which kites land, and which crossings came before, is only tested. A kite lands if it ends a figure at height 0, to the nearest millimeter.
 - **An `unwind in` that's accepted takes exactly its time,** with or without `here`, and however the lines were twisted.
 - **The search for an `unwind in`'s speed finds the lowest that fits,** in tenths of a meter a second. It gives up only if none fits, up to the routine's speed.
 - **`unwind here` counts the kites' places as a row just when they're level, evenly spaced and at least 1 m apart,** and the speed that it picks for that row is never over the routine's. Whether it then stays in that row is only tested.
@@ -78,6 +78,7 @@ Checked on every run: the suggested moves are flown, and the command stops with 
 Only tested:
 - reading a routine, and refusing one that's wrong
 - that the steps follow the routine's figures. Against an independent model with true circles, kites that are over 2 mm inside the chosen distance are flagged, and those over 2 mm outside it aren't. In between, rounding places to millimeters decides. Kites that fly one directly above the other get no crossing.
+- that rounding doesn't build up from leg to leg, so that a circle flown in parts ends where one loop would
 - that nothing is flagged needlessly, where one close call ends and the next begins, a close call's least distance, and so whether it's a hit
 - that lines whose crossings cancel completely are always found to be clear (against an independent model of braids). If they don't, the count of uncanceled ones may be more than the least possible.
 - that the suggested moves cause no new close call, unless their row has to be squeezed to fit the sky

@@ -1,10 +1,10 @@
 // Parts of circles, which are what a loop is made of.
 import math { tau }
-import ./sky { nearest_millimeter, whole }
+import ./sky { Place, whole }
 
 // A kite that starts its loop at `center + arm` turns from the angle `from` to the angle `to`.
 // Those are in radians, anticlockwise from that start. The center may be outside the sky.
-pub data Arc { center: (Int, Int), arm: (F64, F64), from: F64, to: F64 }
+pub data Arc { center: Place, arm: (F64, F64), from: F64, to: F64 }
 
 fn Arc.radius(self) -> F64 { @arm.0.hypot(@arm.1) }
 
@@ -17,26 +17,22 @@ pub fn Arc.between(self, first: F64, last: F64) -> Arc {
   Arc { ..self, from: @angle(first), to: @angle(last) }
 }
 
-// Returns the place after a share of the arc, to the nearest millimeter.
-pub fn Arc.place(self, share: F64) -> (Int, Int) {
+// Returns the place after a share of the arc.
+pub fn Arc.place(self, share: F64) -> Place {
   angle = @angle(share)
   (cos, sin) = (angle.cos(), angle.sin())
   (x, y) = @arm
-  @beside_center(x * cos - y * sin, x * sin + y * cos)
-}
-
-fn Arc.beside_center(self, right: F64, up: F64) -> (Int, Int) {
-  (@center.0 + nearest_millimeter(right), @center.1 + nearest_millimeter(up))
+  @center.moved(x * cos - y * sin, x * sin + y * cos)
 }
 
 // Returns those of the circle's rightmost, highest, leftmost and lowest places that the arc passes.
-pub fn Arc.extremes(self) -> List<(Int, Int)> {
+pub fn Arc.extremes(self) -> List<Place> {
   radius = @radius()
   least_angle = @arm.1.atan2(@arm.0) + min(@from, @to)
-  var places = List<(Int, Int)>()
+  var places = List<Place>()
   for quarter, (right, up) in [(radius, 0.0), (0.0, radius), (-radius, 0.0), (0.0, -radius)] {
     if (tau * F64(quarter) / 4 - least_angle).floor_mod(tau) <= (@to - @from).abs() {
-      places.push(@beside_center(right, up))
+      places.push(@center.moved(right, up))
     }
   }
 

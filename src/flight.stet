@@ -2,12 +2,14 @@
 import math { tau }
 import ./arcs { Arc }
 import ./braid { Way }
-import ./routine { Center, Figure, Kite, Leg, Mistake, Part, Pilot, Speed, Turns }
-import ./sky { Across, Height, Micros, Point, nearest_millimeter, whole }
+import ./routine { Center, Figure, Kite, Leg, Mistake, Offset, Part, Pilot, Speed, Turns }
+import ./sky { Across, Height, Micros, Place, Point, nearest_millimeter, whole }
 
 // The kite gets here along `arc`, or in a straight line if there is none. It really does so at
 // `time + remainder`, which is within half a microsecond of `time`.
-pub data Waypoint { time: Micros, remainder: F64 = 0, point: Point, arc: Arc? = none }
+pub data Waypoint { time: Micros, remainder: F64 = 0, place: Place, arc: Arc? = none }
+
+pub fn Waypoint.point(self) -> Point { nearest_point(@place) }
 
 fn Waypoint.time_since(self, now: Micros) -> F64 { F64(now - @time) - @remainder }
 
@@ -17,15 +19,26 @@ pub type Track = List<Waypoint>
 // Where every kite is at one moment.
 pub data Frame { time: Micros, points: List<Point> }
 
-// One figure, with a track for each kite that runs from `start` to `end`.
-pub data Flight { start: Micros, end: Micros, tracks: List<Track> }
+// One figure, with a track for each kite that runs from `start` to `end`. The next figure
+// begins from `last_places`.
+pub data Flight { start: Micros, end: Micros, tracks: List<Track>, last_places: List<Place> }
 
 // A track before it's timed.
-data Course { start: Point, pieces: List<Piece> = [] }
-data Piece { end: Point, length: F64, arc: Arc? = none }
+data Course { start: Place, end: Place, pieces: List<Piece> = [] }
+data Piece { end: Place, length: F64, arc: Arc? = none }
 
-fn Course.end(self) -> Point { @pieces.last()?.end else @start }
+fn Course.new(start: Place) -> Course { Course { start, end: start } }
 fn Course.length(self) -> F64 { @pieces.sum(piece => piece.length) }
+
+// Even the shortest piece moves the kite, but it only takes time if it leads to another Point.
+fn Course.add(edit self, piece: Piece) {
+  point = in_sky(piece.end)
+  if piece.length >= shortest_piece or point != nearest_point(@end) {
+    @pieces.push(Piece { ..piece, length: max(piece.length, shortest_piece) })
+  }
+
+  @end = piece.end
+}
 
 // The picture joins a loop's waypoints by straight lines, within 0.1% of its radius from the
 // circle.
@@ -42,13 +55,14 @@ pub fn launch(pilots: [Pilot]) -> Frame {
 
 // The kites of a figure start and finish together. The one with the longest way to go flies at the
 // figure's speed, and the others are slower.
-pub fn fly(figure: Figure, from: Frame, pilots: [Pilot]) -> Flight {
+pub fn fly(figure: Figure, start: Micros, from: [Place], pilots: [Pilot]) -> Flight {
+  claim if succeeds { result.last_places.size == from.size }
   claim if succeeds and figure.action is :wait(pause) {
-    result.tracks.size == from.points.size
-      and every track in result.tracks { track.size == 2 and track[1].time == from.time + pause }
+    result.tracks.size == from.size
+      and every track in result.tracks { track.size == 2 and track[1].time == start + pause }
   }
 
-  var courses = from.points.map(start => Course { start })
+  var courses = from.map(place => Course.new(place))
   duration: Micros = match figure.action {
     :wait(pause) => pause
     :unwind(_) => 0  // Its moves and its hovering follow, as figures of their own.
@@ -56,18 +70,19 @@ pub fn fly(figure: Figure, from: Frame, pilots: [Pilot]) -> Flight {
   }
 
   Flight {
-    start: from.time,
-    end: from.time + duration,
-    tracks: courses.map(course => timed(course, from.time, duration)),
+    start,
+    end: start + duration,
+    tracks: courses.map(course => timed(course, start, duration)),
+    last_places: courses.map(course => course.end),
   }
 }
 
 // Returns the longest way that a kite flies in each figure that flies any, taking them in turn.
 pub fn longest_ways(figures: [Figure], from: Frame, pilots: [Pilot]) -> List<F64> {
-  var courses = from.points.map(start => Course { start }), ways = List<F64>()
+  var courses = from.points.map(point => Course.new(point.place())), ways = List<F64>()
   for figure in figures {
     if figure.action is :fly(_, parts) { ways.push(trace_parts(edit courses, parts, pilots)) }
-    courses = courses.map(course => Course { start: course.end() })
+    courses = courses.map(course => Course.new(course.end))
   }
 
   ways
@@ -107,18 +122,19 @@ fn trace_followers(edit courses: List<Course>, kites: [Kite]) {
   length = courses[kites[0]].length()
   var route = copy courses[kites[0]]
   for kite in kites[1..] {
-    var joining = Course { start: courses[kite].start }
-    trace_line(edit joining, route.start)
-    route = Course { start: joining.start, pieces: joining.pieces + route.pieces }
+    var joining = Course.new(courses[kite].start)
+    trace_line(edit joining, route.start) catch _ { panic("every kite starts in the sky") }
+    route = Course { ..route, start: joining.start, pieces: joining.pieces + route.pieces }
     courses[kite] = first_stretch(route, length)
   }
 }
 
 fn first_stretch(route: Course, length: F64) -> Course {
-  var course = Course { start: route.start }, remaining = length
+  var course = Course.new(route.start), remaining = length
   for piece in route.pieces {
     if piece.length > remaining {
-      last = cut(piece, course.end(), remaining)
+      last = cut(piece, course.end, remaining)
+      course.end = last.end
       if remaining >= shortest_piece {
         course.pieces.push(last)
       } else if edit course.pieces.last() is some(previous) {
@@ -129,6 +145,7 @@ fn first_stretch(route: Course, length: F64) -> Course {
     }
 
     course.pieces.push(piece)
+    course.end = piece.end
     remaining -= piece.length
   }
 
@@ -136,71 +153,65 @@ fn first_stretch(route: Course, length: F64) -> Course {
 }
 
 // Returns the first `length` of a piece that begins at `from`.
-fn cut(piece: Piece, from: Point, length: F64) -> Piece {
+fn cut(piece: Piece, from: Place, length: F64) -> Piece {
   share = length / piece.length
   if piece.arc is some(arc) {
-    return Piece { end: point_on(arc, share), length, arc: arc.between(0, share) }
+    return Piece { end: arc.place(share), length, arc: arc.between(0, share) }
   }
 
-  Piece { end: point_between(from, piece.end, share), length }
+  Piece { end: place_between(from, piece.end, share), length }
 }
 
 // `index` is the kite's position among those that fly the leg.
 fn trace_leg(edit course: Course, leg: Leg, index: Size) {
-  from = course.end()
   match leg {
-    :line_to(points) => trace_line(edit course, points[index])
-    :line_by(offset) => trace_line(edit course, in_sky(from.x + offset.right, from.y + offset.up))
+    :line_to(points) => trace_line(edit course, points[index].place())
+    :line_by(offset) => trace_line(edit course, beside(course.end, offset))
     :circle(way, center, turns) => trace_loop(edit course, way, center, turns)
   }
 }
 
-fn trace_line(edit course: Course, end: Point) {
-  from = course.end()
-  if from != end {
-    course.pieces.push(Piece { end, length: distance(from, end) })
-  }
+fn trace_line(edit course: Course, end: Place) {
+  course.add(Piece { end, length: course.end.distance_to(end) })
 }
 
 fn trace_loop(edit course: Course, way: Way, center: Center, turns: Turns) {
-  from = course.end()
-  (center_x, center_y): (Int, Int) = match center {
-    :fixed(point) => (point.x, point.y)
-    :beside(offset) => (from.x + offset.right, from.y + offset.up)
+  from = course.end
+  middle = match center {
+    :fixed(point) => point.place()
+    :beside(offset) => beside(from, offset)
   }
 
   circle = Arc {
-    center: (center_x, center_y),
-    arm: (F64(from.x - center_x), F64(from.y - center_y)),
+    center: middle,
+    arm: (from.x - middle.x, from.y - middle.y),
     from: 0,
     to: tau * F64(if way == :clockwise { -turns } else { turns }) / 1000,
   }
 
-  most_pieces = whole((circle.length() / shortest_piece).floor())
+  most_pieces = max(whole((circle.length() / shortest_piece).floor()), 1)
   pieces = min((turns * pieces_per_turn).ceil_div(1000), most_pieces)
   for piece in 0..pieces {
     arc = circle.between(F64(piece) / F64(pieces), F64(piece + 1) / F64(pieces))
-    (x, y) = arc.place(1)
-    course.pieces.push(Piece { end: in_sky(x, y), length: arc.length(), arc })
+    course.add(Piece { end: arc.place(1), length: arc.length(), arc })
   }
 
   // A circle can also leave the sky between two waypoints.
-  for (x, y) in circle.extremes() { _ = in_sky(x, y) }
+  for place in circle.extremes() { _ = in_sky(place) }
 }
 
-fn point_between(from: Point, to: Point, share: F64) -> Point {
-  Point {
-    x: from.x + nearest_millimeter(F64(to.x - from.x) * share),
-    y: from.y + nearest_millimeter(F64(to.y - from.y) * share),
-  }
+fn beside(from: Place, offset: Offset) -> Place { from.moved(F64(offset.right), F64(offset.up)) }
+
+fn place_between(from: Place, to: Place, share: F64) -> Place {
+  from.moved((to.x - from.x) * share, (to.y - from.y) * share)
 }
 
-fn point_on(arc: Arc, share: F64) -> Point {
-  (x, y) = arc.place(share)
-  in_sky(x, y) catch _ { panic("a loop that leaves the sky is refused") }
+pub fn nearest_point(place: Place) -> Point {
+  in_sky(place) catch _ { panic("a figure that leaves the sky is refused") }
 }
 
-fn in_sky(x: Int, y: Int) -> Point {
+fn in_sky(place: Place) -> Point {
+  (x, y) = (nearest_millimeter(place.x), nearest_millimeter(place.y))
   if y < 0 { fail OutOfSky.below_ground }
   Point { x: Across.of(x) else fail OutOfSky.too_far, y: Height.of(y) else fail OutOfSky.too_far }
 }
@@ -210,7 +221,7 @@ fn timed(course: Course, start: Micros, duration: Micros) -> Track {
     result.size == 2 and result[1].time == start + duration
   }
 
-  var track: Track = [Waypoint { time: start, point: course.start }], flown = 0.0
+  var track: Track = [Waypoint { time: start, place: course.start }], flown = 0.0
   length = course.length()
   for piece in course.pieces {
     flown += piece.length
@@ -218,13 +229,13 @@ fn timed(course: Course, start: Micros, duration: Micros) -> Track {
     track.push(Waypoint {
       time: start + whole(gone),
       remainder: gone - gone.round(),
-      point: piece.end,
+      place: piece.end,
       arc: piece.arc,
     })
   }
 
   if course.pieces.is_empty() and duration > 0 {
-    track.push(Waypoint { time: start + duration, point: course.start })
+    track.push(Waypoint { time: start + duration, place: course.start })
   }
 
   track
@@ -234,7 +245,7 @@ fn timed(course: Course, start: Micros, duration: Micros) -> Track {
 pub fn Flight.landing_kites(self) -> List<Kite> {
   var kites = List<Kite>()
   for kite, track in @tracks {
-    if track[track.size - 1].point.y == 0 and track.any(waypoint => waypoint.is_airborne()) {
+    if track[track.size - 1].point().y == 0 and track.any(waypoint => waypoint.is_airborne()) {
       kites.push(kite)
     }
   }
@@ -244,7 +255,7 @@ pub fn Flight.landing_kites(self) -> List<Kite> {
 
 // Says whether the kite is above the ground here, or at the top of the arc that leads here.
 fn Waypoint.is_airborne(self) -> Bool {
-  @point.y > 0 or (@arc is some(arc) and arc.extremes().any(((_, y)) => y > 0))
+  @point().y > 0 or (@arc is some(arc) and arc.extremes().any(place => nearest_point(place).y > 0))
 }
 
 // Returns a frame for each moment after the start at which any kite passes a waypoint, and enough
@@ -286,7 +297,7 @@ pub fn Flight.frames(self) -> List<Frame> {
 }
 
 fn Flight.frame_at(self, time: Micros) -> Frame {
-  Frame { time, points: @tracks.map(track => position(track, time)) }
+  Frame { time, points: @tracks.map(track => nearest_point(position(track, time))) }
 }
 
 // No kite passes a waypoint between the two times.
@@ -303,21 +314,17 @@ fn Flight.steps_needed(self, from: Micros, to: Micros) -> Int {
   steps
 }
 
-// Returns where the kite is, to the nearest millimeter. This goes by the waypoints' true times, so
-// that the answer doesn't depend on how the kite's way was cut into pieces.
-pub fn position(track: Track, time: Micros) -> Point {
+// Returns where the kite is. This goes by the waypoints' true times, so that the answer doesn't
+// depend on how the kite's way was cut into pieces.
+fn position(track: Track, time: Micros) -> Place {
   next = track.partition_point(waypoint => waypoint.time_since(time) >= 0)
   from = track[next - 1]
   gone = from.time_since(time)
-  if gone == 0 { return from.point }
+  if gone == 0 { return from.place }
 
   to = track[next]
   share = gone / (gone - to.time_since(time))
-  if to.arc is some(arc) {
-    point_on(arc, share)
-  } else {
-    point_between(from.point, to.point, share)
-  }
+  if to.arc is some(arc) { arc.place(share) } else { place_between(from.place, to.place, share) }
 }
 
 pub fn distance(a: Point, b: Point) -> F64 { F64(a.x - b.x).hypot(F64(a.y - b.y)) }

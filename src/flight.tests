@@ -5,19 +5,25 @@ const team = "pilot Ann at -4\npilot Bo at 0\npilot Cy at 4\nspeed 10\nall: line
 
 // Returns the last figure of a routine in which three kites first climb for two seconds.
 fn last_flight(figures: Str) -> Flight {
-  plan = routines.read(team + figures)
-  var frame = launch(plan.pilots), flights = List<Flight>()
-  for figure in plan.figures {
-    flight = fly(figure, frame, plan.pilots)
-    if flight.frames().last() is some(last) { frame = last }
-    flights.push(flight)
-  }
-
+  var flights = fly_all(routines.read(team + figures))
   flights.pop() else panic("the team climbs")
 }
 
+fn fly_all(plan: routines.Routine) -> List<Flight> {
+  var time = 0, from = launch(plan.pilots).points.map(point => point.place())
+  var flights = List<Flight>()
+  for figure in plan.figures {
+    flight = fly(figure, time, from, plan.pilots)
+    time = flight.end
+    from = flight.last_places
+    flights.push(flight)
+  }
+
+  flights
+}
+
 fn places(flight: Flight, time: Micros) -> List<(Int, Int)> {
-  flight.tracks.map(track => position(track, time)).map(point => (Int(point.x), Int(point.y)))
+  flight.frame_at(time).points.map(point => (Int(point.x), Int(point.y)))
 }
 
 test "the longest path sets the time, the others keep pace, and the rest hover" {
@@ -117,8 +123,8 @@ test "every frame has the kites where the model has them" (sketches: Sketches) {
   plan = routines.read(routine_text(sketches))
   model = Model.new(plan)
   var now = launch(plan.pilots)
-  for figure in plan.figures {
-    for frame in fly(figure, now, plan.pilots).frames() {
+  for flight in fly_all(plan) {
+    for frame in flight.frames() {
       for kite, point in frame.points {
         // Rounding once moves a place by up to 0.71 mm, however many legs came before.
         expect spot_of(point).distance_to(model.spot(kite, frame.time)) < 0.75
@@ -133,7 +139,7 @@ test "every frame has the kites where the model has them" (sketches: Sketches) {
 
 test "a kite lands from a loop that's above the ground only between two waypoints" {
   flight = last_flight("all: line down 20\nBo: loop clockwise right 1 down 31.821 turns 0.01")
-  expect flight.tracks[1].all(waypoint => waypoint.point.y == 0)
+  expect flight.tracks[1].all(waypoint => waypoint.point().y == 0)
   expect flight.landing_kites() == [1]
 }
 

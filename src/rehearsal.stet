@@ -4,7 +4,7 @@ import ./braid_laws as laws { same_tangle }
 import ./crossings { Crossing, rearranges, records_step }
 import ./flight { Flight, Frame }
 import ./routine { Figure, Kite, Pilot, Routine, Speed }
-import ./sky { Micros, Point }
+import ./sky { Micros, Place, Point }
 import ./spacing { Lookout, flags_step }
 import ./unwinding { Move, Outcome }
 
@@ -48,7 +48,8 @@ pub spec data Step {
 pub type Rehearsal {
   pub readonly pilots: List<Pilot>,
   pub readonly now: Frame,
-  pub readonly order: List<Kite>,  // from left to right
+  pub readonly places: List<Place>,  // `now.points`, before rounding
+  pub readonly order: List<Kite>,    // from left to right
   pub readonly figures: List<Flown> = [],
   pub readonly entries: List<Entry> = [],
   pub readonly tangle: Tangle = Tangle.new(),
@@ -58,6 +59,7 @@ pub type Rehearsal {
   // The steps lead from the launch to now, with none left out.
   claim is_unbroken(@steps) and is_launch(@steps[0], @pilots)
   claim @steps.last() is some(last) and last.to == @now and last.end == @order
+  claim @places.size == @now.points.size
 
   // The record has each step's crossings, and no others. Each swaps its own kites' lines.
   claim crossings_of(@entries) == @steps.flat_map(step => step.found)
@@ -131,6 +133,7 @@ pub fn rehearse(routine: Routine) -> Rehearsal {
   var rehearsal = Rehearsal {
     pilots: routine.pilots,
     now: start,
+    places: start.points.map(point => point.place()),
     order,
     lookout: Lookout.new(routine.distance, start),
     steps: proof_only([Step { from: start, to: start, start: order, end: order, found: [] }]),
@@ -154,14 +157,15 @@ pub fn Rehearsal.fly(edit self, figure: Figure, role: Role) {
       and identical(@figures, old @figures + [added])
       and added.lines == figure.lines
       and added.role == role
-      and identical(added.flight, flight.fly(figure, old @now, @pilots))
+      and identical(added.flight, flight.fly(figure, (old @now).time, old @places, @pilots))
   }
 
   claim if succeeds and figure.action is :wait(pause) and not @now.points.is_empty() {
     @now.time == (old @now).time + pause
   }
 
-  flown = flight.fly(figure, @now, @pilots)
+  flown = flight.fly(figure, @now.time, @places, @pilots)
+  @places = flown.last_places
   first_entry = @entries.size
   frames = flown.frames()
   for at, frame in frames {
@@ -178,6 +182,13 @@ pub fn Rehearsal.fly(edit self, figure: Figure, role: Role) {
     end_entry: @entries.size,
     frames: proof_only(frames),
   })
+}
+
+// Moves no kite to another Point, so this isn't a step.
+pub fn Rehearsal.nudge_to(edit self, places: [Place]) {
+  require places.map(place => flight.nearest_point(place)) == @now.points
+
+  @places = places
 }
 
 fn Rehearsal.step_to(edit self, frame: Frame) {

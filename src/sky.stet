@@ -1,4 +1,4 @@
-// Places in the sky, as the pilots see it, and times. Both are whole numbers, of millimeters and of
+// Points in the sky, as the pilots see it, and times. Both are whole numbers, of millimeters and of
 // microseconds, so that which kite is higher or nearer never depends on how a float was rounded.
 
 // No kite line is near a kilometer long, and this bound keeps the exact arithmetic in range.
@@ -10,6 +10,16 @@ pub type Length = Int where 1 <= it <= reach
 pub type Micros = Int
 
 pub data Point { x: Across, y: Height }
+
+// Where a kite really is, in millimeters. Each leg goes on from here, and not from the nearest
+// Point, so that rounding can't build up.
+pub data Place { x: F64, y: F64 }
+
+pub fn Point.place(self) -> Place { Place { x: F64(@x), y: F64(@y) } }
+
+pub fn Place.moved(self, right: F64, up: F64) -> Place { Place { x: @x + right, y: @y + up } }
+
+pub fn Place.distance_to(self, other: Place) -> F64 { (@x - other.x).hypot(@y - other.y) }
 
 // For claims: any moment of a step, however finely it's cut, as the parts gone and still to go.
 pub spec data Instant { gone: Int, to_go: Int } where gone >= 0 and to_go >= 0 and gone + to_go > 0

@@ -31,9 +31,9 @@ fn camera_for(flown: Rehearsal, tracks: [Track]) -> Camera {
   var top = 10_000
   for track in tracks {
     for waypoint in track {
-      left = min(left, waypoint.point.x)
-      right = max(right, waypoint.point.x)
-      top = max(top, waypoint.point.y)
+      left = min(left, waypoint.point().x)
+      right = max(right, waypoint.point().x)
+      top = max(top, waypoint.point().y)
     }
   }
 
@@ -115,8 +115,8 @@ fn draw_trails(movie: Movie, camera: Camera, figure: Flown) -> Html {
 
   var trails = List<Html>()
   for kite, track in flight.tracks {
-    if track.all(waypoint => waypoint.point == track[0].point) { continue }
-    points = numbers_text(track.flat_map(waypoint => camera.place(waypoint.point)))
+    if track.all(waypoint => waypoint.point() == track[0].point()) { continue }
+    points = numbers_text(track.flat_map(waypoint => camera.place(waypoint.point())))
     trails.push("<polyline points='{points}' pathLength='100' stroke='{kite_color(kite)}'/>")
   }
 
@@ -130,7 +130,7 @@ fn draw_trails(movie: Movie, camera: Camera, figure: Flown) -> Html {
 fn draw_pilot(movie: Movie, camera: Camera, flown: Rehearsal, kite: Kite, track: Track) -> Html {
   x = camera.x(flown.pilots[kite].stands)
   color = kite_color(kite)
-  keys = track.map(at => Key { time: at.time, numbers: camera.place(at.point) + [x, hands] })
+  keys = track.map(at => Key { time: at.time, numbers: camera.place(at.point()) + [x, hands] })
   """
     <polyline points='{movie.at_still(keys)}' stroke='{color}' stroke-width='1.2'>
     {movie.animate(:points, keys)}</polyline>
@@ -155,7 +155,7 @@ fn draw_kite(movie: Movie, camera: Camera, flown: Rehearsal, kite: Kite, track: 
   warnings = flown.lookout.calls
     .filter(call => call.first == kite or call.second == kite)
     .map(call => movie.during(call.start, warning_end(call, flown), ring))
-  keys = track.map(at => Key { time: at.time, numbers: camera.place(at.point) })
+  keys = track.map(at => Key { time: at.time, numbers: camera.place(at.point()) })
   movie.moved(keys, """
     {warnings}{movie.turned(headings(track), sail)}
     <text y='-19' text-anchor='middle' font-size='12' font-weight='bold' fill='#fff' stroke='#10203a'
@@ -175,8 +175,8 @@ fn headings(track: Track) -> List<Key> {
   var keys: List<Key> = [Key { time: 0, numbers: [0] }]
   for at in 1..track.size {
     from = track[at - 1]
-    to = track[at].point
-    angle = F64(to.x - from.point.x).atan2(F64(to.y - from.point.y)).to_degrees()
+    to = track[at].point()
+    angle = F64(to.x - from.point().x).atan2(F64(to.y - from.point().y)).to_degrees()
     keys.push(Key { time: from.time, numbers: [angle.round()] })
   }
 

@@ -61,6 +61,7 @@ pub fn fly_unwind(edit flown: Rehearsal, plan: Routine, lines: List<Text>, reque
   heading = Figure { lines, action: :unwind(request) }
   start = flown.now.time
   places = flown.order.map(kite => flown.now.points[kite])
+  true_places = flown.order.map(kite => flown.places[kite])
   if flown.is_clear() {
     flown.fly(heading, :unwind(:already_clear))
   } else {
@@ -83,6 +84,9 @@ pub fn fly_unwind(edit flown: Rehearsal, plan: Routine, lines: List<Text>, reque
   if not flown.is_clear() or flown.now.points != places {
     panic("an `unwind` leaves the lines twisted, or the kites out of their places")
   }
+
+  // The moves are written in whole millimeters, and that rounding mustn't stay with the kites.
+  flown.nudge_to(true_places)
 }
 
 // The moves that would be suggested if the routine ended now, and then the return.
@@ -131,11 +135,13 @@ fn adds_close_call(flown: Rehearsal, groups: [Group], speed: Speed) -> Bool {
   var lookout = Lookout.new(flown.lookout.distance, flown.now), now = copy flown.now
   if not lookout.calls.is_empty() { return false }
 
+  var places = now.points.map(point => point.place())
   for figure in read_moves(groups, flown.pilots, speed) {
-    trial = flight.fly(figure, now, flown.pilots) catch mistake {
+    trial = flight.fly(figure, now.time, places, flown.pilots) catch mistake {
       panic("a suggested move can't be flown: {mistake.message}")
     }
 
+    places = trial.last_places
     for frame in trial.frames() {
       lookout.watch(now, frame)
       if not lookout.calls.is_empty() { return true }
@@ -153,13 +159,14 @@ spec fn continues(before: Rehearsal, after: Rehearsal) -> Bool {
     and (after.covers_its_figures() or not before.covers_its_figures())
 }
 
-// Flies moves that have to leave the lines clear.
+// Flies moves that have to leave the lines clear, from the whole millimeters they were planned for.
 fn fly_clear(edit flown: Rehearsal, groups: [Group], speed: Speed) {
   claim flown.is_clear() and continues(old flown, flown)
   claim written_lines(flown.figures) == written_lines((old flown).figures)
   claim flown.figures.size >= (old flown).figures.size
     and identical(flown.figures[..(old flown).figures.size], (old flown).figures[..])
 
+  flown.nudge_to(flown.now.points.map(point => point.place()))
   for at, figure in read_moves(groups, flown.pilots, speed) {
     flown.fly(figure, :moves(groups[at])) catch mistake {
       panic("a suggested move can't be flown: {mistake.message}")
