@@ -951,3 +951,20 @@ test "a pair can land after a wheel that's flown in two parts" with scenarios {
       A B: loop anticlockwise around 0,5.5 turns 1
     """)
 }
+
+test "a second routine on the command line is kept, and an old picture is replaced" with scenarios {
+  sunday = "title Sunday\npilot A at -2\npilot B at 2\nall: line up 16\nall: line down 16\n"
+  with_routine("pilot A at -2\npilot B at 2\nall: line up 8\n", () => {
+    write_file("two.kites", sunday)
+    expect run_command("routine two.kites") == CommandResult {
+      exit_code: 2,
+      stderr: "kites: \"two.kites\" is not a picture, so it's left as it is\n",
+    }
+
+    expect read_file("two.kites") == sunday
+
+    write_file("old.picture", "<svg xmlns='http://www.w3.org/2000/svg'></svg>\n")
+    expect run_command("two.kites old.picture").stdout.starts_with("Sunday: 2 kites, 4.00 s\n")
+    expect (read_file("old.picture") else "").contains("<title>Sunday</title>")
+  })
+}
