@@ -968,3 +968,34 @@ test "a second routine on the command line is kept, and an old picture is replac
     expect (read_file("old.picture") else "").contains("<title>Sunday</title>")
   })
 }
+
+test "a file is replaced just if it's named as a picture, begins as one, or is empty"
+    with scenarios {
+  (name, is_named_svg) = each(
+    ("out.svg", true),
+    ("a.kites.svg", true),
+    ("out.svg.kites", false),
+    ("out.SVG", false),
+    ("outsvg", false),
+  )
+  (contents, is_spare) = each(
+    ("", true),
+    ("<svg", true),
+    ("<svg></svg>\n", true),
+    ("<sv", false),
+    ("\n", false),
+    (" <svg></svg>", false),
+    ("<?xml version='1.0'?><svg></svg>", false),
+    ("pilot <svg at 0\npilot B at 5\n<svg: line up 5\n", false),
+  )
+  with_routine(pair, () => {
+    write_file(name, contents)
+    outcome = run_command("routine {name}")
+    if is_named_svg or is_spare {
+      expect outcome.exit_code == 0 and (read_file(name) else "").contains("<title>")
+    } else {
+      stderr = "kites: \"{name}\" is not a picture, so it's left as it is\n"
+      expect outcome == CommandResult { exit_code: 2, stderr } and read_file(name) == contents
+    }
+  })
+}

@@ -28,3 +28,27 @@ expect_text err 'no such file or folder'
 
 expect_exit 0 "$PROGRAM" --help
 expect_text out usage
+
+# A routine survives, whatever name leads to it.
+cp routine other.kites
+ln -s other.kites symbolic.svg
+ln other.kites hard.svg
+expect_exit 2 "$PROGRAM" routine symbolic.svg
+expect_text err '"symbolic.svg" is not a picture'
+expect_exit 0 "$PROGRAM" routine hard.svg
+cmp routine other.kites
+
+printf '\377\376' > binary
+expect_exit 2 "$PROGRAM" routine binary
+expect_text err '"binary" is not a picture'
+
+# Nothing is replaced by writing to a stream, or by failing to write to a folder.
+expect_exit 0 "$PROGRAM" routine /dev/null
+"$PROGRAM" routine /dev/stdout | cat > piped
+expect_text piped '</svg>'
+echo earlier > log
+"$PROGRAM" routine /dev/stdout >> log
+expect_text log earlier
+expect_text log '</svg>'
+mkdir folder
+expect_exit 3 "$PROGRAM" routine folder
