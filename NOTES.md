@@ -15,6 +15,7 @@
 9. No unwinding brings two kites too close, unless those places were too close already or the row is squeezed.
 10. What follows `unwind in` or `unwind here in` starts exactly that much later, however the lines were twisted.
 11. A circle flown in parts leaves a kite just where one loop would.
+12. Saving a picture never destroys a routine, unless its name ends in `.svg`.
 
 ## Other rules
 - Canceling covers anything that real lines shed without the kites moving: a crossing and its opposite, even when other lines have to slide past first. Three lines that are plaited are twisted, though no two of them are wrapped.
@@ -45,4 +46,5 @@
 - The least time that a refused `unwind in` gives is for the routine's speed rounded down to a tenth, and is rounded up to hundredths. If a kite is on the ground too, the refusal is for that. If the moves need over an hour, it still gives that time, and says that it's over the limit.
 - While moves are flown, the picture shows each one's words on a line of its own. Those of an `unwind` are never cut, have no numbers, and aren't in the list of suggested moves. On the timeline they have the color of the suggested moves, and hovering has that of a wait.
 - In both braids, and in the still picture, each name stands at the top end of its own pilot's strand, and changes lanes with it. It may be off its strand only while the braid is scrolling.
-- The picture replaces any file of that name, except the routine itself. A viewer that can't animate shows the moment at which the routine ends.
+- Through a symbolic link, the picture replaces the file that the link leads to, so that's the name that has to end in `.svg`. A file that can't be read isn't replaced unless its name does. A mistake in the routine is reported before a file that isn't a picture.
+- A viewer that can't animate shows the moment at which the routine ends.

@@ -7,7 +7,9 @@ Kite teams can fly with their lines twisted together, as long as they undo the t
 
 It prints a report, and saves an animated SVG to open in a browser. That has the sky, the braid growing beside it (as flown, and after canceling, with each pilot's name at the top of their strand), a timeline with the close calls in red and an amber arrowhead at each twisted landing, and the unwinding moves, which are flown after the routine.
 
-The exit code is 0 whatever the verdict, 1 for a mistake in the routine, 2 for a wrong command line or a file that can't be read, and 3 if the output can't be written.
+The picture replaces an existing file only if its name ends in `.svg`, it begins with `<svg`, or it's empty, and it never replaces the routine itself. Otherwise nothing is changed, and there's no report.
+
+The exit code is 0 whatever the verdict, 1 for a mistake in the routine, 2 for a wrong command line, a file that can't be read or one that isn't a picture, and 3 if the output can't be written.
 
 ## Writing a routine
 
@@ -70,6 +72,7 @@ A flight is cut into steps in which every kite flies straight, and the proofs st
 - **The search for an `unwind in`'s speed finds the lowest that fits,** in tenths of a meter a second. It gives up only if none fits, up to the routine's speed.
 - **`unwind here` counts the kites' places as a row just when they're level, evenly spaced and at least 1 m apart,** and the speed that it picks for that row is never over the routine's. Whether it then stays in that row is only tested.
 - **No file is written until the routine has been read and flown,** so one that's refused changes nothing.
+- **The picture is saved only where the check for other files has just allowed it.** Which files that check allows is only tested.
 
 The proofs are about runs that finish. They don't rule out the command stopping with an internal error.
 

@@ -23,7 +23,10 @@ type Failure = bad_routine(Mistake) | cannot_start(Text) | output_lost(Text)
 
 // A routine that's refused changes no file.
 claim before io.save_or_print(_, _) { routine.read returned _ and rehearsal.rehearse returned _ }
-claim never uses files except [io.read_text, io.is_same_file, io.save_or_print]
+claim never uses files except [files.read, io.save_or_print]
+
+// No file is replaced without a look at what it is.
+claim before io.save_or_print(out, _) { out is some(path) and last may_replace(path) returned true }
 
 fn run(options: Options) {
   text = io.read_text(options.routine.path()) catch e { fail Failure.cannot_start("{e}") }
@@ -39,6 +42,12 @@ fn run(options: Options) {
   flown = rehearsal.rehearse(plan) catch e { fail Failure.bad_routine(e) }
   unwound = unwinding.unwind(plan, flown)
   svg = picture.draw(plan, flown, unwound)
+  is_spare = may_replace(options.picture.path()) catch e { fail Failure.cannot_start("{e}") }
+  if not is_spare {
+    name = options.picture.text()
+    fail Failure.cannot_start("\"{name}\" is not a picture, so it's left as it is")
+  }
+
   io.save_or_print(options.picture.path(), add => add(svg)) catch e {
     fail Failure.output_lost("{e}")
   }
@@ -46,6 +55,21 @@ fn run(options: Options) {
   io.with_stdout(add => add(report.write(plan, flown, unwound))) catch e {
     fail Failure.output_lost("the report is incomplete: {e}")
   }
+}
+
+// Says whether saving there would lose nothing but an old picture.
+fn may_replace(path: Path) -> Bool {
+  found = io.stat(path) else return true
+  if found.kind != :file or found.size == 0 or is_stream(path) { return true }
+
+  // A save follows links, so the name that counts is the one at their end.
+  io.real_path(path).ends_with(".svg") or io.open(path).read_exact(0, 4) == "<svg".bytes
+}
+
+// The shell may have sent one of these to a file, but saving adds to that and doesn't replace it.
+fn is_stream(path: Path) -> Bool {
+  name = path.display()
+  name == "/dev/stdout" or name == "/dev/stderr" or name.starts_with("/dev/fd/")
 }
 
 fn report_error(exit_code: u8, message: Str) -> u8 {
