@@ -152,6 +152,87 @@ test "a kite just inside a circle is wrapped, one just outside isn't, and one on
   expect loop_past("0.872,49.981").has_hit()
 }
 
+const trio = "pilot A at -3\npilot B at 3\npilot C at 900\nall: line up 100\n"
+
+fn is_guess(flown: Rehearsal) -> Bool {
+  report.verdict(flown).ends_with("That's a guess, since kites hit each other.")
+}
+
+fn point_text(x: Int, y: Int) -> Text { "{meters(x)},{meters(100_000 + y)}" }
+
+type Clearance = Int where -20 <= it <= 20
+
+test "kites that change sides under 1 cm apart have the left pilot's line on top, at any angle" (
+  run: Reach,
+  rise: Shift,
+  drift: (Shift, Shift),
+  clearance: Clearance,
+) {
+  set_time_limit(120s)
+
+  // Seen from B, A flies along (x, y), and is `clearance` above B after 3 of its 7 strides.
+  (x, y) = (run * each(1, 17, 211), rise * 301)
+  (right, up) = (drift.0 * 113, drift.1 * 113)
+  there = "{point_text(right + 4 * x, up + clearance + 4 * y)} {point_text(right, up)}"
+  back = "{point_text(-3 * x, clearance - 3 * y)} {point_text(0, 0)}"
+  meanwhile = each("", "\nand C: line up 2 then line down 1", "\nand C: loop clockwise up 9")
+  figures = [back, there + meanwhile, back + meanwhile].map(to => "A B: line to {to}\n")
+  flown = rehearse(routines.read("distance {each("0.001", "2")}\n" + trio + figures.join("")))
+  on_top = flown.entries.map(entry => entry.crossing.over())
+
+  // Rounding may change the least distance by 2 mm.
+  nearest = F64(clearance.abs() * x) / F64(x).hypot(F64(y))
+  if clearance.abs() < 10 {
+    expect on_top == [0, 0] and is_guess(flown)
+  } else if nearest > 2 {
+    expect on_top == if clearance > 0 { [0, 0] } else { [1, 1] }
+  }
+
+  if (nearest - 10).abs() > 2 { expect is_guess(flown) == (nearest < 10) }
+}
+
+type Side = Int where 1 <= it <= 60
+
+test "a loop through a hovering kite has the left pilot's line on top, wherever they meet" (
+  short: Side,
+  extra: Reach,
+  way: Way,
+  is_high: Bool,
+  is_right: Bool,
+) {
+  // These are the sides of a right triangle, so the hovering kite is exactly on the circle.
+  long = short + extra
+  radius = 7 * (long * long + short * short)
+  (x, y) = (14 * long * short, 7 * (long * long - short * short))
+  hovering = point_text(if is_right { x } else { -x }, if is_high { y } else { -y })
+  (flier, places) =
+    each(("A", "{point_text(-radius, 0)} {hovering}"), ("B", "{hovering} {point_text(radius, 0)}"))
+  figures = "A B: line to {places}\n{flier}: loop {way.name} around 0,100"
+  flown = rehearse(routines.read(trio + figures))
+  climbs_first = (flier == "A") == (way == :clockwise)
+  hit = flown.entries[if climbs_first == is_high { 0 } else { 1 }]
+  expect flown.entries.size == 2 and hit.crossing.over() == 0 and is_guess(flown)
+}
+
+test "kites under 1 cm apart have hit, whether or not they cross or are flagged" {
+  (gap, distance) = (each(9, 10), each(5, 10, 2000))
+  figure = each(
+    "A: line to 2.9,100 then line right {meters(100 - gap)}",
+    "A: line down {meters(gap)} then line right 12",
+  )
+  flown = rehearse(routines.read("distance {meters(distance)}\n" + trio + figure))
+  expect is_guess(flown) == (gap < 10)
+  expect flown.lookout.calls.map(call => call.is_hit())
+    == if gap < distance { [gap < 10] } else { [] }
+  expect flown.entries.all(entry => entry.crossing.over() == if gap < 10 { 0 } else { 1 })
+}
+
+test "kites that hit, and only change sides later, have the higher one's line on top" {
+  figures = "A: line to 3,105 then line down 10{each(" then", "\nA:")} line right 5"
+  flown = rehearse(routines.read(trio + figures))
+  expect flown.entries.map(entry => entry.crossing.over()) == [1] and is_guess(flown)
+}
+
 test "a pair that wheels at exactly the chosen distance gets one close call at most" {
   text = "pilot A at -1\npilot B at 1\nall: line up 10\nall: loop clockwise around 0,10"
   expect rehearse(routines.read(text)).lookout.calls.size <= 1
