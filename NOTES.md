@@ -4,7 +4,7 @@
 - **May `unwind here` cause a close call?** A pass comes within as little as 0.84 of the gap, so in a row 2.2 m apart it breaks a distance of 2 m. The ticket would fly it there, but rule 9 forbids that. We keep the rule, and use the usual row whenever the moves would be flagged in a row that isn't too close itself. That includes a wheel at exactly the chosen distance, which rounding flags. The alternative is to stay in the row, and report the close calls.
 
 ## Rules that must always hold
-1. Every crossing is recorded once, with its two kites and its direction. The higher kite's line is the one that passes over.
+1. Every crossing is recorded once, with its two kites and its direction. If they change sides under 1 cm apart, the line of the pilot further left passes over, and the verdict is a guess. Otherwise the higher kite's line does.
 2. The lines are declared clear only when the recorded crossings cancel completely, and they always are then. Only "none" has to be exact: any other count of uncanceled crossings needn't be the least.
 3. Any moment when two kites are closer than the chosen distance is flagged, however brief. A miss of under 2 mm needn't be flagged, and a pair that turns at exactly the chosen distance may be.
 4. Flying the suggested moves leaves the lines clear, and joining wheels doesn't raise the number of close calls.
@@ -21,12 +21,12 @@
 - Canceling covers anything that real lines shed without the kites moving: a crossing and its opposite, even when other lines have to slide past first. Three lines that are plaited are twisted, though no two of them are wrapped.
 - The sky is a flat picture, seen from behind the pilots, who stand in one row. Line length, wind and the size of a kite aren't modeled.
 - A kite hovers while others fly.
-- When two kites hit dead on, the line of the pilot further left is recorded as on top, the hit is flagged, and the verdict says that it's a guess. A kite that flies straight up or down through another keeps its side.
+- A hit makes the verdict a guess, even if the kites don't change sides. It's only listed as a close call if it's also under the chosen distance. A kite that flies straight up or down through another keeps its side.
 - A kite that stops directly above or below another hasn't crossed it until it goes on past.
 - Kites at exactly the chosen distance aren't flagged. Close calls, crossings and the ground are judged on a loop's true circle, whatever its size.
 - Rounding doesn't build up: each leg goes on from exactly where the last one ended, in one figure or many, and an `unwind` gives those exact places back. Unwinding moves start from the nearest whole millimeters.
 - Crossings, close calls, rows and the ground are judged on places rounded to the nearest millimeter. So a distance between moving kites can be off by up to 2 mm either way, and a pair at exactly the chosen distance may be flagged as it turns. That's one close call, which lasts until the pair stops turning or is 2 mm outside the distance.
-- Kites on the ground are flagged like any others. A hit is a distance under a millimeter, after that rounding.
+- Kites on the ground are flagged like any others. A hit is a distance under 1 cm, after that rounding, but whether kites change sides that close is judged without it. If they miss by under 2 mm and change sides further apart, rounding may decide which is higher.
 - A close call's printed times are rounded outward, and the picture shows it for at least 0.4 s. Kites that end too close stay marked.
 - A kite lands when it ends a figure at height 0, having been above the ground at some moment of that figure, its start included. Touching the ground partway isn't a landing, and nor is waiting on it or sliding along it. A landing is twisted if the crossings up to the end of that figure don't cancel completely, whichever kites' lines they're in.
 - The report lists twisted landings between the close calls and the verdict, in a section that's left out if there are none. Each such figure has one row, with its end time, the kites that land in the pilots' order, and the running count.

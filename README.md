@@ -40,6 +40,8 @@ Numbers are meters and seconds, with up to three decimals. A point `X,Y` is X to
 - A line that begins with `and` is flown along with the one above it.
 - A figure's kites start and finish together. The one with the longest way flies at `speed`, and kites that aren't named hover.
 
+Kites under 1 cm apart have hit, and the verdict is then a guess, whatever the chosen distance. If they change sides that close, the line of the pilot further left is on top. Otherwise the higher kite's line is.
+
 The suggested moves are printed in this same form, so you can paste them at the end of the routine. They start from wherever the routine ends, so for a routine that lands, put `unwind` before the landing instead. Wheels and passes that share no kites are flown together. The moves clear the lines, but aren't always the fewest that would.
 
 ## Unwinding in mid-routine
@@ -63,7 +65,7 @@ The line is flown as it would be without `here`, and the report says `in the usu
 
 A flight is cut into steps in which every kite flies straight, and the proofs start from those steps. These are proved:
 - **Every step of every figure is checked,** in order, from the launch to the end of the suggested moves. That includes the figures that an `unwind` adds.
-- **In each step, two kites that change sides are recorded exactly once,** the right way around, with the higher one on top, and with the time at which they pass. The record has a step's crossings in the order in which they happen, and has nothing else.
+- **In each step, two kites that change sides are recorded exactly once,** the right way around, and with the time at which they pass. The higher one is on top, unless the crossing is recorded as a hit. Then the left pilot's line is, and the verdict says that it's a guess. Which crossings are hits is only tested. The record has a step's crossings in the order in which they happen, and has nothing else.
 - **Each crossing's place in the braid is that of its own two kites,** when the lines are followed from the pilots' hands.
 - **If the verdict says that the lines are clear, the recorded crossings cancel completely.** The same goes for the crossings so far, wherever the running count is 0. What's left after canceling is always the same tangle as the record. "The same" is defined by Dynnikov's coordinates, and that these tell all tangles apart is a published theorem.
 - **Every instant of every step at which two kites are too close is within the times of one of that pair's close calls,** however brief it is.

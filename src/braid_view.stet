@@ -118,7 +118,7 @@ fn lane_x(lane: F64, place: Size) -> F64 { 12 + lane * (F64(place) + 0.5) }
 fn strand_top(entries: [Entry], kite: Kite, lane: F64) -> List<Key> {
   var keys: List<Key> = [Key { time: 0, numbers: [lane_x(lane, kite), 0] }]
   for entry in entries {
-    Crossing { time, left, right, swap } = entry.crossing
+    Crossing { time, left, right, swap, .. } = entry.crossing
     if kite != left and kite != right { continue }
 
     // Two keys at one time make the name jump, just as the strand does.

@@ -6,8 +6,9 @@ import ./sky { Instant, Micros, Point, place_at, time_gone }
 
 part proofs/crossings
 
-// The kite `left` passes to the right of the kite `right`.
-pub data Crossing { time: Micros, left: Kite, right: Kite, swap: Swap }
+// The kite `left` passes to the right of the kite `right`. It's a hit if they're under 1 cm apart
+// just then.
+pub data Crossing { time: Micros, left: Kite, right: Kite, swap: Swap, is_hit: Bool = false }
 
 pub fn Crossing.over(self) -> Kite {
   if @swap.way == :clockwise { @left } else { @right }
@@ -23,7 +24,13 @@ data Meeting { place: Size, gap: Int, closing: Int }
 // Returns the crossings in the step from one frame to the next, earliest first, and updates
 // `order`, which lists the kites from left to right. A kite that's directly above another keeps its
 // side until it has really passed, so touching that line and turning back is no crossing.
-pub fn cross(edit order: List<Kite>, from: Frame, to: Frame) -> List<Crossing> {
+// `hits` says whether a kite that passes to the right of another hits it in doing so.
+pub fn cross(
+  edit order: List<Kite>,
+  from: Frame,
+  to: Frame,
+  hits: fn(Kite, Kite) -> Bool,
+) -> List<Crossing> {
   require from.points.size == to.points.size, order.all(kite => kite < to.points.size)
   proved require has_no_repeats(order) and is_left_to_right(order, from.points)
   claim has_no_repeats(order) and is_left_to_right(order, to.points)
@@ -56,8 +63,15 @@ pub fn cross(edit order: List<Kite>, from: Frame, to: Frame) -> List<Crossing> {
     right = order[meeting.place + 1]
     elapsed = (to.time - from.time).mul_div(meeting.gap, meeting.closing, :floor)
       else panic("they meet during the step")
-    swap = Swap { place: meeting.place, way: way_past(left, right, from.points, to.points) }
-    crossing = Crossing { time: from.time + elapsed, left, right, swap }
+    is_hit = hits(left, right)
+    way = if is_hit {
+      way_through(left, right)
+    } else {
+      way_past(left, right, from.points, to.points)
+    }
+
+    swap = Swap { place: meeting.place, way }
+    crossing = Crossing { time: from.time + elapsed, left, right, swap, is_hit }
     found.push(crossing)
     order.swap(meeting.place, meeting.place + 1)
 
@@ -81,7 +95,7 @@ pub spec fn records_step(
   is_permutation(end, start)
     and is_left_to_right(end, to.points)
     and is_earliest_first(found, from.points, to.points)
-    and found.all(crossing => has_higher_on_top(crossing, from.points, to.points))
+    and found.all(crossing => has_true_top(crossing, from.points, to.points))
     and found.all(crossing => is_on_time(crossing, from, to))
     and every right in 0..end.size {
       every left in 0..right { is_recorded(found, start, end[left], end[right]) }
@@ -159,6 +173,15 @@ pub spec fn is_recorded(found: [Crossing], start: [Kite], left: Kite, right: Kit
     and passes(found, right, left) == if changed_sides { 1 } else { 0 }
 }
 
+spec fn has_true_top(crossing: Crossing, from: [Point], to: [Point]) -> Bool {
+  opaque
+  if crossing.is_hit {
+    crossing.over() <= crossing.under()
+  } else {
+    has_higher_on_top(crossing, from, to)
+  }
+}
+
 // Whenever in the step one of the two is directly above the other, it's the one that passes over.
 pub spec fn has_higher_on_top(crossing: Crossing, from: [Point], to: [Point]) -> Bool {
   opaque
@@ -223,8 +246,12 @@ spec fn has_passed(order: [Kite], to: [Point], place: Int) -> Bool {
     and to[order[place]].x > to[order[place + 1]].x
 }
 
-// The kite that's higher when they meet passes over. If they hit, it's the one whose pilot stands
-// further left.
+// The kite whose pilot stands further left passes over.
+fn way_through(left: Kite, right: Kite) -> Way {
+  if left < right { :clockwise } else { :anticlockwise }
+}
+
+// The kite that's higher when they meet passes over.
 fn way_past(left: Kite, right: Kite, from: [Point], to: [Point]) -> Way {
   require left < from.size, right < from.size, from.size == to.size, to[left].x > to[right].x
   claim every moment: Instant {
@@ -246,7 +273,7 @@ fn way_past(left: Kite, right: Kite, from: [Point], to: [Point]) -> Way {
   gap = from[right].x - from[left].x
   overshoot = to[left].x - to[right].x
   lead = (from[left].y - from[right].y) * overshoot + (to[left].y - to[right].y) * gap
-  if lead > 0 or (lead == 0 and left < right) { :clockwise } else { :anticlockwise }
+  if lead == 0 { way_through(left, right) } else if lead > 0 { :clockwise } else { :anticlockwise }
 }
 
 proof fn lead_has_sign(gap: Int, overshoot: Int, early: Int, late: Int, moment: Instant) {

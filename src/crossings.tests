@@ -7,7 +7,10 @@ fn frame(time: Micros, places: [(Int, Int)]) -> Frame {
 fn crossings_of(frames: [Frame]) -> List<Crossing> {
   var order: List<Kite> = List.filled_by(frames[0].points.size, kite => kite)
   var found = List<Crossing>()
-  for at in 1..frames.size { found.append(cross(edit order, frames[at - 1], frames[at])) }
+  for at in 1..frames.size {
+    found.append(cross(edit order, frames[at - 1], frames[at], (_, _) => false))
+  }
+
   found
 }
 

@@ -171,7 +171,7 @@ pub fn Rehearsal.fly(edit self, figure: Figure, role: Role) {
   for at, frame in frames {
     invariant frames_reached(@steps[1..]) == frames_reached((old @steps)[1..]) + frames[..at]
 
-    @step_to(frame)
+    @step_to(frame, (left, right) => flown.hits_in_passing(left, right, frames[..at + 1]))
   }
 
   @figures.push(Flown {
@@ -186,19 +186,21 @@ pub fn Rehearsal.fly(edit self, figure: Figure, role: Role) {
 
 // Moves no kite to another Point, so this isn't a step.
 pub fn Rehearsal.nudge_to(edit self, places: [Place]) {
-  require places.map(place => flight.nearest_point(place)) == @now.points
+  if places.map(place => flight.nearest_point(place)) != @now.points {
+    panic("a nudge is less than the rounding of a place")
+  }
 
   @places = places
 }
 
-fn Rehearsal.step_to(edit self, frame: Frame) {
+fn Rehearsal.step_to(edit self, frame: Frame, hits: fn(Kite, Kite) -> Bool) {
   claim frames_reached(@steps[1..]) == frames_reached((old @steps)[1..]) + [frame]
   claim @pilots == old @pilots and @lookout.distance == old @lookout.distance
   claim identical(@figures, old @figures) and @now == frame
 
   spec start = @order
   spec recorded = crossings_of(@entries)
-  found = crossings.cross(edit @order, @now, frame)
+  found = crossings.cross(edit @order, @now, frame, hits)
   record(edit @entries, edit @tangle, found)
   @lookout.watch(@now, frame)
 
@@ -258,4 +260,6 @@ pub fn Rehearsal.twisted_landings(self) -> List<Landing> {
 }
 
 // After a hit, nobody can say which line went over.
-pub fn Rehearsal.has_hit(self) -> Bool { @lookout.calls.any(call => call.is_hit()) }
+pub fn Rehearsal.has_hit(self) -> Bool {
+  @lookout.has_seen_hit or @entries.any(entry => entry.crossing.is_hit)
+}

@@ -146,10 +146,13 @@ test "a close call is judged on the circle, wherever it falls between two waypoi
 }
 
 test "a kite just inside a circle is wrapped, one just outside isn't, and one on it is hit" {
-  // All three are further out than a straight line between the two nearest waypoints.
+  // These are all further out than a straight line between the two nearest waypoints.
   expect report.verdict(loop_past("0.872,49.971")).starts_with("The lines are twisted")
-  expect report.verdict(loop_past("0.872,49.991")) == "The lines are clear: all 2 crossings cancel."
+  expect report.verdict(loop_past("0.872,49.994")) == "The lines are clear: all 2 crossings cancel."
   expect loop_past("0.872,49.981").has_hit()
+
+  // This is 10.01 mm outside, so rounding decides whether it's a hit, but not which line is on top.
+  expect loop_past("0.872,49.991").entries.map(entry => entry.crossing.over()) == [1, 1]
 }
 
 const trio = "pilot A at -3\npilot B at 3\npilot C at 900\nall: line up 100\n"

@@ -49,6 +49,9 @@ pub fn verdict(flown: Rehearsal) -> Text {
   claim result.starts_with(
     if flown.is_clear() { "The lines are clear" } else { "The lines are twisted" }
   )
+  claim if flown.entries.any(entry => entry.crossing.is_hit) {
+    result.ends_with("That's a guess, since kites hit each other.")
+  }
 
   crossed = flown.entries.size
   finding = if not flown.is_clear() {

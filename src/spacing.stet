@@ -1,14 +1,16 @@
 // Flags the moments at which two kites are closer than the chosen distance.
 import ./flight { Frame }
 import ./routine { Kite }
-import ./sky { Instant, Length, Micros, Point, place_at, reach, time_gone, time_to_go }
+import ./sky {
+  Instant, Length, Micros, Point, hit_distance, place_at, reach, time_gone, time_to_go,
+}
 
 part proofs/spacing
 
-// One unbroken spell. `nearest` is in millimeters, rounded down, so it's 0 if the kites hit.
+// One unbroken spell. `nearest` is in millimeters, rounded down.
 pub data CloseCall { first: Kite, second: Kite, start: Micros, end: Micros, nearest: Int }
 
-pub fn CloseCall.is_hit(self) -> Bool { @nearest == 0 }
+pub fn CloseCall.is_hit(self) -> Bool { @nearest < hit_distance }
 
 // Where one kite is, seen from another.
 type Span = Int where -2 * reach <= it <= 2 * reach
@@ -17,6 +19,7 @@ data Gap { x: Span, y: Span }
 pub type Lookout {
   pub readonly distance: Length,
   pub readonly calls: List<CloseCall> = [],
+  pub readonly has_seen_hit: Bool = false,   // With a tiny `distance`, a hit may have no call.
   ongoing: Map<(Kite, Kite), Size> = Map(),  // The entries of `calls` that may yet go on.
 }
   claim every pair, at in @ongoing {
@@ -124,6 +127,7 @@ fn Lookout.watch_pair(edit self, from: Frame, to: Frame, first: Kite, second: Ki
 
   before = gap_between(from.points[first], from.points[second])
   after = gap_between(to.points[first], to.points[second])
+  if comes_within(before, after, hit_distance) { @has_seen_hit = true }
   if has_parted(before, after, @distance, to.time - from.time) {
     _ = @ongoing.swap_remove((first, second))
   }
