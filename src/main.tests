@@ -1070,3 +1070,10 @@ test "a dead-on hit puts the left pilot's line on top, though a distant kite tur
       B A: loop anticlockwise around 18.5,16 turns 0.5
     """)
 }
+
+test "a `speed` line in the middle of a figure is refused" with scenarios {
+  expect_routine_refused(
+    "pilot A at -2\npilot B at 2\nA: line up 8\nspeed 1\nand B: line up 8\n",
+    "line 5: the speed goes before the whole figure, and not between its lines",
+  )
+}
