@@ -132,3 +132,45 @@ test "lines that don't fit together are refused" {
   expect mistake_in(pair + "Ann: line up 1\nunwind\nand Bo: line up 1")
     == "5: `and` has to come after a line that flies kites"
 }
+
+// A line of a routine, in which # stands for a pilot who isn't in any other line.
+table Line | text: Str {
+  flies    | "P#: line up 1"
+  joins    | "and P#: line up 1"
+  slow     | "speed 1"
+  usual    | "speed 8"
+  blank    | ""
+  title    | "title speed"
+}
+
+type Lines = List<Line> where it.size <= 8
+
+test "each line is flown at the last speed above it, unless that splits its figure" (lines: Lines) {
+  var text = List.filled_by(9, kite => "pilot P{kite} at {kite}\n").join("") + "P8: line up 1\n"
+  var speed = 8000, speeds: List<Int> = [8000], is_after_speed = false
+  for at, line in lines {
+    text.add(line.text.replace("#", "{at}") + "\n")
+    match line {
+      :joins if is_after_speed => {
+        expect mistake_in(text).starts_with("{11 + at}: the speed goes before the whole figure")
+        return
+      }
+      :flies | :joins => {
+        speeds.push(speed)
+        is_after_speed = false
+      }
+      :slow | :usual => {
+        speed = if line == :slow { 1000 } else { 8000 }
+        is_after_speed = true
+      }
+      :blank | :title => {}
+    }
+  }
+
+  var flown = List<Int>()
+  for figure in read(text).figures {
+    if figure.action is :fly(asked, parts) { flown.grow_by(parts.size, asked) }
+  }
+
+  expect flown == speeds
+}
