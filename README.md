@@ -37,7 +37,7 @@ Numbers are meters and seconds, with up to three decimals. A point `X,Y` is X to
 | `loop clockwise around 0,15` | Circles that point, so that a group wheels. Either loop may end in `turns 0.5`. |
 
 - After `follow`, the first kite named flies the legs. Each of the others heads for where the kite ahead began, takes its route, and flies as far as the leader.
-- A line that begins with `and` is flown along with the one above it.
+- A line that begins with `and` is flown along with the one above it. A `speed` goes before the whole figure, so an `and` line is refused if one comes between them.
 - A figure's kites start and finish together. The one with the longest way flies at `speed`, and kites that aren't named hover.
 
 Kites under 1 cm apart have hit, and the verdict is then a guess, whatever the chosen distance. If they change sides that close, the line of the pilot further left is on top. Otherwise the higher kite's line is.

@@ -18,6 +18,7 @@ pub data Routine {
   distance: Length = 2000,  // Kites that come closer than this are flagged.
   speed: Speed = 8000,      // This is for the figures that are added next.
   figures: List<Figure> = [],
+  is_speed_new: Bool = false,  // A `speed` line has come since the last line that flies kites.
 }
 
 // `lines` is the figure as it was written.
@@ -86,8 +87,11 @@ fn Routine.read_line(edit self, line_number: Int, line: Str) {
 
       @distance = read_length(number)
     }
-    ["speed", number] => @speed = Speed.of(read_thousandths(number))
-      else fail BadLine { message: "a speed is from 0.1 to 100 meters a second" }
+    ["speed", number] => {
+      @speed = Speed.of(read_thousandths(number))
+        else fail BadLine { message: "a speed is from 0.1 to 100 meters a second" }
+      @is_speed_new = true
+    }
     ["wait", number] => @figures.push(Figure {
       lines: [words.join(" ")],
       action: :wait(read_pause(number, "a wait")),
@@ -111,6 +115,7 @@ fn Routine.read_line(edit self, line_number: Int, line: Str) {
     else => {
       part = @read_part(line_number, content)
       @figures.push(Figure { lines: [words.join(" ")], action: :fly(@speed, [part]) })
+      @is_speed_new = false
     }
   }
 }
@@ -148,6 +153,10 @@ fn Routine.add_pilot(edit self, name: Str, stands: Str, launches: Str) {
 fn Routine.join_last_figure(edit self, part: Part, line: Str) {
   if @figures.pop() is not some(Figure { lines, action: :fly(speed, parts) }) {
     fail BadLine { message: "`and` has to come after a line that flies kites" }
+  }
+
+  if @is_speed_new {
+    fail BadLine { message: "the speed goes before the whole figure, and not between its lines" }
   }
 
   for kite in part.kites {
