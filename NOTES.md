@@ -1,7 +1,7 @@
 # Notes
 
 ## Open questions about the spec
-- **May `unwind here` cause a close call?** A pass comes within as little as 0.84 of the gap, so in a row 2.2 m apart it breaks a distance of 2 m. The ticket would fly it there, but rule 9 forbids that. We keep the rule, and use the usual row whenever the moves would be flagged in a row that isn't too close itself. That includes a wheel at exactly the chosen distance, which rounding flags. The alternative is to stay in the row, and report the close calls.
+None.
 
 ## Rules that must always hold
 1. Every crossing is recorded once, with its two kites and its direction. If they change sides under 1 cm apart, the line of the pilot further left passes over, and the verdict is a guess. Otherwise the higher kite's line does.
@@ -39,7 +39,8 @@
 - After joining, each wheel or pass goes into the figure just after the last one that flies any of its kites, below any moves that are already there. Suggested moves are numbered in that order.
 - In a squeezed row, joining wheels or flying them together may change which pairs are too close. Flying them together may also give more close calls than flying them in turn would, and all are flagged.
 - `unwind here` stays in the kites' own row if they're at one height and evenly spaced, both to the millimeter, with gaps of at least 1 m. It flies a plain `unwind`'s wheels and passes, in the same figures and words, with this row's centers and gap, and no other moves. Its speed is one gap a second, or the routine's if that's slower. `here` goes straight after `unwind`.
-- If there's no such row, or one of those moves would go below the ground, leave the sky, need a fourth decimal or break rule 9, the line is flown as without `here`, and its row in the report ends in `, in the usual row`. A row whose gap is under the chosen distance is too close already, so the kites stay in it, and every close call is flagged.
+- If there's no such row, or one of those moves would go below the ground, leave the sky, need a fourth decimal or break rule 9, the line is flown as without `here`, and its row in the report ends in `, in the usual row`. A row whose gap is under the chosen distance is too close already, so the kites stay in it, even if the moves bring them closer still, and every close call is flagged.
+- `unwind here` uses the usual row rather than add a close call to a row that has none. That goes even for a wheel at exactly the chosen distance, which rounding flags.
 - The speed and any least time of an `unwind here in` come from the moves that would be flown. Too little time is a refusal, and never a reason to use the usual row.
 - An `unwind` returns by "Return to the heights" and then "Return to the places", each left out if nobody would move. Stacked places count in the order that their lines had.
 - In the report, an `unwind` has a row that ends in `# at speed 3` or `# already clear`, and each of its moves' first lines ends in the move's words. Hovering has no row. Its figures count in the routine's length, crossings, close calls and verdict.
@@ -47,4 +48,6 @@
 - While moves are flown, the picture shows each one's words on a line of its own. Those of an `unwind` are never cut, have no numbers, and aren't in the list of suggested moves. On the timeline they have the color of the suggested moves, and hovering has that of a wait.
 - In both braids, and in the still picture, each name stands at the top end of its own pilot's strand, and changes lanes with it. It may be off its strand only while the braid is scrolling.
 - Through a symbolic link, the picture replaces the file that the link leads to, so that's the name that has to end in `.svg`. A file that can't be read isn't replaced unless its name does. A mistake in the routine is reported before a file that isn't a picture.
+- The suggested moves needn't be the shortest, and may take far longer than flying the routine backward.
+- The picture lists every suggested move, even if a viewer then shrinks it to fit. A name on the braid is cut to fit its lane, down to two letters.
 - A viewer that can't animate shows the moment at which the routine ends.
