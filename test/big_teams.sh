@@ -52,14 +52,18 @@ rehearse() {
   (ulimit -t 15; exec "$PROGRAM" routine out.svg > report) || { echo "$1: too slow, or refused"; exit 1; }
 }
 
+expect_moves_within() {
+  takes=$(sed -n 's/^To unwind in \([0-9]*\).*/\1/p' report)
+  [ "$takes" -le "$1" ] || { echo "$2: the moves take $takes s"; exit 1; }
+}
+
 # Takes the most seconds that the suggested moves may need, and the command that writes the routine.
 try() {
   most=$1
   shift
   "$@" > routine
   rehearse "$*"
-  takes=$(sed -n 's/^To unwind in \([0-9]*\).*/\1/p' report)
-  [ "$takes" -le "$most" ] || { echo "$*: the moves take $takes s"; exit 1; }
+  expect_moves_within "$most" "$*"
 
   echo unwind >> routine
   rehearse "$* with an unwind"
@@ -72,6 +76,15 @@ try 2780 grid 7
 try 2780 grid 8  # That search takes too long to be worth running, so this has the smaller grid's.
 try 2170 scatter 16 40
 try 1824 rings 12
+
+# No other size of team is slow either. The moves take at most 1.6 s for each uncanceled crossing,
+# which is what undoing them one by one would, and two minutes to form the row.
+for shape in 'scatter 9 100' 'scatter 13 30' 'scatter 24 10' 'scatter 40 4' 'scatter 64 2' 'rings 7' 'rings 18'; do
+  $shape > routine
+  rehearse "$shape"
+  uncanceled=$(sed -n 's/^The lines are twisted: .* \([0-9,]*\) uncanceled.*/\1/p' report | tr -d ,)
+  expect_moves_within $((uncanceled * 16 / 10 + 120)) "$shape"
+done
 
 grid 6 > routine
 echo 'unwind in 1' >> routine
