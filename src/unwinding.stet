@@ -3,9 +3,13 @@
 import ./braid { Swap, Tangle, Way }
 import ./flight
 import ./rehearsal { Rehearsal, written_lines }
-import ./routine { Figure, Mistake, Pilot, Routine, Speed, Unwind, longest_pause }
+import ./routine {
+  Figure, Mistake, Pilot, Routine, Speed, Unwind, largest_small_team, longest_pause,
+}
 import ./sky { Micros, Point, meters, reach, seconds }
 import ./spacing { Lookout }
+
+part peeling
 
 // A move in words, and as lines of a routine. Those begin with `and` if it's flown along with the
 // move before it.
@@ -247,7 +251,8 @@ fn propose(plan: Routine, flown: Rehearsal) -> List<Group> {
 }
 
 fn turns_to_clear(flown: Rehearsal) -> List<Turn> {
-  merge_wheels(choose_turns(flown.tangle.swaps, flown.order.size))
+  (tangle, kites) = (flown.tangle.swaps[..], flown.order.size)
+  choose_turns(tangle, kites).map(turns => merge_wheels(turns)) else peel_turns(tangle, kites)
 }
 
 fn names_in_order(flown: Rehearsal) -> List<Text> {
@@ -258,14 +263,23 @@ fn one_by_one(moves: [Move]) -> List<Group> { moves.map(move => [move]) }
 
 // Puts each turn in the group just after the last that flies any of its kites. A turn keeps to its
 // own stretch of the row, so those of one group are always a whole space apart.
-fn write_together(turns: [Turn], row: Row, take names: List<Text>) -> List<Group> {
-  var groups = List<Group>()
-  var first_free = List.filled(names.size, 0)  // The group that each place's kite could be in.
+fn group_numbers(turns: [Turn], kites: Size) -> List<Int> {
+  var numbers = List<Int>()
+  var first_free = List.filled(kites, 0)  // The group that each place's kite could be in.
   for turn in turns {
     (left, right) = turn.stretch()
     at = first_free[left..right + 1].max() else panic("a turn flies kites")
     for place in left..=right { first_free[place] = at + 1 }
+    numbers.push(at)
+  }
 
+  numbers
+}
+
+fn write_together(turns: [Turn], row: Row, take names: List<Text>) -> List<Group> {
+  var groups = List<Group>()
+  for index, at in group_numbers(turns, names.size) {
+    turn = turns[index]
     var move = write_turn(turn, row, names)
     if at == groups.size { groups.push([]) } else { move.lines[0].insert(0, "and ") }
     groups[at].push(move)
@@ -314,16 +328,22 @@ fn Turn.shares_kites(self, wheel: Wheel) -> Bool {
   left <= wheel.last and wheel.first <= right
 }
 
+// For a big team, the search may try this many swaps in all, which takes up to two seconds or so.
+const most_effort = 500_000
+
 // Each time, takes the turn that leaves the least. Undoing just the outermost swap is one of the
-// choices, so the tangle always shrinks.
-fn choose_turns(tangle: [Swap], kites: Size) -> List<Turn> {
-  var left = copy tangle, turns = List<Turn>()
+// choices, so the tangle always shrinks. Returns none if that's too much work for a big team.
+fn choose_turns(tangle: [Swap], kites: Size) -> List<Turn>? {
+  var left = copy tangle, turns = List<Turn>(), effort = 0
   while left.last() is some(outermost) {
     undoing = outermost.undone()
 
     // Looking as deep as a full twist of the team is enough to tell the turns apart.
     end = left.split_off(max(left.size - kites * kites, 0))
     choices = turns_with(undoing, kites)
+    effort += choices.sum(turn => end.size + turn.swaps().size)
+    if kites > largest_small_team and effort > most_effort { return none }
+
     best = choices.min_by(turn => (after_turn(end, turn).size, turn.swaps().size))
       else panic("two neighbors can always wheel")
     left.append(after_turn(end, best))
