@@ -50,5 +50,6 @@ None.
 - Through a symbolic link, the picture replaces the file that the link leads to, so that's the name that has to end in `.svg`. A file that can't be read isn't replaced unless its name does. A mistake in the routine is reported before a file that isn't a picture.
 - The suggested moves needn't be the shortest, and may take far longer than flying the routine backward.
 - For a team of over eight, the search for a short list of moves gives up after a fixed amount of work. The tangle is then undone layer by layer, mostly by wheels of two neighbors, flown together. That's often many more moves, but they usually take less time to fly.
+- For a team of over eight, a long tangle is canceled less thoroughly, so its count may be higher than a small team's would be. None is still exact.
 - The picture lists every suggested move, even if a viewer then shrinks it to fit. A name on the braid is cut to fit its lane, down to two letters.
 - A viewer that can't animate shows the moment at which the routine ends.

@@ -42,7 +42,7 @@ Numbers are meters and seconds, with up to three decimals. A point `X,Y` is X to
 
 Kites under 1 cm apart have hit, and the verdict is then a guess, whatever the chosen distance. If they change sides that close, the line of the pilot further left is on top. Otherwise the higher kite's line is.
 
-The suggested moves are printed in this same form, so you can paste them at the end of the routine. They start from wherever the routine ends, so for a routine that lands, put `unwind` before the landing instead. Wheels and passes that share no kites are flown together. The moves clear the lines, but aren't always the fewest that would.
+The suggested moves are printed in this same form, so you can paste them at the end of the routine. They start from wherever the routine ends, so for a routine that lands, put `unwind` before the landing instead. Wheels and passes that share no kites are flown together. The moves clear the lines, but aren't always the fewest that would. A team of over eight with a long tangle may get many small moves, flown together.
 
 ## Unwinding in mid-routine
 
@@ -89,6 +89,7 @@ Only tested:
 - that the suggested moves cause no new close call, unless their row has to be squeezed to fit the sky
 - that wheels of the same kites are joined into one move, and that this adds no close call
 - that moves which share no kites are flown together, each as early as it can be
+- that big teams, up to an 8 by 8 grid, are rehearsed in seconds, and how long their moves take to fly
 - that an `unwind` flies the suggested moves and the return (against a model that pastes them in), and brings no kites too close unless their places were or the row is squeezed
 - that `unwind here` flies the same wheels and passes in the kites' own row, at the right speed, uses the usual row just when it has to (against a model that shifts the moves), and adds no close call unless the row was too close already or the usual one is squeezed
 - how long an unwinding's moves take, and that they're flown at the speed that was picked for them

@@ -21,32 +21,56 @@ pub fn Swap.undone(self) -> Swap { Swap { place: @place, way: @way.opposite() } 
 // What's left of the swaps that were added, from the pilots' hands outward. It's empty exactly
 // when they cancel completely. Otherwise it's short, but not always the shortest, for which no fast
 // method is known.
-pub type Tangle { pub readonly swaps: List<Swap> = [] }
+pub type Tangle {
+  pub readonly swaps: List<Swap> = [],
+  is_sparing: Bool,  // Once it's long, it's combed less often, for speed.
+  additions: Int = 0,
+}
 
-pub fn Tangle.new() -> Tangle { Tangle {} }
+pub fn Tangle.new(is_sparing: Bool = false) -> Tangle { Tangle { is_sparing } }
 
 pub fn Tangle.is_clear(self) -> Bool { @swaps.is_empty() }
 
 // Combing a long tangle after every swap is slow, and seldom finds more than combing its end.
 const longest_combed_end = 512
 
+// Past this size, a sparing tangle combs an end of n swaps just `combs_per_end` times in n
+// additions.
+const longest_unspared = 256
+const combs_per_end = 32
+
 pub fn Tangle.add(edit self, more: [Swap]) {
   // Canceling never loses a twist, or makes one up.
   claim same_tangle(old @swaps + more, @swaps)
 
   append_canceling(edit @swaps, more)
+  @additions += 1
+  spares = @is_sparing and @swaps.size > longest_unspared
 
   // Short ends come first, since what combing adds to a long one can hide what it saves.
   var length = 4
   while length <= longest_combed_end and length < 2 * @swaps.size {
-    shorten_from(edit @swaps, max(@swaps.size - length, 0))
+    if not spares or @additions % length.ceil_div(combs_per_end) == 0 {
+      shorten_from(edit @swaps, max(@swaps.size - length, 0))
+    }
+
     length *= 2
   }
 
-  // Only as many swaps one way as the other can cancel completely.
-  if 2 * @swaps.count(swap => swap.way == :clockwise) == @swaps.size {
-    shorten_from(edit @swaps, 0)
+  // Only as many swaps one way as the other can cancel completely, and only if they leave every
+  // line in its place.
+  is_balanced = 2 * @swaps.count(swap => swap.way == :clockwise) == @swaps.size
+  if is_balanced and (not spares or keeps_order(@swaps)) { shorten_from(edit @swaps, 0) }
+}
+
+fn keeps_order(swaps: [Swap]) -> Bool {
+  var lines = List<Size>()
+  for swap in swaps {
+    while lines.size < swap.place + 2 { lines.push(lines.size) }
+    lines.swap(swap.place, swap.place + 1)
   }
+
+  lines.is_sorted()
 }
 
 // Appends each swap, unless it meets its opposite with only swaps of other lines in between.

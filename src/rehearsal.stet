@@ -3,7 +3,7 @@ import ./braid { Swap, Tangle }
 import ./braid_laws as laws { same_tangle }
 import ./crossings { Crossing, rearranges, records_step }
 import ./flight { Flight, Frame }
-import ./routine { Figure, Kite, Pilot, Routine, Speed }
+import ./routine { Figure, Kite, Pilot, Routine, Speed, largest_small_team }
 import ./sky { Micros, Place, Point }
 import ./spacing { Lookout, flags_step }
 import ./unwinding { Move, Outcome }
@@ -52,7 +52,7 @@ pub type Rehearsal {
   pub readonly order: List<Kite>,    // from left to right
   pub readonly figures: List<Flown> = [],
   pub readonly entries: List<Entry> = [],
-  pub readonly tangle: Tangle = Tangle.new(),
+  pub readonly tangle: Tangle,
   pub readonly lookout: Lookout,
   pub readonly steps: ProofOnly<List<Step>>,
 }
@@ -135,6 +135,7 @@ pub fn rehearse(routine: Routine) -> Rehearsal {
     now: start,
     places: start.points.map(point => point.place()),
     order,
+    tangle: Tangle.new(is_sparing: order.size > largest_small_team),
     lookout: Lookout.new(routine.distance, start),
     steps: proof_only([Step { from: start, to: start, start: order, end: order, found: [] }]),
   }
