@@ -47,9 +47,9 @@ None.
 - The least time that a refused `unwind in` gives is for the routine's speed rounded down to a tenth, and is rounded up to hundredths. If a kite is on the ground too, the refusal is for that. If the moves need over an hour, it still gives that time, and says that it's over the limit.
 - While moves are flown, the picture shows each one's words on a line of its own. Those of an `unwind` are never cut, have no numbers, and aren't in the list of suggested moves. On the timeline they have the color of the suggested moves, and hovering has that of a wait.
 - In both braids, and in the still picture, each name stands at the top end of its own pilot's strand, and changes lanes with it. It may be off its strand only while the braid is scrolling.
-- Through a symbolic link, the picture replaces the file that the link leads to, so that's the name that has to end in `.svg`. A file that can't be read isn't replaced unless its name does. A mistake in the routine is reported before a file that isn't a picture.
+- Through a symbolic link, the picture replaces the file that the link leads to, so that's the name that has to end in `.svg`. A file that can't be read isn't replaced unless its name does. A pipe, a device or `/dev/stdout` is written to, and not replaced. A mistake in the routine is reported before a file that isn't a picture.
 - The suggested moves needn't be the shortest, and may take far longer than flying the routine backward.
 - For a team of over eight, the search for a short list of moves gives up after a fixed amount of work. The tangle is then undone layer by layer, mostly by wheels of two neighbors, flown together. That's often many more moves, but they usually take less time to fly.
-- For a team of over eight, a long tangle is canceled less thoroughly, so its count may be higher than a small team's would be. None is still exact.
+- For a team of over eight, a long tangle is canceled less thoroughly, so its count may be higher than a small team's would be. Whether the lines are clear is still exact.
 - The picture lists every suggested move, even if a viewer then shrinks it to fit. A name on the braid is cut to fit its lane, down to two letters.
 - A viewer that can't animate shows the moment at which the routine ends.

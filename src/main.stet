@@ -69,7 +69,8 @@ fn may_replace(path: Path) -> Bool {
 // The shell may have sent one of these to a file, but saving adds to that and doesn't replace it.
 fn is_stream(path: Path) -> Bool {
   name = path.display()
-  name == "/dev/stdout" or name == "/dev/stderr" or name.starts_with("/dev/fd/")
+  if name.strip_prefix("/dev/fd/") is some(number) { return number.to_u64() is not none }
+  name == "/dev/stdout" or name == "/dev/stderr"
 }
 
 fn report_error(exit_code: u8, message: Str) -> u8 {
