@@ -126,8 +126,9 @@ test "every frame has the kites where the model has them" (sketches: Sketches) {
   for flight in fly_all(plan) {
     for frame in flight.frames() {
       for kite, point in frame.points {
-        // Rounding once moves a place by up to 0.71 mm, however many legs came before.
-        expect spot_of(point).distance_to(model.spot(kite, frame.time)) < 0.75
+        // Rounding once moves a place by up to 0.71 mm, however many legs came before. And
+        // a follower lags by its last piece until the figure ends, if that's too short to time.
+        expect spot_of(point).distance_to(model.spot(kite, frame.time)) < 0.71 + 0.2
       }
 
       now = frame
@@ -147,4 +148,13 @@ test "a kite lands from a millimeter up, but not by stopping there or in a figur
   expect last_flight("Bo: line down 19.999").landing_kites().is_empty()
   expect last_flight("Bo: line down 19.999\nBo: line down 0.001").landing_kites() == [1]
   expect last_flight("Bo: line down 20\nBo: line to 0,0").landing_kites().is_empty()
+}
+
+test "a follower whose last piece is too short to time still ends exactly where it should" {
+  // Ann has 0.17 mm to go after its last waypoint.
+  loops = "loop anticlockwise down 1 turns 0.68 then loop anticlockwise down 1 turns 1.19"
+  flight = last_flight("follow Cy Bo Ann: {loops}")
+  angle = tau * 1.87 - 8
+  exact = Place { x: 4000 - 1000 * angle.sin(), y: 19_000 + 1000 * angle.cos() }
+  expect flight.last_places[0].distance_to(exact) < 1e-6
 }
