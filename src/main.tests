@@ -1077,3 +1077,229 @@ test "a `speed` line in the middle of a figure is refused" with scenarios {
     "line 5: the speed goes before the whole figure, and not between its lines",
   )
 }
+
+test "a follow's crossings are listed under the title, without the routine's comments"
+    with scenarios {
+  text = """
+    title Snake #2
+    pilot Ann at -1 kite -4  # laid out wide
+    pilot Bo at 1 kite 0
+    pilot Cy at 3 kite 4
+
+    # Cy leads.
+    speed 10
+    all:   line up 20
+    follow Cy Bo Ann: line up 6 then line left 20  # back over the others
+    """
+  expect_report(text, """
+    Snake #2: 3 kites, 4.60 s
+
+       0.00 s  all: line up 20
+       2.00 s  follow Cy Bo Ann: line up 6 then line left 20
+       2.60 s    1. Cy over Bo, right to left (1 uncanceled)
+       2.70 s    2. Cy over Ann, right to left (2 uncanceled)
+       3.00 s    3. Bo over Ann, right to left (3 uncanceled)
+
+    No kites come closer than 2 m.
+
+    The lines are twisted: 3 crossings, 3 uncanceled.
+
+    To unwind in 7.80 s, add these lines at the end, and land after them:
+      speed 3
+      # 1. Move sideways to 3 m apart
+      all: line to 4,26 1,26 -2,26
+      # 2. Wheel half a turn clockwise: everyone
+      all: loop clockwise around 1,26 turns 0.5
+    """)
+}
+
+test "a close call that lasts into the unwinding is listed again, with its whole spell"
+    with scenarios {
+  text = """
+    pilot A at -2
+    pilot B at 2
+    distance 3
+    all: line up 16
+    A: line up 2 then line right 5
+    """
+  expect_report(text, """
+    Kite team rehearsal: 2 kites, 2.87 s
+
+       0.00 s  all: line up 16
+       2.00 s  A: line up 2 then line right 5
+       2.75 s    1. A over B, left to right (1 uncanceled)
+
+    Closer than 3 m:
+       2.47 s  A and B until 2.88 s, down to 2 m
+
+    The lines are twisted: 1 crossing, 1 uncanceled.
+
+    To unwind in 2.67 s, add these lines at the end, and land after them:
+      speed 5
+      # 1. Move sideways to 5 m apart
+      all: line to 2.5,18 -2.5,16
+      # 2. Form a row 17 m up
+      all: line to 2.5,17 -2.5,17
+      # 3. Wheel half a turn anticlockwise: B and A
+      B A: loop anticlockwise around 0,17 turns 0.5
+
+    Take care while unwinding. Closer than 3 m:
+       2.47 s  A and B until 3.16 s, down to 2 m
+    """)
+}
+
+test "a kite that stops above another and turns back hasn't crossed it" with scenarios {
+  text = """
+    pilot A at -2
+    pilot B at 2
+    all: line up 16
+    A: line up 4 then line right 4
+    wait 1
+    A: line left 4 then line down 4
+    """
+  expect_report(text, """
+    Kite team rehearsal: 2 kites, 5.00 s
+
+       0.00 s  all: line up 16
+       2.00 s  A: line up 4 then line right 4
+       3.00 s  wait 1
+       4.00 s  A: line left 4 then line down 4
+
+    No kites come closer than 2 m.
+
+    The lines are clear: they never cross.
+    """)
+}
+
+test "a hit makes the verdict a guess, though it has no close call" with scenarios {
+  text = """
+    pilot A at -2
+    pilot B at 2
+    distance 0.005
+    all: line to -2,15.991 2,16
+    A: line right 8 then line left 8
+    """
+  expect_report(text, """
+    Kite team rehearsal: 2 kites, 4.00 s
+
+       0.00 s  all: line to -2,15.991 2,16
+       2.00 s  A: line right 8 then line left 8
+       2.50 s    1. A over B, left to right (1 uncanceled)
+       3.50 s    2. A over B, right to left (0 uncanceled)
+
+    No kites come closer than 0.005 m.
+
+    The lines are clear: all 2 crossings cancel. That's a guess, since kites hit each other.
+    """)
+}
+
+test "both kinds of `unwind` work after part of a turn" with scenarios {
+  text = """
+    pilot A at -2.5
+    pilot B at 2.5
+    all: line up 20
+    all: loop clockwise around 0,20 turns 0.4
+    unwind
+    all: loop anticlockwise around 0,20 turns 0.4
+    unwind here
+    all: line down 20
+    """
+  expect_report(text, """
+    Kite team rehearsal: 2 kites, 11.04 s
+
+       0.00 s  all: line up 20
+       2.50 s  all: loop clockwise around 0,20 turns 0.4
+       2.99 s    1. A over B, left to right (1 uncanceled)
+       3.28 s  unwind  # at speed 3
+       3.28 s  all: line to 1.5,21.469 -1.5,18.531  # Move sideways to 3 m apart
+       3.45 s  all: line to 1.5,20 -1.5,20  # Form a row 20 m up
+       3.94 s  B A: loop anticlockwise around 0,20 turns 0.5  # Wheel half a turn anticlockwise: B and A
+       4.73 s    2. A over B, right to left (0 uncanceled)
+       5.52 s  all: line to -1.5,18.531 1.5,21.469  # Return to the heights
+       6.00 s  all: line to -2.023,18.531 2.023,21.469  # Return to the places
+       6.18 s  all: loop anticlockwise around 0,20 turns 0.4
+       6.47 s    3. B over A, right to left (1 uncanceled)
+       6.96 s  unwind here  # at speed 5
+       6.96 s  B A: loop clockwise around 0,20 turns 0.5  # Wheel half a turn clockwise: B and A
+       7.75 s    4. B over A, left to right (0 uncanceled)
+       8.54 s  all: line down 20
+
+    No kites come closer than 2 m.
+
+    The lines are clear: all 4 crossings cancel.
+    """)
+}
+
+test "a plait is undone by half turns, one after another" with scenarios {
+  text = """
+    pilot A at -4
+    pilot B at 0
+    pilot C at 4
+    all: line up 16
+    A B: loop clockwise around -2,16 turns 0.5
+    A C: loop anticlockwise around 2,16 turns 0.5
+    B C: loop clockwise around -2,16 turns 0.5
+    B A: loop anticlockwise around 2,16 turns 0.5
+    C A: loop clockwise around -2,16 turns 0.5
+    C B: loop anticlockwise around 2,16 turns 0.5
+    """
+  expect_report(text, """
+    Kite team rehearsal: 3 kites, 6.71 s
+
+       0.00 s  all: line up 16
+       2.00 s  A B: loop clockwise around -2,16 turns 0.5
+       2.39 s    1. A over B, left to right (1 uncanceled)
+       2.78 s  A C: loop anticlockwise around 2,16 turns 0.5
+       3.17 s    2. C over A, right to left (2 uncanceled)
+       3.57 s  B C: loop clockwise around -2,16 turns 0.5
+       3.96 s    3. B over C, left to right (3 uncanceled)
+       4.35 s  B A: loop anticlockwise around 2,16 turns 0.5
+       4.74 s    4. A over B, right to left (4 uncanceled)
+       5.14 s  C A: loop clockwise around -2,16 turns 0.5
+       5.53 s    5. C over A, left to right (5 uncanceled)
+       5.92 s  C B: loop anticlockwise around 2,16 turns 0.5
+       6.31 s    6. B over C, right to left (6 uncanceled)
+
+    No kites come closer than 2 m.
+
+    The lines are twisted: 6 crossings, 6 uncanceled.
+
+    To unwind in 9.75 s, add these lines at the end, and land after them:
+      speed 3
+      # 1. Move sideways to 3 m apart
+      all: line to -3,16 0,16 3,16
+      # 2. Wheel half a turn clockwise: B and C
+      B C: loop clockwise around 1.5,16 turns 0.5
+      # 3. Wheel half a turn anticlockwise: A and C
+      A C: loop anticlockwise around -1.5,16 turns 0.5
+      # 4. Wheel half a turn clockwise: A and B
+      A B: loop clockwise around 1.5,16 turns 0.5
+      # 5. Wheel half a turn anticlockwise: C and B
+      C B: loop anticlockwise around -1.5,16 turns 0.5
+      # 6. Wheel half a turn clockwise: C and A
+      C A: loop clockwise around 1.5,16 turns 0.5
+      # 7. Wheel half a turn anticlockwise: B and A
+      B A: loop anticlockwise around -1.5,16 turns 0.5
+    """)
+}
+
+test "a kite that's laid out past its neighbor's is refused" with scenarios {
+  text = """
+    pilot A at -2 kite 3
+    pilot B at 2
+    all: line up 16
+    """
+  expect_routine_refused(text, "line 2: B's kite has to start to the right of A's")
+}
+
+test "a loop that dips a millimeter below the ground is refused at its own `and` line"
+    with scenarios {
+  text = """
+    pilot A at -2
+    pilot B at 2
+    all: line up 9.999
+    A: line up 1
+    and B: loop clockwise right 30 up 40
+    """
+  expect_routine_refused(text, "line 5: B's kite would hit the ground")
+}
