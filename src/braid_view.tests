@@ -1,5 +1,4 @@
-import ./rehearsal as rehearsals
-import ./routine
+import ./helpers { rehearsed }
 
 type Near = Int where 0 <= it <= 6
 type Scenes = List<[(Near, Near); 4]> where it.size <= 8
@@ -12,13 +11,13 @@ fn swaps_shown(rows: [Row], time: Micros) -> List<Swap> {
 
 test "after each figure, the braids show the crossings so far and the tangle" (scenes: Scenes) {
   var text = "pilot A at 0\npilot B at 2\npilot C at 4\npilot D at 6\nall: line up 3\nwait 1\n"
-  var stops = List<rehearsals.Rehearsal>()
+  var stops = List<rehearsal.Rehearsal>()
   for scene in scenes {
     text.add("all: line to {scene.map(((x, y)) => "{x},{y}").join(" ")}\nwait 1\n")
-    stops.push(rehearsals.rehearse(routine.read(text)))
+    stops.push(rehearsed(text))
   }
 
-  entries = rehearsals.rehearse(routine.read(text)).entries
+  entries = rehearsed(text).entries
   flown = rows_of(flown_changes(entries), 4)
   uncanceled = rows_of(uncanceled_changes(entries), 4)
   for stop in stops {

@@ -1,5 +1,6 @@
 // These tests run the real main on a simulated machine.
 import server/scenarios { CommandResult, read_file, run_command, write_file }
+import ./helpers { suggested_lines }
 
 const pair = "pilot Ann at -3\npilot Bo at 3\nspeed 10\nall: line up 10\n"
 
@@ -87,14 +88,14 @@ test "a routine that lands twisted is told so, and its moves work at the end" wi
   text = pair + "all: loop clockwise around 0,10\nall: line down 10\n"
   with_routine(text, () => {
     printed = run_command("routine out.svg").stdout
-    (advice, some(moves)) =
-      printed.cut_text(" and land after them:\n") else panic("there are moves")
-    expect advice.ends_with("""
+    moves = suggested_lines(printed)
+    expect printed.ends_with("""
       The lines are twisted: 2 crossings, 2 uncanceled.
       The routine ends with a kite on the ground, so the moves below start from there.
       For moves that are all in the air, put `unwind` before the landing.
 
-      To unwind in 5.47 s, add these lines at the end,
+      To unwind in 5.47 s, add these lines at the end, and land after them:
+      {moves}
       """)
     write_file("routine", text + moves)
     expect run_command("routine out.svg").stdout.contains("The lines are clear")

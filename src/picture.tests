@@ -1,6 +1,7 @@
 // These tests play the finished SVG, and compare it with the model of the flight and with the
 // report.
 import ./flight_model { Hops, Model, Sketches, Spot, hop_text, hopping_team, routine_text }
+import ./helpers { Run, suggested_lines }
 import ./player { Player, Shape, numbers_in }
 import ./routine { Kite }
 import ./sky { Micros }
@@ -13,17 +14,14 @@ const team = "pilot Ann at -3\npilot Bo at 3\npilot Cy at 30\nspeed 10\nall: lin
 data Showing { plan: Routine, printed: Text, player: Player, routine_end: Micros, end: Micros }
 
 fn show(text: Str) -> Showing {
-  plan = routine.read(text)
-  flown = rehearsal.rehearse(plan)
-  unwound = unwinding.unwind(plan, flown)
-  printed = report.write(plan, flown, unwound)
-  moves = (printed.cut_text("land after them:\n").1 else "").cut_text("\n\n").0
+  run = Run(text)
+  printed = run.printed()
   Showing {
-    plan: routine.read("{text}\n{moves}"),
+    plan: routine.read("{text}\n{suggested_lines(printed)}"),
     printed,
-    player: Player.new(draw(plan, flown, unwound)),
-    routine_end: flown.now.time,
-    end: unwound.rehearsal.now.time,
+    player: Player.new(draw(run.plan, run.flown, run.unwound)),
+    routine_end: run.flown.now.time,
+    end: run.unwound.rehearsal.now.time,
   }
 }
 

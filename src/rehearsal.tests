@@ -4,6 +4,7 @@ import tasks
 import ./braid { Way }
 import ./braid_model { windings }
 import ./flight_model { Model, Sketches, routine_text }
+import ./helpers { Run, rehearsed }
 import ./picture
 import ./report
 import ./routine as routines { Mistake }
@@ -58,7 +59,7 @@ fn half_turns(flown: Rehearsal, a: Kite, b: Kite) -> F64 {
 
 test "a pair's crossings add up to how far its kites turned about each other" (figures: Figures) {
   set_time_limit(120s)
-  flown = rehearse(routines.read(written(figures)))
+  Run { flown, unwound, .. } = Run(written(figures))
   for a in 0..4 {
     for b in a + 1..4 {
       // Kites that all but hit have no clear direction from one another.
@@ -76,7 +77,7 @@ test "a pair's crossings add up to how far its kites turned about each other" (f
 
   expect flown.is_clear()
     == (windings(4, flown.entries.map(entry => entry.crossing.swap)) == windings(4, []))
-  expect unwinding.unwind(routines.read(written(figures)), flown).rehearsal.order == [0, 1, 2, 3]
+  expect unwound.rehearsal.order == [0, 1, 2, 3]
 }
 
 test "a plait is twisted, though every kite is home and no pair is wrapped" {
@@ -86,7 +87,7 @@ test "a plait is twisted, though every kite is home and no pair is wrapped" {
     text.add("{right}: loop anticlockwise around 2,10 turns 0.5\n")
   }
 
-  flown = rehearse(routines.read(text))
+  flown = rehearsed(text)
   expect flown.order == [0, 1, 2] and flown.lookout.calls.is_empty()
   expect report.verdict(flown) == "The lines are twisted: 6 crossings, 6 uncanceled."
 }
@@ -101,8 +102,7 @@ test "a kite that flies along directly above another doesn't cross it" {
     and B: line right 8 then line right 1
     and C: loop clockwise up 7
     """
-  expect report.verdict(rehearse(routines.read(stack + figure)))
-    == "The lines are clear: they never cross."
+  expect report.verdict(rehearsed(stack + figure)) == "The lines are clear: they never cross."
 }
 
 type Millimeters = Int where 0 <= it <= 999
@@ -126,13 +126,13 @@ test "kites that stay in one column never cross, however their flights are cut i
     ),
   )
   figure = "speed {speed}\nA: {above}\nand B: {below}\nand C: loop clockwise up {second}"
-  expect rehearse(routines.read(stack + figure)).entries.is_empty()
+  expect rehearsed(stack + figure).entries.is_empty()
 }
 
 // A circles 0,30 at a radius of 20 m, while B hovers at the given place.
 fn loop_past(place: Str) -> Rehearsal {
   figures = "all: line up 1\nall: line to 0,50 {place}\nA: loop clockwise down 20"
-  rehearse(routines.read("pilot A at 0\npilot B at 30\n" + figures))
+  rehearsed("pilot A at 0\npilot B at 30\n" + figures)
 }
 
 test "a close call is judged on the circle, wherever it falls between two waypoints" {
@@ -180,7 +180,7 @@ test "kites that change sides under 1 cm apart have the left pilot's line on top
   back = "{point_text(-3 * x, clearance - 3 * y)} {point_text(0, 0)}"
   meanwhile = each("", "\nand C: line up 2 then line down 1", "\nand C: loop clockwise up 9")
   figures = [back, there + meanwhile, back + meanwhile].map(to => "A B: line to {to}\n")
-  flown = rehearse(routines.read("distance {each("0.001", "2")}\n" + trio + figures.join("")))
+  flown = rehearsed("distance {each("0.001", "2")}\n" + trio + figures.join(""))
   on_top = flown.entries.map(entry => entry.crossing.over())
 
   // Rounding may change the least distance by 2 mm.
@@ -211,7 +211,7 @@ test "a loop through a hovering kite has the left pilot's line on top, wherever 
   (flier, places) =
     each(("A", "{point_text(-radius, 0)} {hovering}"), ("B", "{hovering} {point_text(radius, 0)}"))
   figures = "A B: line to {places}\n{flier}: loop {way.name} around 0,100"
-  flown = rehearse(routines.read(trio + figures))
+  flown = rehearsed(trio + figures)
   climbs_first = (flier == "A") == (way == :clockwise)
   hit = flown.entries[if climbs_first == is_high { 0 } else { 1 }]
   expect flown.entries.size == 2 and hit.crossing.over() == 0 and is_guess(flown)
@@ -223,7 +223,7 @@ test "kites under 1 cm apart have hit, whether or not they cross or are flagged"
     "A: line to 2.9,100 then line right {meters(100 - gap)}",
     "A: line down {meters(gap)} then line right 12",
   )
-  flown = rehearse(routines.read("distance {meters(distance)}\n" + trio + figure))
+  flown = rehearsed("distance {meters(distance)}\n" + trio + figure)
   expect is_guess(flown) == (gap < 10)
   expect flown.lookout.calls.map(call => call.is_hit())
     == if gap < distance { [gap < 10] } else { [] }
@@ -232,13 +232,13 @@ test "kites under 1 cm apart have hit, whether or not they cross or are flagged"
 
 test "kites that hit, and only change sides later, have the higher one's line on top" {
   figures = "A: line to 3,105 then line down 10{each(" then", "\nA:")} line right 5"
-  flown = rehearse(routines.read(trio + figures))
+  flown = rehearsed(trio + figures)
   expect flown.entries.map(entry => entry.crossing.over()) == [1] and is_guess(flown)
 }
 
 test "a pair that wheels at exactly the chosen distance gets one close call at most" {
   text = "pilot A at -1\npilot B at 1\nall: line up 10\nall: loop clockwise around 0,10"
-  expect rehearse(routines.read(text)).lookout.calls.size <= 1
+  expect rehearsed(text).lookout.calls.size <= 1
 }
 
 // Three kites in a row at 40 m, with just the chosen distance between them.
@@ -255,7 +255,7 @@ test "a pair's close calls aren't split while it wheels at a steady distance" (
   turns: Hundredths,
 ) {
   wheel = "all: loop {way.name} around {center.0},{40 + center.1} turns {meters(turns * 30)}"
-  calls = rehearse(routines.read(tight_row(gap, speed) + wheel)).lookout.calls
+  calls = rehearsed(tight_row(gap, speed) + wheel).lookout.calls
   for kite in 0..2 { expect calls.count(call => call.first == kite) <= 1 }
 }
 
@@ -269,7 +269,7 @@ test "close calls stay apart when the pair holds exactly the chosen distance bet
     "follow B A: line up 20 then line left 20",
     "{wheel}\nall: loop clockwise up 3\n{wheel}",
   )
-  expect rehearse(routines.read(tight_row(gap, speed) + figures)).lookout.calls
+  expect rehearsed(tight_row(gap, speed) + figures).lookout.calls
       .count(call => call.first == 0 and call.second == 1)
     == 2
 }
@@ -277,9 +277,9 @@ test "close calls stay apart when the pair holds exactly the chosen distance bet
 test "a moment of a routine is in a close call just when the model's kites are too close" (
   sketches: Sketches,
 ) {
-  plan = routines.read(routine_text(sketches))
-  model = Model.new(plan)
-  flown = rehearse(plan)
+  text = routine_text(sketches)
+  model = Model.new(routines.read(text))
+  flown = rehearsed(text)
   for time in flown.figures[0].flight.end..flown.now.time by 20_011 {
     for second in 0..4 {
       for first in 0..second {
@@ -298,7 +298,7 @@ const pair = "pilot A at -2.5\npilot B at 2.5\nall: line up 40\n"
 
 // An `unwind` may give a kite the other's place, so this leaves out whose they are.
 fn places_after(figures: Str) -> List<Point> {
-  rehearse(routines.read(pair + figures)).now.points.sorted_by(point => (point.x, point.y))
+  rehearsed(pair + figures).now.points.sorted_by(point => (point.x, point.y))
 }
 
 fn arc_around(way: Way, x: Int, y: Int, thousandths: Int) -> Text {
@@ -344,10 +344,8 @@ test "a wheel that's broken off for any kind of `unwind` still ends where it beg
 }
 
 fn run_whole(text: Str) -> Size {
-  plan = routines.read(text)
-  flown = rehearse(plan)
-  unwound = unwinding.unwind(plan, flown)
-  report.write(plan, flown, unwound).size + picture.draw(plan, flown, unwound).size
+  run = Run(text)
+  run.printed().size + picture.draw(run.plan, run.flown, run.unwound).size
 }
 
 test "a routine in which nothing moves can be drawn" {

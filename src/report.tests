@@ -1,8 +1,7 @@
 import ./braid_model { windings }
 import ./flight_model { Hops, Model, hop_text, hopping_team }
-import ./rehearsal as rehearsals
+import ./helpers { Run, rehearsed }
 import ./routine as routines { Kite }
-import ./unwinding as unwindings
 
 fn lands(model: Model, kite: Kite, start: Micros, end: Micros) -> Bool {
   heights = List.filled_by(101, at => model.spot(kite, start + (end - start) * at / 100).y.round())
@@ -14,7 +13,7 @@ test "the report lists just the landings that the models find twisted, each once
   for hop in hops {
     text.add(hop_text(hop))
     model = Model.new(routines.read(text))
-    so_far = rehearsals.rehearse(routines.read(text))
+    so_far = rehearsed(text)
     end = sky.whole(model.end)
     names =
       [0, 1, 2].filter(kite => lands(model, kite, start, end)).map(kite => so_far.pilots[kite].name)
@@ -31,9 +30,7 @@ test "the report lists just the landings that the models find twisted, each once
     rows.add("{time_column(end)}{who} ({so_far.tangle.swaps.size} uncanceled)\n")
   }
 
-  plan = routines.read(text)
-  flown = rehearsals.rehearse(plan)
-  printed = write(plan, flown, unwindings.unwind(plan, flown))
+  printed = Run(text).printed()
   section =
     printed.cut_text("\nThe lines are ").0.cut_text("\n\nLanded with the lines twisted:\n").1
   if rows.is_empty() { expect section is none } else { expect section == rows }

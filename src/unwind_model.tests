@@ -1,24 +1,21 @@
 // A plain model of `unwind`, which does as a team leader would without it: cuts the routine there,
 // pastes the suggested moves, and works out the way back.
-import ./rehearsal { rehearse }
-import ./report
+import ./helpers { Run, rehearsed, suggested_lines }
 import ./routine
 import ./sky { meters }
-import ./unwinding
 
 // Returns the lines that stand for an `unwind` after `before`. The first sets their speed, and the
 // last sets it back. There are none if nothing is twisted.
 pub fn unwind_by_hand(before: Str) -> List<Text> {
-  plan = routine.read(before)
-  cut = rehearse(plan)
-  printed = report.write(plan, cut, unwinding.unwind(plan, cut))
-  suggestion = printed.cut_text("land after them:\n").1 else return []
-  var lines: List<Text> = suggestion.cut_text("\n\n").0
+  run = Run(before)
+  Run { plan, flown: cut, .. } = run
+  var lines: List<Text> = suggested_lines(run.printed())
     .lines()
     .filter(line => not line.contains("#"))
     .map(line => "{line.trim()}")
+  if lines.is_empty() { return [] }
 
-  row = rehearse(routine.read(before + lines.join("\n"))).now.points
+  row = rehearsed(before + lines.join("\n")).now.points
   places = cut.order.map(kite => cut.now.points[kite])
   heights = List.filled_by(row.size, kite => sky.Point { x: row[kite].x, y: places[kite].y })
   for (from, to) in [(row, heights), (heights, places)] {
@@ -32,15 +29,14 @@ pub fn unwind_by_hand(before: Str) -> List<Text> {
 // The same for `unwind here`: takes a plain `unwind`'s wheels and passes, and shifts them to the
 // kites' own row. Returns none if the lines are clear, or the usual row has to be used.
 pub fn unwind_here_by_hand(before: Str) -> List<Text>? {
-  plan = routine.read(before)
-  cut = rehearse(plan)
+  Run { plan, flown: cut, unwound } = Run(before)
   own = cut.now.points.sorted_by(point => point.x)
   gaps = List.filled_by(own.size - 1, at => own[at + 1].x - own[at].x)
   gap = gaps[0]
   is_row = gaps.all(other => other == gap) and own.all(point => point.y == own[0].y)
   if cut.is_clear() or not is_row or gap < 1000 { return none }
 
-  usual = unwinding.unwind(plan, cut).rehearsal.now.points
+  usual = unwound.rehearsal.now.points
   var lines: List<Text> = ["speed {meters(min(gap, plan.speed))}"]
   for line in unwind_by_hand(before) {
     if line.cut_text(" around ") is (start, some(rest)) {
@@ -55,9 +51,7 @@ pub fn unwind_here_by_hand(before: Str) -> List<Text>? {
   }
 
   // A routine is refused for the ground, the edge of the sky or a fourth decimal.
-  pasted = rehearse(routine.read(before + lines.join("\n"))) catch routine.Mistake(_) {
-    return none
-  }
+  pasted = rehearsed(before + lines.join("\n")) catch routine.Mistake(_) { return none }
 
   if gap >= plan.distance and pasted.lookout.calls != cut.lookout.calls { return none }
   lines + ["speed {meters(plan.speed)}"]

@@ -1,16 +1,12 @@
 import ./braid_model { windings }
 import ./flight_model { Model }
-import ./rehearsal as rehearsals
-import ./report
+import ./helpers { Run, rehearsed, suggested_lines }
 import ./routine as routines
 import ./unwind_model { unwind_by_hand, unwind_here_by_hand }
 
 const team = "pilot Ann at -6\npilot Bo at -2\npilot Cy at 2\npilot Di at 6\nall: line up 20\n"
 
-fn unwound(text: Str) -> Unwinding {
-  plan = routines.read(text)
-  unwind(plan, rehearsals.rehearse(plan))
-}
+fn unwound(text: Str) -> Unwinding { Run(text).unwound }
 
 fn summaries(figures: Str) -> List<Text> { unwound(team + figures).moves.map(move => move.summary) }
 
@@ -57,24 +53,22 @@ fn routine_of(scenes: Scenes) -> Text {
 
 test "the moves, added to the routine, clear the lines with no new close call" (scenes: Scenes) {
   var text = routine_of(scenes)
-  before = rehearsals.rehearse(routines.read(text))
+  before = rehearsed(text)
   for move in unwound(text).moves { text.add(move.lines.join("\n") + "\n") }
-  after = rehearsals.rehearse(routines.read(text))
+  after = rehearsed(text)
   expect after.is_clear() and after.order == [0, 1, 2, 3]
   expect after.lookout.calls.size == before.lookout.calls.size
 }
 
 test "the report says where its moves go, and whether they start from the ground" (scenes: Scenes) {
   text = routine_of(scenes)
-  plan = routines.read(text)
-  flown = rehearsals.rehearse(plan)
-  printed = report.write(plan, flown, unwind(plan, flown))
-  moves = printed.cut_text("add these lines at the end, and land after them:\n").1 else ""
-  expect rehearsals.rehearse(routines.read(text + moves.cut_text("\n\n").0)).is_clear()
+  run = Run(text)
+  printed = run.printed()
+  expect rehearsed(text + suggested_lines(printed)).is_clear()
 
   has_landed = scenes.last() is some(scene) and scene.any(((_, y)) => y == 0)
   expect printed.contains("put `unwind` before the landing")
-    == (has_landed and not flown.is_clear())
+    == (has_landed and not run.flown.is_clear())
 }
 
 // Six kites in a row 30 m up. In each figure, those left and right of a split wheel at once.
@@ -179,9 +173,8 @@ fn write_in_turn(turns: [Turn], row: Row) -> List<Move> {
 // Flies the turns in the row that six kites would form to keep this distance.
 fn fly_turns(turns: [Turn], distance: Int, together: Bool = false) -> Rehearsal {
   var text = six_pilots() + "distance {distance}\nwait 1\n"
-  plan = routines.read(text)
-  launched = rehearsals.rehearse(plan)
-  row = row_for(plan, launched)
+  launched = rehearsed(text)
+  row = row_for(routines.read(text), launched)
   moves = if together {
     write_together(turns, row, six).flat_map(group => group)
   } else {
@@ -189,7 +182,7 @@ fn fly_turns(turns: [Turn], distance: Int, together: Bool = false) -> Rehearsal 
   }
 
   for move in form_row(row, launched) + moves { text.add(move.lines.join("\n") + "\n") }
-  rehearsals.rehearse(routines.read(text))
+  rehearsed(text)
 }
 
 type Pick = Int where 0 <= it <= 5
@@ -247,8 +240,6 @@ test "flying moves together leaves the same tangle and places, with no close cal
   expect windings(6, at_once.tangle.swaps) == windings(6, apart.tangle.swaps)
   expect at_once.now.points == apart.now.points and at_once.lookout.calls.is_empty()
 }
-
-fn rehearsed(text: Str) -> Rehearsal { rehearsals.rehearse(routines.read(text)) }
 
 // In quarters of a meter a second, so it may be between two tenths, and under the suggested speed.
 type Quarters = Int where 2 <= it <= 40
