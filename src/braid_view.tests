@@ -1,7 +1,5 @@
+import ./drawn_routines { Scenes, scene_text }
 import ./helpers { rehearsed }
-
-type Near = Int where 0 <= it <= 6
-type Scenes = List<[(Near, Near); 4]> where it.size <= 8
 
 fn swaps_shown(rows: [Row], time: Micros) -> List<Swap> {
   shown = rows.filter(row => row.from <= time and time < (row.until else Int.max_value()))
@@ -13,7 +11,7 @@ test "after each figure, the braids show the crossings so far and the tangle" (s
   var text = "pilot A at 0\npilot B at 2\npilot C at 4\npilot D at 6\nall: line up 3\nwait 1\n"
   var stops = List<rehearsal.Rehearsal>()
   for scene in scenes {
-    text.add("all: line to {scene.map(((x, y)) => "{x},{y}").join(" ")}\nwait 1\n")
+    text.add(scene_text(scene, left: 0, gap: 1) + "wait 1\n")
     stops.push(rehearsed(text))
   }
 

@@ -1,4 +1,5 @@
-import ./flight_model { Model, Sketches, routine_text, spot_of }
+import ./drawn_routines { Sketches, routine_text }
+import ./flight_model { Model, spot_of }
 import ./routine as routines
 
 const team = "pilot Ann at -4\npilot Bo at 0\npilot Cy at 4\nspeed 10\nall: line up 20\n"

@@ -2,9 +2,8 @@
 // places. It shares nothing with flight.stet. Its lengths are millimeters, and its times are
 // microseconds.
 import math { tau }
-import ./braid { Way }
 import ./routine { Kite, Leg, Routine }
-import ./sky { Micros, Point, meters }
+import ./sky { Micros, Point }
 
 pub data Spot { x: F64, y: F64 }
 
@@ -132,88 +131,4 @@ pub fn Model.new(plan: Routine) -> Model {
 pub fn Model.spot(self, kite: Kite, time: Micros) -> Spot {
   act = @acts.first_where(act => F64(time) < act.start + act.duration) else return @last[kite]
   act.routes[kite].spot((F64(time) - act.start) / act.duration)
-}
-
-// Routines to try, in which four kites fly every kind of figure near one another.
-type Reach = Int where 1 <= it <= 9
-type Shift = Int where -9 <= it <= 9
-type Shape = line(Shift, Shift) | circle(Way, Reach, Reach) | wheel(Way, Shift, Reach)
-
-table Group | names: Str       | others: Str {
-  first     | "A"              | "follow D B"
-  middle    | "B C"            | "A"
-  everyone  | "all"            | ""
-  snake     | "follow D C B A" | ""
-  jumbled   | "follow B D A"   | "C"
-}
-
-pub data Sketch { group: Group, first: Shape, second: Shape?, alongside: Shape? }
-pub type Sketches = List<Sketch> where it.size <= 3
-
-pub fn routine_text(sketches: Sketches, height: Int = 400) -> Text {
-  var text = "pilot A at -6\npilot B at -2\npilot C at 2\npilot D at 6\nall: line up {height}\n"
-  for sketch in sketches {
-    text.add("{sketch.group.names}: {leg_text(sketch.first, height)}")
-    if sketch.second is some(shape) { text.add(" then {leg_text(shape, height)}") }
-    if sketch.alongside is some(shape) and sketch.group.others != "" {
-      text.add("\nand {sketch.group.others}: {leg_text(shape, height)}")
-    }
-
-    text.add("\n")
-  }
-
-  text
-}
-
-fn leg_text(shape: Shape, height: Int) -> Text {
-  match shape {
-    :line(right, up) => "line {shift_text(right, "left", "right")} {shift_text(up, "down", "up")}"
-    :circle(way, radius, turns) => "loop {way.name} down {radius} turns {meters(turns * 170)}"
-    :wheel(way, x, turns) => "loop {way.name} around {x},{height + 3} turns {meters(turns * 125)}"
-  }
-}
-
-fn shift_text(shift: Shift, back: Str, forward: Str) -> Text {
-  if shift < 0 { "{back} {-shift}" } else { "{forward} {shift + 1}" }
-}
-
-// Routines to try, in which three kites keep launching, touching the ground and landing.
-table Flier | who: Str {
-  left      | "A"
-  middle    | "B"
-  right     | "C"
-}
-
-type Column = Int where 0 <= it <= 4
-
-pub type Hop =
-  | scatter([(Column, Bool); 3])
-  | land(Flier, Column)
-  | touch(Flier, Column)
-  | arch(Flier, Way, Reach)
-  | skim(Flier)
-  | chase(Reach)
-  | rest
-
-pub type Hops = List<Hop> where it.size <= 8
-
-pub const hopping_team = "pilot A at 0\npilot B at 5\npilot C at 10\nwait 1\n"
-
-pub fn hop_text(hop: Hop) -> Text {
-  match hop {
-    :scatter(places) => {
-      points = places.map(((column, is_up)) => "{column * 3},{if is_up { 6 } else { 0 }}")
-      "C A B: line to {points.join(" ")}\n"
-    }
-    :land(flier, column) => "{flier.who}: line to {column * 3},0\n"
-    :touch(flier, column) => "{flier.who}: line to {column * 3},0 then line up 4\n"
-    :arch(flier, :clockwise, radius) => "{flier.who}: loop clockwise right {radius} turns 0.5\n"
-    :arch(flier, :anticlockwise, radius) =>
-      "{flier.who}: loop anticlockwise left {radius} turns 0.5\n"
-
-    // This rises 16 mm and comes down again, all between two waypoints.
-    :skim(flier) => "{flier.who}: loop clockwise right 1 down 31.821 turns 0.01\n"
-    :chase(height) => "follow B A: line up {height} then line down {height}\n"
-    :rest => "wait 1\n"
-  }
 }

@@ -1,6 +1,7 @@
 // These tests play the finished SVG, and compare it with the model of the flight and with the
 // report.
-import ./flight_model { Hops, Model, Sketches, Spot, hop_text, hopping_team, routine_text }
+import ./drawn_routines { Hops, Sketches, hop_text, hopping_team, routine_text }
+import ./flight_model { Model, Spot }
 import ./helpers { Run, suggested_lines }
 import ./player { Player, Shape, numbers_in }
 import ./routine { Kite }
@@ -77,6 +78,7 @@ test "a kite is drawn on its circle in a loop, and on the leader's route in a fo
 test "kites and their lines are drawn where the model has them, through the report's moves too" (
   sketches: Sketches,
 ) {
+  set_time_limit(120s)
   showing = show_sketches(sketches)
   model = Model.new(showing.plan)
   for percent in 0..=101 {

@@ -3,44 +3,13 @@ import math { pi }
 import tasks
 import ./braid { Way }
 import ./braid_model { windings }
-import ./flight_model { Model, Sketches, routine_text }
+import ./drawn_routines { Reach, Shift, Sketches, routine_text }
+import ./flight_model { Model }
 import ./helpers { Run, rehearsed }
 import ./picture
 import ./report
 import ./routine as routines { Mistake }
 import ./sky { meters }
-
-const team =
-  "pilot A at -6\npilot B at -2\npilot C at 2\npilot D at 6\ndistance 0.05\nall: line up 100\n"
-
-type Reach = Int where 1 <= it <= 9
-type Shift = Int where -9 <= it <= 9
-
-table Group | names: Str {
-  first     | "A"
-  middle    | "B C"
-  everyone  | "all"
-  snake     | "follow D C B A"
-  jumbled   | "follow B D A"
-}
-
-type Shape = line(Reach, Reach, Bool) | circle(Way, Reach, Reach) | wheel(Way, Shift, Reach)
-type Figures = List<(Group, Shape)> where it.size <= 4
-
-fn written(figures: Figures) -> Text {
-  var text = copy team
-  for (group, shape) in figures {
-    leg = match shape {
-      :line(across, up, is_left) => "line {if is_left { "left" } else { "right" }} {across} up {up}"
-      :circle(way, radius, quarters) => "loop {way.name} down {radius} turns {F64(quarters) / 4}"
-      :wheel(way, x, quarters) => "loop {way.name} around {x},103 turns {F64(quarters) / 4}"
-    }
-
-    text.add("{group.names}: {leg}\n")
-  }
-
-  text
-}
 
 // Adds up how far the direction from one kite to another turns clockwise, in half turns.
 fn half_turns(flown: Rehearsal, a: Kite, b: Kite) -> F64 {
@@ -57,9 +26,9 @@ fn half_turns(flown: Rehearsal, a: Kite, b: Kite) -> F64 {
   total / pi
 }
 
-test "a pair's crossings add up to how far its kites turned about each other" (figures: Figures) {
+test "a pair's crossings add up to how far its kites turned about each other" (sketches: Sketches) {
   set_time_limit(120s)
-  Run { flown, unwound, .. } = Run(written(figures))
+  Run { flown, unwound, .. } = Run("distance 0.05\n" + routine_text(sketches))
   for a in 0..4 {
     for b in a + 1..4 {
       // Kites that all but hit have no clear direction from one another.

@@ -1,5 +1,6 @@
 import ./braid_model { windings }
-import ./flight_model { Hops, Model, hop_text, hopping_team }
+import ./drawn_routines { Hops, hop_text, hopping_team }
+import ./flight_model { Model }
 import ./helpers { Run, rehearsed }
 import ./routine as routines { Kite }
 

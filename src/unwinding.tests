@@ -1,4 +1,5 @@
 import ./braid_model { windings }
+import ./drawn_routines { Scenes, scene_text }
 import ./flight_model { Model }
 import ./helpers { Run, rehearsed, suggested_lines }
 import ./routine as routines
@@ -39,16 +40,8 @@ test "the row fits in the sky, wherever the team is and however far apart it has
   expect not unwound(pilots + plait).moves.is_empty()
 }
 
-type Near = Int where 0 <= it <= 6
-type Scenes = List<[(Near, Near); 4]> where it.size <= 8
-
 fn routine_of(scenes: Scenes) -> Text {
-  var text = copy team
-  for scene in scenes {
-    text.add("all: line to {scene.map(((x, y)) => "{x * 2 - 6},{y * 2}").join(" ")}\n")
-  }
-
-  text
+  team + scenes.map(scene => scene_text(scene, left: -6, gap: 2)).join("")
 }
 
 test "the moves, added to the routine, clear the lines with no new close call" (scenes: Scenes) {
@@ -244,7 +237,6 @@ test "flying moves together leaves the same tangle and places, with no close cal
 // In quarters of a meter a second, so it may be between two tenths, and under the suggested speed.
 type Quarters = Int where 2 <= it <= 40
 
-// Scenes often have kites that are stacked, or in one place.
 fn aloft(scenes: Scenes, speed: Quarters) -> Text {
   routine_of(scenes) + "all: line up 0.001\nspeed {meters(speed * 250)}\n"
 }
