@@ -1,243 +1,17 @@
-// These tests run the real main on a simulated machine.
+// These tests run the real main on a simulated machine. They cover its exit codes and its files.
+// Those in cases/ use the same helpers to cover what it prints, with a file for each topic.
 import server/scenarios { CommandResult, read_file, run_command, write_file }
-import ./helpers { suggested_lines }
 
-const pair = "pilot Ann at -3\npilot Bo at 3\nspeed 10\nall: line up 10\n"
+pub const pair = "pilot Ann at -3\npilot Bo at 3\nspeed 10\nall: line up 10\n"
 
-fn with_routine(text: Str, scene: fn()) {
+pub fn with_routine(text: Str, scene: fn()) {
   scenarios.run(main, autostart: false, files: [("routine", text)], scene)
 }
 
-fn expect_report(text: Str, report_text: Str) {
+pub fn expect_report(text: Str, report_text: Str) {
   with_routine(text, () => {
     expect run_command("routine out.svg") == CommandResult { stdout: "{report_text}\n" }
   })
-}
-
-test "a wrap that's undone leaves the lines clear" with scenarios {
-  figures = "all: loop clockwise around 0,10\nall: loop anticlockwise around 0,10"
-  expect_report(pair + figures, """
-    Kite team rehearsal: 2 kites, 4.76 s
-
-       0.00 s  all: line up 10
-       1.00 s  all: loop clockwise around 0,10
-       1.47 s    1. Ann over Bo, left to right (1 uncanceled)
-       2.41 s    2. Bo over Ann, left to right (2 uncanceled)
-       2.88 s  all: loop anticlockwise around 0,10
-       3.35 s    3. Bo over Ann, right to left (1 uncanceled)
-       4.29 s    4. Ann over Bo, right to left (0 uncanceled)
-
-    No kites come closer than 2 m.
-
-    The lines are clear: all 4 crossings cancel.
-    """)
-}
-
-test "a near miss is flagged, and its crossing stays in the lines" with scenarios {
-  expect_report(pair + "Bo: line down 1.2\nAnn: line right 5\nand Bo: line left 5", """
-    Kite team rehearsal: 2 kites, 1.62 s
-
-       0.00 s  all: line up 10
-       1.00 s  Bo: line down 1.2
-       1.12 s  Ann: line right 5
-               and Bo: line left 5
-       1.42 s    1. Ann over Bo, left to right (1 uncanceled)
-
-    Closer than 2 m:
-       1.34 s  Ann and Bo until 1.50 s, down to 1.2 m
-
-    The lines are twisted: 1 crossing, 1 uncanceled.
-
-    To unwind in 2.07 s, add these lines at the end, and land after them:
-      speed 3
-      # 1. Move sideways to 3 m apart
-      all: line to 1.5,10 -1.5,8.8
-      # 2. Form a row 9 m up
-      all: line to 1.5,9 -1.5,9
-      # 3. Wheel half a turn anticlockwise: Bo and Ann
-      Bo Ann: loop anticlockwise around 0,9 turns 0.5
-    """)
-}
-
-test "a loop that passes a centimeter too close is flagged" with scenarios {
-  figures = "all: line to 0,50 21.969,30.959\nA: loop clockwise down 20"
-  with_routine("pilot A at 0\npilot B at 30\n" + figures, () => {
-    printed = run_command("routine out.svg").stdout
-    expect printed.contains("Closer than 2 m:\n  10.04 s  A and B until 10.10 s, down to 1.989 m\n")
-  })
-}
-
-test "flying straight down through a kite makes the verdict a guess" with scenarios {
-  figures = "Ann: line to 3,15 then line down 10 then line to -3,10"
-  with_routine(pair + figures, () => {
-    printed = run_command("routine out.svg").stdout
-    expect printed.contains("Ann and Bo until 2.49 s, they hit\n")
-    expect printed.ends_with("they never cross. That's a guess, since kites hit each other.\n")
-  })
-}
-
-test "kites that are still too close when the unwinding begins are flagged there too"
-    with scenarios {
-  with_routine(pair + "Ann: line to 3.5,11", () => {
-    printed = run_command("routine out.svg").stdout
-    expect printed.contains("Take care while unwinding. Closer than 2 m:\n")
-  })
-}
-
-test "a routine that lands twisted is told so, and its moves work at the end" with scenarios {
-  text = pair + "all: loop clockwise around 0,10\nall: line down 10\n"
-  with_routine(text, () => {
-    printed = run_command("routine out.svg").stdout
-    moves = suggested_lines(printed)
-    expect printed.ends_with("""
-      The lines are twisted: 2 crossings, 2 uncanceled.
-      The routine ends with a kite on the ground, so the moves below start from there.
-      For moves that are all in the air, put `unwind` before the landing.
-
-      To unwind in 5.47 s, add these lines at the end, and land after them:
-      {moves}
-      """)
-    write_file("routine", text + moves)
-    expect run_command("routine out.svg").stdout.contains("The lines are clear")
-  })
-}
-
-test "a twisted landing is listed, though the lines are clear in the end" with scenarios {
-  text = """
-    pilot A at -2
-    pilot B at 2
-    all: line up 16
-    all: loop clockwise around 0,16
-    all: line down 16
-    wait 1
-    all: line up 16
-    all: loop anticlockwise around 0,16
-    all: line down 16
-    """
-  expect_report(text, """
-    Kite team rehearsal: 2 kites, 12.14 s
-
-       0.00 s  all: line up 16
-       2.00 s  all: loop clockwise around 0,16
-       2.39 s    1. A over B, left to right (1 uncanceled)
-       3.17 s    2. B over A, left to right (2 uncanceled)
-       3.57 s  all: line down 16
-       5.57 s  wait 1
-       6.57 s  all: line up 16
-       8.57 s  all: loop anticlockwise around 0,16
-       8.96 s    3. B over A, right to left (1 uncanceled)
-       9.74 s    4. A over B, right to left (0 uncanceled)
-      10.14 s  all: line down 16
-
-    No kites come closer than 2 m.
-
-    Landed with the lines twisted:
-       5.57 s  A and B (2 uncanceled)
-
-    The lines are clear: all 4 crossings cancel.
-    """)
-}
-
-test "a landing is twisted whichever lines are, and sliding or waiting isn't one" with scenarios {
-  text = """
-    pilot A at -4
-    pilot B at 0
-    pilot C at 4
-    all: line up 16
-    A B: loop clockwise around -2,16
-    C: line down 16
-    C: line right 4
-    wait 1
-    C: line up 16
-    C B A: line down 16
-    """
-  expect_report(text, """
-    Kite team rehearsal: 3 kites, 11.07 s
-
-       0.00 s  all: line up 16
-       2.00 s  A B: loop clockwise around -2,16
-       2.39 s    1. A over B, left to right (1 uncanceled)
-       3.17 s    2. B over A, left to right (2 uncanceled)
-       3.57 s  C: line down 16
-       5.57 s  C: line right 4
-       6.07 s  wait 1
-       7.07 s  C: line up 16
-       9.07 s  C B A: line down 16
-
-    No kites come closer than 2 m.
-
-    Landed with the lines twisted:
-       5.57 s  C (2 uncanceled)
-      11.07 s  A, B and C (2 uncanceled)
-
-    The lines are twisted: 2 crossings, 2 uncanceled.
-    The routine ends with a kite on the ground, so the moves below start from there.
-    For moves that are all in the air, put `unwind` before the landing.
-
-    To unwind in 7.14 s, add these lines at the end, and land after them:
-      speed 3
-      # 1. Move sideways to 3 m apart
-      all: line to -3,0 0,0 3,0
-      # 2. Form a row 7 m up
-      all: line to -3,7 0,7 3,7
-      # 3. Wheel one turn anticlockwise: A and B
-      A B: loop anticlockwise around -1.5,7 turns 1
-    """)
-}
-
-test "touching the ground isn't a landing, and one with clear lines isn't listed" with scenarios {
-  text = """
-    pilot A at -2
-    pilot B at 2
-    all: line up 16
-    all: loop clockwise around 0,16
-    A: line down 16 then line up 16
-    all: loop clockwise down 8
-    all: loop anticlockwise around 0,16 then line down 16
-    """
-  expect_report(text, """
-    Kite team rehearsal: 2 kites, 17.42 s
-
-       0.00 s  all: line up 16
-       2.00 s  all: loop clockwise around 0,16
-       2.39 s    1. A over B, left to right (1 uncanceled)
-       3.17 s    2. B over A, left to right (2 uncanceled)
-       3.57 s  A: line down 16 then line up 16
-       7.57 s  all: loop clockwise down 8
-      13.85 s  all: loop anticlockwise around 0,16 then line down 16
-      14.24 s    3. B over A, right to left (1 uncanceled)
-      15.03 s    4. A over B, right to left (0 uncanceled)
-
-    No kites come closer than 2 m.
-
-    The lines are clear: all 4 crossings cancel.
-    """)
-}
-
-test "a kite can launch and land in one figure" with scenarios {
-  text = """
-    pilot A at -2
-    pilot B at 2
-    A: loop clockwise around 2,0 turns 0.5
-    wait 1
-    A: loop anticlockwise around 2,0 turns 0.5
-    """
-  expect_report(text, """
-    Kite team rehearsal: 2 kites, 4.14 s
-
-       0.00 s  A: loop clockwise around 2,0 turns 0.5
-       0.78 s    1. A over B, left to right (1 uncanceled)
-       1.57 s  wait 1
-       2.57 s  A: loop anticlockwise around 2,0 turns 0.5
-       3.35 s    2. A over B, right to left (0 uncanceled)
-
-    No kites come closer than 2 m.
-
-    Landed with the lines twisted:
-       1.57 s  A (1 uncanceled)
-
-    The lines are clear: all 2 crossings cancel.
-    """)
 }
 
 test "two pairs that wheel at once are unwound at once, by a move each" with scenarios {
@@ -867,92 +641,6 @@ test "`unwind here` is refused in a row on the ground" with scenarios {
   )
 }
 
-test "a twisted landing is listed after a circle that's flown in fifths" with scenarios {
-  text = """
-    pilot A at 0
-    pilot B at 7
-    all: line up 20
-    A: loop clockwise around 7,20 turns 0.2
-    A: loop clockwise around 7,20 turns 0.2
-    A: loop clockwise around 7,20 turns 0.2
-    A: loop clockwise around 7,20 turns 0.2
-    A: loop clockwise around 7,20 turns 0.2
-    A: line down 20
-    wait 2
-    A: line up 20
-    unwind
-    all: line down 20
-    """
-  expect_report(text, """
-    Kite team rehearsal: 2 kites, 22.30 s
-
-       0.00 s  all: line up 20
-       2.50 s  A: loop clockwise around 7,20 turns 0.2
-       3.59 s  A: loop clockwise around 7,20 turns 0.2
-       3.87 s    1. A over B, left to right (1 uncanceled)
-       4.69 s  A: loop clockwise around 7,20 turns 0.2
-       5.79 s  A: loop clockwise around 7,20 turns 0.2
-       6.62 s    2. B over A, left to right (2 uncanceled)
-       6.89 s  A: loop clockwise around 7,20 turns 0.2
-       7.99 s  A: line down 20
-      10.49 s  wait 2
-      12.49 s  A: line up 20
-      14.99 s  unwind  # at speed 3
-      14.99 s  all: line to 1.5,20 4.5,20  # Move sideways to 3 m apart
-      15.83 s  A B: loop anticlockwise around 3,20 turns 1  # Wheel one turn anticlockwise: A and B
-      16.61 s    3. B over A, right to left (1 uncanceled)
-      18.18 s    4. A over B, right to left (0 uncanceled)
-      18.97 s  all: line to 0,20 7,20  # Return to the places
-      19.80 s  all: line down 20
-
-    No kites come closer than 2 m.
-
-    Landed with the lines twisted:
-      10.49 s  A (2 uncanceled)
-
-    The lines are clear: all 4 crossings cancel.
-    """)
-}
-
-test "a pair can land after a wheel that's flown in two parts" with scenarios {
-  text = """
-    pilot A at -2.5
-    pilot B at 2.5
-    all: line up 20
-    all: loop clockwise around 0,20 turns 0.4
-    all: loop clockwise around 0,20 turns 0.6
-    all: line down 20
-    """
-  expect_report(text, """
-    Kite team rehearsal: 2 kites, 6.96 s
-
-       0.00 s  all: line up 20
-       2.50 s  all: loop clockwise around 0,20 turns 0.4
-       2.99 s    1. A over B, left to right (1 uncanceled)
-       3.28 s  all: loop clockwise around 0,20 turns 0.6
-       3.97 s    2. B over A, left to right (2 uncanceled)
-       4.46 s  all: line down 20
-
-    No kites come closer than 2 m.
-
-    Landed with the lines twisted:
-       6.96 s  A and B (2 uncanceled)
-
-    The lines are twisted: 2 crossings, 2 uncanceled.
-    The routine ends with a kite on the ground, so the moves below start from there.
-    For moves that are all in the air, put `unwind` before the landing.
-
-    To unwind in 5.30 s, add these lines at the end, and land after them:
-      speed 3
-      # 1. Move sideways to 3 m apart
-      all: line to -1.5,0 1.5,0
-      # 2. Form a row 5.5 m up
-      all: line to -1.5,5.5 1.5,5.5
-      # 3. Wheel one turn anticlockwise: A and B
-      A B: loop anticlockwise around 0,5.5 turns 1
-    """)
-}
-
 test "a second routine on the command line is kept, and an old picture is replaced" with scenarios {
   sunday = "title Sunday\npilot A at -2\npilot B at 2\nall: line up 16\nall: line down 16\n"
   with_routine("pilot A at -2\npilot B at 2\nall: line up 8\n", () => {
@@ -1001,197 +689,11 @@ test "a file is replaced just if it's named as a picture, begins as one, or is e
   })
 }
 
-test "a loop through a kite puts the left pilot's line on top" with scenarios {
-  text = """
-    pilot A at -5
-    pilot B at 3
-    all: line to -5,20 3,24
-    A: loop clockwise around 0,20
-    all: line to -5,0 3,0
-    """
-  expect_report(text, """
-    Kite team rehearsal: 2 kites, 9.92 s
-
-       0.00 s  all: line to -5,20 3,24
-       3.00 s  A: loop clockwise around 0,20
-       4.38 s    1. A over B, left to right (1 uncanceled)
-       5.54 s    2. B over A, left to right (2 uncanceled)
-       6.92 s  all: line to -5,0 3,0
-
-    Closer than 2 m:
-       4.13 s  A and B until 4.64 s, they hit
-
-    Landed with the lines twisted:
-       9.92 s  A and B (2 uncanceled)
-
-    The lines are twisted: 2 crossings, 2 uncanceled. That's a guess, since kites hit each other.
-    The routine ends with a kite on the ground, so the moves below start from there.
-    For moves that are all in the air, put `unwind` before the landing.
-
-    To unwind in 5.80 s, add these lines at the end, and land after them:
-      speed 3
-      # 1. Move sideways to 3 m apart
-      all: line to -2.5,0 0.5,0
-      # 2. Form a row 5.5 m up
-      all: line to -2.5,5.5 0.5,5.5
-      # 3. Wheel one turn anticlockwise: A and B
-      A B: loop anticlockwise around -1,5.5 turns 1
-    """)
-}
-
-test "a dead-on hit puts the left pilot's line on top, though a distant kite turns" with scenarios {
-  text = """
-    pilot A at 0
-    pilot B at 4
-    pilot C at 40
-    all: line to 0,10 4,11 40,15
-    A B: line to 8,18 -4,15
-    and C: line up 2 then line down 1
-    """
-  expect_report(text, """
-    Kite team rehearsal: 3 kites, 3.28 s
-
-       0.00 s  all: line to 0,10 4,11 40,15
-       1.87 s  A B: line to 8,18 -4,15
-               and C: line up 2 then line down 1
-       2.22 s    1. A over B, left to right (1 uncanceled)
-
-    Closer than 2 m:
-       2.05 s  A and B until 2.41 s, they hit
-
-    The lines are twisted: 1 crossing, 1 uncanceled. That's a guess, since kites hit each other.
-
-    To unwind in 9.23 s, add these lines at the end, and land after them:
-      speed 3
-      # 1. Move sideways to 3 m apart
-      all: line to 20,18 17,15 23,16
-      # 2. Form a row 16 m up
-      all: line to 20,16 17,16 23,16
-      # 3. Wheel half a turn anticlockwise: B and A
-      B A: loop anticlockwise around 18.5,16 turns 0.5
-    """)
-}
-
 test "a `speed` line in the middle of a figure is refused" with scenarios {
   expect_routine_refused(
     "pilot A at -2\npilot B at 2\nA: line up 8\nspeed 1\nand B: line up 8\n",
     "line 5: the speed goes before the whole figure, and not between its lines",
   )
-}
-
-test "a follow's crossings are listed under the title, without the routine's comments"
-    with scenarios {
-  text = """
-    title Snake #2
-    pilot Ann at -1 kite -4  # laid out wide
-    pilot Bo at 1 kite 0
-    pilot Cy at 3 kite 4
-
-    # Cy leads.
-    speed 10
-    all:   line up 20
-    follow Cy Bo Ann: line up 6 then line left 20  # back over the others
-    """
-  expect_report(text, """
-    Snake #2: 3 kites, 4.60 s
-
-       0.00 s  all: line up 20
-       2.00 s  follow Cy Bo Ann: line up 6 then line left 20
-       2.60 s    1. Cy over Bo, right to left (1 uncanceled)
-       2.70 s    2. Cy over Ann, right to left (2 uncanceled)
-       3.00 s    3. Bo over Ann, right to left (3 uncanceled)
-
-    No kites come closer than 2 m.
-
-    The lines are twisted: 3 crossings, 3 uncanceled.
-
-    To unwind in 7.80 s, add these lines at the end, and land after them:
-      speed 3
-      # 1. Move sideways to 3 m apart
-      all: line to 4,26 1,26 -2,26
-      # 2. Wheel half a turn clockwise: everyone
-      all: loop clockwise around 1,26 turns 0.5
-    """)
-}
-
-test "a close call that lasts into the unwinding is listed again, with its whole spell"
-    with scenarios {
-  text = """
-    pilot A at -2
-    pilot B at 2
-    distance 3
-    all: line up 16
-    A: line up 2 then line right 5
-    """
-  expect_report(text, """
-    Kite team rehearsal: 2 kites, 2.87 s
-
-       0.00 s  all: line up 16
-       2.00 s  A: line up 2 then line right 5
-       2.75 s    1. A over B, left to right (1 uncanceled)
-
-    Closer than 3 m:
-       2.47 s  A and B until 2.88 s, down to 2 m
-
-    The lines are twisted: 1 crossing, 1 uncanceled.
-
-    To unwind in 2.67 s, add these lines at the end, and land after them:
-      speed 5
-      # 1. Move sideways to 5 m apart
-      all: line to 2.5,18 -2.5,16
-      # 2. Form a row 17 m up
-      all: line to 2.5,17 -2.5,17
-      # 3. Wheel half a turn anticlockwise: B and A
-      B A: loop anticlockwise around 0,17 turns 0.5
-
-    Take care while unwinding. Closer than 3 m:
-       2.47 s  A and B until 3.16 s, down to 2 m
-    """)
-}
-
-test "a kite that stops above another and turns back hasn't crossed it" with scenarios {
-  text = """
-    pilot A at -2
-    pilot B at 2
-    all: line up 16
-    A: line up 4 then line right 4
-    wait 1
-    A: line left 4 then line down 4
-    """
-  expect_report(text, """
-    Kite team rehearsal: 2 kites, 5.00 s
-
-       0.00 s  all: line up 16
-       2.00 s  A: line up 4 then line right 4
-       3.00 s  wait 1
-       4.00 s  A: line left 4 then line down 4
-
-    No kites come closer than 2 m.
-
-    The lines are clear: they never cross.
-    """)
-}
-
-test "a hit makes the verdict a guess, though it has no close call" with scenarios {
-  text = """
-    pilot A at -2
-    pilot B at 2
-    distance 0.005
-    all: line to -2,15.991 2,16
-    A: line right 8 then line left 8
-    """
-  expect_report(text, """
-    Kite team rehearsal: 2 kites, 4.00 s
-
-       0.00 s  all: line to -2,15.991 2,16
-       2.00 s  A: line right 8 then line left 8
-       2.50 s    1. A over B, left to right (1 uncanceled)
-       3.50 s    2. A over B, right to left (0 uncanceled)
-
-    No kites come closer than 0.005 m.
-
-    The lines are clear: all 2 crossings cancel. That's a guess, since kites hit each other.
-    """)
 }
 
 test "both kinds of `unwind` work after part of a turn" with scenarios {
