@@ -206,3 +206,40 @@ test "a center that needs a fourth decimal sends the kites to the usual row" wit
     The lines are clear: all 4 crossings cancel.
     """)
 }
+
+test "both kinds of `unwind` work after part of a turn" with scenarios {
+  text = """
+    pilot A at -2.5
+    pilot B at 2.5
+    all: line up 20
+    all: loop clockwise around 0,20 turns 0.4
+    unwind
+    all: loop anticlockwise around 0,20 turns 0.4
+    unwind here
+    all: line down 20
+    """
+  expect_report(text, """
+    Kite team rehearsal: 2 kites, 11.04 s
+
+       0.00 s  all: line up 20
+       2.50 s  all: loop clockwise around 0,20 turns 0.4
+       2.99 s    1. A over B, left to right (1 uncanceled)
+       3.28 s  unwind  # at speed 3
+       3.28 s  all: line to 1.5,21.469 -1.5,18.531  # Move sideways to 3 m apart
+       3.45 s  all: line to 1.5,20 -1.5,20  # Form a row 20 m up
+       3.94 s  B A: loop anticlockwise around 0,20 turns 0.5  # Wheel half a turn anticlockwise: B and A
+       4.73 s    2. A over B, right to left (0 uncanceled)
+       5.52 s  all: line to -1.5,18.531 1.5,21.469  # Return to the heights
+       6.00 s  all: line to -2.023,18.531 2.023,21.469  # Return to the places
+       6.18 s  all: loop anticlockwise around 0,20 turns 0.4
+       6.47 s    3. B over A, right to left (1 uncanceled)
+       6.96 s  unwind here  # at speed 5
+       6.96 s  B A: loop clockwise around 0,20 turns 0.5  # Wheel half a turn clockwise: B and A
+       7.75 s    4. B over A, left to right (0 uncanceled)
+       8.54 s  all: line down 20
+
+    No kites come closer than 2 m.
+
+    The lines are clear: all 4 crossings cancel.
+    """)
+}
