@@ -1,10 +1,11 @@
 // Finds turns that clear a tangle with no search, so it's quick for any team. It peels the tangle
 // from its outer end, a layer at a time, and sorts the kites so as to undo each layer.
-part of unwinding
+import ./braid { Swap, Way }
+import ./turns { Pass, Turn, Wheel, group_numbers, merge_wheels }
 
 // Wide turns make far fewer moves, but the rest of their figure has to wait for them. So they're
 // used unless that takes over a tenth longer.
-fn peel_turns(tangle: [Swap], kites: Size) -> List<Turn> {
+pub fn peel_turns(tangle: [Swap], kites: Size) -> List<Turn> {
   wide = merge_wheels(undo_layers(tangle, kites, :wide_turns))
   narrow = merge_wheels(undo_layers(tangle, kites, :pairs_only))
   if 10 * length_to_fly(wide, kites) <= 11 * length_to_fly(narrow, kites) { wide } else { narrow }

@@ -1,15 +1,12 @@
 // Suggests moves that undo what's left in the lines. The kites form a row, and then turn about one
 // another. Each move is written as lines of a routine, and it's those lines that are flown.
-import ./braid { Swap, Tangle, Way }
 import ./flight
 import ./rehearsal { Rehearsal, written_lines }
-import ./routine {
-  Figure, Mistake, Pilot, Routine, Speed, Unwind, largest_small_team, longest_pause,
-}
+import ./routine { Figure, Mistake, Pilot, Routine, Speed, Unwind, longest_pause }
 import ./sky { Micros, Point, meters, reach, seconds }
 import ./spacing { Lookout }
-
-part peeling
+import ./turn_search { turns_to_clear }
+import ./turns { Pass, Turn, Wheel, group_numbers }
 
 // A move in words, and as lines of a routine. Those begin with `and` if it's flown along with the
 // move before it.
@@ -110,7 +107,7 @@ fn in_own_row(flown: Rehearsal, places: [Point], request: Unwind) -> Maneuver? {
   claim if succeeds and result is some(maneuver) { maneuver.speed <= request.speed }
 
   row = try row_of(places)
-  turns = turns_to_clear(flown)
+  turns = turns_to_clear(flown.tangle.swaps, flown.order.size)
   if not turns.all(turn => row.has_whole_center(turn)) { return none }
 
   groups = write_together(turns, row, names_in_order(flown))
@@ -246,13 +243,8 @@ fn wanted_spacing(plan: Routine) -> Int {
 
 fn propose(plan: Routine, flown: Rehearsal) -> List<Group> {
   row = row_for(plan, flown)
-  turns = turns_to_clear(flown)
+  turns = turns_to_clear(flown.tangle.swaps, flown.order.size)
   one_by_one(form_row(row, flown)) + write_together(turns, row, names_in_order(flown))
-}
-
-fn turns_to_clear(flown: Rehearsal) -> List<Turn> {
-  (tangle, kites) = (flown.tangle.swaps[..], flown.order.size)
-  choose_turns(tangle, kites).map(turns => merge_wheels(turns)) else peel_turns(tangle, kites)
 }
 
 fn names_in_order(flown: Rehearsal) -> List<Text> {
@@ -260,21 +252,6 @@ fn names_in_order(flown: Rehearsal) -> List<Text> {
 }
 
 fn one_by_one(moves: [Move]) -> List<Group> { moves.map(move => [move]) }
-
-// Puts each turn in the group just after the last that flies any of its kites. A turn keeps to its
-// own stretch of the row, so those of one group are always a whole space apart.
-fn group_numbers(turns: [Turn], kites: Size) -> List<Int> {
-  var numbers = List<Int>()
-  var first_free = List.filled(kites, 0)  // The group that each place's kite could be in.
-  for turn in turns {
-    (left, right) = turn.stretch()
-    at = first_free[left..right + 1].max() else panic("a turn flies kites")
-    for place in left..=right { first_free[place] = at + 1 }
-    numbers.push(at)
-  }
-
-  numbers
-}
 
 fn write_together(turns: [Turn], row: Row, take names: List<Text>) -> List<Group> {
   var groups = List<Group>()
@@ -287,112 +264,6 @@ fn write_together(turns: [Turn], row: Row, take names: List<Text>) -> List<Group
   }
 
   groups
-}
-
-// What the kites in a row can do. Its numbers are places in the row.
-type Turn = wheel(Wheel) | pass(Pass)
-
-// The kites from `first` to `last` circle their middle, which reverses them at each half turn.
-data Wheel { first: Size, last: Size, way: Way, half_turns: Int = 1 }
-
-// One kite flies half a loop over or under some others, which each move up a place.
-data Pass { from: Size, to: Size, way: Way }
-
-fn Turn.swaps(self) -> List<Swap> {
-  var swaps = List<Swap>()
-  match self {
-    :wheel(Wheel { first, last, way, half_turns }) => for _ in 0..half_turns {
-      for mover in first + 1..=last {
-        for place in reverse first..mover { swaps.push(Swap { place, way }) }
-      }
-    }
-    :pass(Pass { from, to, way }) => {
-      for place in from..to { swaps.push(Swap { place, way }) }
-      for place in reverse to..from { swaps.push(Swap { place, way }) }
-    }
-  }
-
-  swaps
-}
-
-// Returns the leftmost and rightmost places whose kites fly.
-fn Turn.stretch(self) -> (Size, Size) {
-  match self {
-    :wheel(Wheel { first, last, .. }) => (first, last)
-    :pass(Pass { from, to, .. }) => (min(from, to), max(from, to))
-  }
-}
-
-fn Turn.shares_kites(self, wheel: Wheel) -> Bool {
-  (left, right) = @stretch()
-  left <= wheel.last and wheel.first <= right
-}
-
-// For a big team, the search may try this many swaps in all, which takes up to two seconds or so.
-const most_effort = 500_000
-
-// Each time, takes the turn that leaves the least. Undoing just the outermost swap is one of the
-// choices, so the tangle always shrinks. Returns none if that's too much work for a big team.
-fn choose_turns(tangle: [Swap], kites: Size) -> List<Turn>? {
-  var left = copy tangle, turns = List<Turn>(), effort = 0
-  while left.last() is some(outermost) {
-    undoing = outermost.undone()
-
-    // Looking as deep as a full twist of the team is enough to tell the turns apart.
-    end = left.split_off(max(left.size - kites * kites, 0))
-    choices = turns_with(undoing, kites)
-    effort += choices.sum(turn => end.size + turn.swaps().size)
-    if kites > largest_small_team and effort > most_effort { return none }
-
-    best = choices.min_by(turn => (after_turn(end, turn).size, turn.swaps().size))
-      else panic("two neighbors can always wheel")
-    left.append(after_turn(end, best))
-    turns.push(best)
-  }
-
-  turns
-}
-
-fn after_turn(swaps: [Swap], turn: Turn) -> List<Swap> {
-  var tangle = Tangle.new()
-  tangle.add(swaps + turn.swaps())
-  tangle.swaps
-}
-
-// Returns the turns that include this swap.
-fn turns_with(swap: Swap, kites: Size) -> List<Turn> {
-  var turns = List<Turn>()
-  for first in 0..=swap.place {
-    for last in swap.place + 1..kites {
-      turns.push(:wheel(Wheel { first, last, way: swap.way }))
-      if last - first == 1 { continue }
-      turns.push(:pass(Pass { from: first, to: last, way: swap.way }))
-      turns.push(:pass(Pass { from: last, to: first, way: swap.way }))
-    }
-  }
-
-  turns
-}
-
-const most_half_turns = 200  // That's as many as one loop of a routine may have.
-
-// Joins each half turn of a wheel to the last move of any of its kites, if that's the same wheel.
-// The moves in between are elsewhere in the row, so going before them changes nothing in the lines.
-fn merge_wheels(turns: [Turn]) -> List<Turn> {
-  var merged = List<Turn>()
-  for turn in turns {
-    if turn is :wheel(next)
-        and merged.find_last_where(other => other.shares_kites(next)) is some(at)
-        and merged[at] is :wheel(earlier)
-        and Wheel { ..earlier, half_turns: 1 } == next
-        and earlier.half_turns < most_half_turns {
-      merged[at] = :wheel(Wheel { ..earlier, half_turns: earlier.half_turns + 1 })
-    } else {
-      merged.push(turn)
-    }
-  }
-
-  merged
 }
 
 // Evenly spaced places at one height, in millimeters.

@@ -1,8 +1,10 @@
+import ./braid { Way }
 import ./braid_model { windings }
 import ./drawn_routines { Scenes, scene_text }
 import ./flight_model { Model }
 import ./helpers { Run, rehearsed, suggested_lines }
 import ./routine as routines
+import ./turns { Picks, merge_wheels, picked_turns }
 import ./unwind_model { unwind_by_hand, unwind_here_by_hand }
 
 const team = "pilot Ann at -6\npilot Bo at -2\npilot Cy at 2\npilot Di at 6\nall: line up 20\n"
@@ -125,34 +127,6 @@ test "a joined wheel has at most 100 turns, and the rest goes into another" {
   ]
 }
 
-fn half_wheel(first: Size, last: Size, way: Way = :clockwise) -> Turn {
-  :wheel(Wheel { first, last, way })
-}
-
-fn passing(from: Size, to: Size) -> Turn { :pass(Pass { from, to, way: :clockwise }) }
-
-test "two wheels are joined in the earlier one's place, across a move of other kites" {
-  between = each(half_wheel(0, 1), half_wheel(4, 6), passing(4, 6), passing(6, 4))
-  joined = Turn.wheel(Wheel { first: 2, last: 3, way: :clockwise, half_turns: 2 })
-  expect merge_wheels([half_wheel(2, 3), between, half_wheel(2, 3)]) == [joined, between]
-}
-
-test "two wheels aren't joined across a move that flies any of their kites" {
-  between = each(
-    half_wheel(1, 2),
-    half_wheel(3, 4),
-    half_wheel(1, 4),
-    half_wheel(2, 3, :anticlockwise),
-    passing(0, 2),
-    passing(2, 0),
-    passing(3, 5),
-    passing(5, 3),
-    passing(5, 0),
-  )
-  turns: List<Turn> = [half_wheel(2, 3), between, half_wheel(2, 3)]
-  expect merge_wheels(turns) == turns
-}
-
 fn write_in_turn(turns: [Turn], row: Row) -> List<Move> {
   var moves = List<Move>(), names = copy six
   for turn in turns {
@@ -164,7 +138,7 @@ fn write_in_turn(turns: [Turn], row: Row) -> List<Move> {
 }
 
 // Flies the turns in the row that six kites would form to keep this distance.
-fn fly_turns(turns: [Turn], distance: Int, together: Bool = false) -> Rehearsal {
+pub fn fly_turns(turns: [Turn], distance: Int, together: Bool = false) -> Rehearsal {
   var text = six_pilots() + "distance {distance}\nwait 1\n"
   launched = rehearsed(text)
   row = row_for(routines.read(text), launched)
@@ -176,21 +150,6 @@ fn fly_turns(turns: [Turn], distance: Int, together: Bool = false) -> Rehearsal 
 
   for move in form_row(row, launched) + moves { text.add(move.lines.join("\n") + "\n") }
   rehearsed(text)
-}
-
-type Pick = Int where 0 <= it <= 5
-type Picks = List<Pick> where it.size <= 7
-
-fn picked_turns(picks: Picks) -> List<Turn> {
-  choices = [
-    half_wheel(0, 1),
-    half_wheel(2, 3, :anticlockwise),
-    half_wheel(4, 5),
-    half_wheel(0, 2),
-    passing(5, 3),
-    passing(2, 4),
-  ]
-  picks.map(pick => choices[pick])
 }
 
 test "joining wheels leaves the same tangle and no more close calls, even in a squeezed row" (
@@ -494,35 +453,6 @@ test "only the moves that are flown have to fit the sky, and have whole centers"
   expect outcome_of(passed_over(1_000_000) + "unwind here") == :not_here(3000)
 }
 
-type Letter = Int where -5 <= it <= 5 and it != 0
-type Letters = List<Letter> where it.size <= 12
-
-// Drawn swaps seldom make a wide layer, so these have half turns of six kites among them.
-fn swaps_of(letters: Letters, wheels_at: [Int]) -> List<Swap> {
-  var swaps = List<Swap>()
-  for at, swap in braid_model.word(letters.map(letter => Int(letter))) {
-    if wheels_at.has(at) { swaps.append(half_wheel(0, 5, swap.way).swaps()) }
-    swaps.push(swap)
-  }
-
-  swaps
-}
-
-test "peeled turns undo any tangle, in either style" (letters: Letters, first: Pick, second: Pick) {
-  swaps = swaps_of(letters, [first, second])
-  turns = undo_layers(swaps, 6, each(Style.all))
-  expect windings(6, swaps + turns.flat_map(turn => turn.swaps())) == windings(6, [])
-}
-
-test "peeling undoes a wheel or a pass by one move" {
-  (flown, back) = each(
-    (half_wheel(2, 40), half_wheel(2, 40, :anticlockwise)),
-    (passing(2, 40), Turn.pass(Pass { from: 40, to: 2, way: :anticlockwise })),
-    (passing(40, 2), Turn.pass(Pass { from: 2, to: 40, way: :anticlockwise })),
-  )
-  expect peel_turns(flown.swaps(), 64) == [back]
-}
-
 test "a grid that has wheeled is told to wheel back, and then to turn its columns" {
   var text = List.filled_by(36, kite => "pilot P{kite} at {2 * kite - 35}\n").join("")
   places = List.filled_by(36, kite => "{kite / 6 * 4 - 10},{30 + kite % 6 * 4}")
@@ -530,12 +460,4 @@ test "a grid that has wheeled is told to wheel back, and then to turn its column
   moves = unwound(text).moves
   expect moves.size == 9 and moves[2].summary == "Wheel one turn anticlockwise: everyone"
   expect moves[8].summary == "Wheel half a turn clockwise: P35, P34, P33, P32, P31 and P30"
-}
-
-test "the length of turns is in step with the time that they take to fly" (picks: Picks) {
-  turns = merge_wheels(picked_turns(picks))
-  takes = fly_turns(turns, 2, together: true).now.time - fly_turns([], 2).now.time
-
-  // Half a turn of two neighbors is 4.712 m, at 8 m/s.
-  expect (takes - length_to_fly(turns, 6) * 589_049).abs() <= 30
 }
