@@ -1,6 +1,6 @@
 import ./braid_model { windings }
+import ./moves { fly_turns }
 import ./turns { Pick, Picks, half_wheel, passing, picked_turns }
-import ./unwinding { fly_turns }
 
 type Letter = Int where -5 <= it <= 5 and it != 0
 type Letters = List<Letter> where it.size <= 12

@@ -3,10 +3,11 @@ import ./braid { Swap, Tangle }
 import ./braid_laws as laws { same_tangle }
 import ./crossings { Crossing, rearranges, records_step }
 import ./flight { Flight, Frame }
+import ./moves { Move }
 import ./routine { Figure, Kite, Pilot, Routine, Speed, largest_small_team }
 import ./sky { Micros, Place, Point }
 import ./spacing { Lookout, flags_step }
-import ./unwinding { Move, Outcome }
+import ./unwinding { Outcome }
 
 // A crossing, and what it did to the tangle: the first `kept` swaps stayed, and `added` replaced
 // the rest.

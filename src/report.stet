@@ -4,7 +4,8 @@ import ./rehearsal { Flown, Landing, Rehearsal }
 import ./routine { Pilot, Routine }
 import ./sky { Micros, meters, seconds }
 import ./spacing { CloseCall }
-import ./unwinding { Unwinding, listed }
+import ./unwinding { Unwinding }
+import ./wording { listed }
 
 const ends_on_ground = """
   The routine ends with a kite on the ground, so the moves below start from there.

@@ -1,19 +1,13 @@
 // Suggests moves that undo what's left in the lines. The kites form a row, and then turn about one
 // another. Each move is written as lines of a routine, and it's those lines that are flown.
 import ./flight
+import ./moves { Group, Move, form_row, leave_row, one_by_one, write_together }
 import ./rehearsal { Rehearsal, written_lines }
 import ./routine { Figure, Mistake, Pilot, Routine, Speed, Unwind, longest_pause }
-import ./sky { Micros, Point, meters, reach, seconds }
+import ./rows { row_of, usual_row, wanted_spacing }
+import ./sky { Micros, Point, meters, seconds }
 import ./spacing { Lookout }
 import ./turn_search { turns_to_clear }
-import ./turns { Pass, Turn, Wheel, group_numbers }
-
-// A move in words, and as lines of a routine. Those begin with `and` if it's flown along with the
-// move before it.
-pub data Move { summary: Text, lines: List<Text> }
-
-// Moves that are flown together, as one figure.
-type Group = List<Move>
 
 // `rehearsal` has the whole routine, and then the figures that fly the moves.
 pub data Unwinding { speed: Speed, moves: List<Move>, rehearsal: Rehearsal }
@@ -92,7 +86,7 @@ pub fn fly_unwind(edit flown: Rehearsal, plan: Routine, lines: List<Text>, reque
 
 // The moves that would be suggested if the routine ended now, and then the return.
 fn in_usual_row(plan: Routine, flown: Rehearsal, places: [Point], request: Unwind) -> Maneuver {
-  groups = propose(plan, flown) + one_by_one(leave_row(row_for(plan, flown), places))
+  groups = propose(plan, flown) + one_by_one(leave_row(usual_row(plan, flown.now.points), places))
   speed = match request.takes {
     some(time) => speed_to_fit(ways_of(groups, flown, request.speed), time, request)
     none => gentle_speed(plan, request.speed)
@@ -236,171 +230,13 @@ fn time_at(speed: Speed, ways: [F64]) -> Micros { ways.sum(way => flight.time_to
 // next.
 fn gentle_speed(plan: Routine, speed: Speed) -> Speed { min(speed, wanted_spacing(plan)) }
 
-// In a pass, two kites come within about 0.85 of the spacing.
-fn wanted_spacing(plan: Routine) -> Int {
-  max((plan.distance * 3 / 2).round_up(1000), least_spacing)
-}
-
 fn propose(plan: Routine, flown: Rehearsal) -> List<Group> {
-  row = row_for(plan, flown)
+  row = usual_row(plan, flown.now.points)
   turns = turns_to_clear(flown.tangle.swaps, flown.order.size)
-  one_by_one(form_row(row, flown)) + write_together(turns, row, names_in_order(flown))
+  forming = form_row(row, flown.now.points, flown.order)
+  one_by_one(forming) + write_together(turns, row, names_in_order(flown))
 }
 
 fn names_in_order(flown: Rehearsal) -> List<Text> {
   flown.order.map(kite => flown.pilots[kite].name)
-}
-
-fn one_by_one(moves: [Move]) -> List<Group> { moves.map(move => [move]) }
-
-fn write_together(turns: [Turn], row: Row, take names: List<Text>) -> List<Group> {
-  var groups = List<Group>()
-  for index, at in group_numbers(turns, names.size) {
-    turn = turns[index]
-    var move = write_turn(turn, row, names)
-    if at == groups.size { groups.push([]) } else { move.lines[0].insert(0, "and ") }
-    groups[at].push(move)
-    for swap in turn.swaps() { names.swap(swap.place, swap.place + 1) }
-  }
-
-  groups
-}
-
-// Evenly spaced places at one height, in millimeters.
-data Row { left: Int, spacing: Int, height: Int }
-
-const least_spacing = 3000
-const least_own_spacing = 1000
-const ground_clearance = 4000
-const widest_row = 900_000  // The whole team can still wheel inside the sky.
-
-fn Row.x(self, place: Size) -> Int { @left + place * @spacing }
-
-fn Row.middle(self, a: Size, b: Size) -> Text { point_text((@x(a) + @x(b)) / 2, @height) }
-
-// Says whether the turn's center is a whole millimeter, as a routine's points have to be.
-fn Row.has_whole_center(self, turn: Turn) -> Bool {
-  (left, right) = turn.stretch()
-  (@x(left) + @x(right)) % 2 == 0
-}
-
-fn point_text(x: Int, y: Int) -> Text { "{meters(x)},{meters(y)}" }
-
-// Returns the row that places make, from left to right, if it's one that `unwind here` may use.
-fn row_of(places: [Point]) -> Row? {
-  claim if result is some(found) { is_filled(found, places) and found.spacing >= 1000 }
-  claim every other: Row {
-    if is_filled(other, places) and other.spacing >= 1000 { result == other }
-  }
-
-  row = Row { left: places[0].x, spacing: places[1].x - places[0].x, height: places[0].y }
-  if row.spacing < least_own_spacing { return none }
-  for at, place in places {
-    if place.x != row.x(at) or place.y != row.height { return none }
-  }
-
-  row
-}
-
-spec fn is_filled(row: Row, places: [Point]) -> Bool {
-  every at, place in places {
-    place.x == row.left + at * row.spacing and place.y == row.height
-  }
-}
-
-// The usual row is in front of the pilots, and as near the kites' present height as leaves room to
-// wheel. Its spacing is even, so that every turn has a whole center.
-fn row_for(plan: Routine, flown: Rehearsal) -> Row {
-  kites = plan.pilots.size
-  spacing = min(wanted_spacing(plan), widest_row / (kites - 1) / 2 * 2)
-  radius = spacing * (kites - 1) / 2
-  center = (plan.pilots[0].stands + plan.pilots[kites - 1].stands) / 2 / 1000 * 1000
-  height = flown.now.points.sum(point => Int(point.y)) / kites / 1000 * 1000
-  Row {
-    left: center.clamp(radius - reach, reach - radius) - radius,
-    spacing,
-    height: height.clamp(radius + ground_clearance, reach - radius),
-  }
-}
-
-// The kites keep their order, so no lines cross. They spread out before they level, since cutting
-// that corner could bring two of them too close.
-fn form_row(row: Row, flown: Rehearsal) -> List<Move> {
-  points = flown.now.points
-  var columns = List.filled(points.size, 0), moves = List<Move>()
-  for place, kite in flown.order { columns[kite] = row.x(place) }
-  if columns != points.map(point => Int(point.x)) {
-    targets = List.filled_by(points.size, kite => point_text(columns[kite], points[kite].y))
-    moves.push(all_line_to("Move sideways to {meters(row.spacing)} m apart", targets))
-  }
-
-  if points.any(point => point.y != row.height) {
-    targets = columns.map(x => point_text(x, row.height))
-    moves.push(all_line_to("Form a row {meters(row.height)} m up", targets))
-  }
-
-  moves
-}
-
-// Takes the kites, in their pilots' order, to places that run from left to right. This is forming
-// the row backward, so it crosses no lines and cuts no corner either.
-fn leave_row(row: Row, places: [Point]) -> List<Move> {
-  columns = List.filled_by(places.size, kite => row.x(kite))
-  var moves = List<Move>()
-  if places.any(place => place.y != row.height) {
-    targets = List.filled_by(places.size, kite => point_text(columns[kite], places[kite].y))
-    moves.push(all_line_to("Return to the heights", targets))
-  }
-
-  if columns != places.map(place => Int(place.x)) {
-    targets = places.map(place => point_text(place.x, place.y))
-    moves.push(all_line_to("Return to the places", targets))
-  }
-
-  moves
-}
-
-fn all_line_to(summary: Str, targets: [Text]) -> Move {
-  Move { summary, lines: ["all: line to {targets.join(" ")}"] }
-}
-
-// `names` has the pilot of the kite at each place in the row.
-fn write_turn(turn: Turn, row: Row, names: [Text]) -> Move {
-  match turn {
-    :wheel(Wheel { first, last, way, half_turns }) => {
-      group = names[first..last + 1]
-      is_everyone = group.size == names.size and group.size > 2
-      turns = if half_turns % 2 == 0 { "{half_turns / 2}" } else { "{half_turns / 2}.5" }
-      amount = match half_turns {
-        1 => "half a turn"
-        2 => "one turn"
-        else => "{turns} turns"
-      }
-
-      who = if is_everyone { "all" } else { group.join(" ") }
-      Move {
-        summary: "Wheel {amount} {way.name}: {if is_everyone { "everyone" } else { listed(group) }}",
-        lines: ["{who}: loop {way.name} around {row.middle(first, last)} turns {turns}"],
-      }
-    }
-    :pass(Pass { from, to, way }) => {
-      is_rightward = from < to
-      others = if is_rightward { names[from + 1..to + 1] } else { names[to..from] }
-      level = if is_rightward == (way == :clockwise) { "over" } else { "under" }
-      make_room = if is_rightward { "left" } else { "right" }
-      Move {
-        summary: "{names[from]} passes {level} {listed(others)}",
-        lines: [
-          "{names[from]}: loop {way.name} around {row.middle(from, to)} turns 0.5",
-          "and {others.join(" ")}: line {make_room} {meters(row.spacing)}",
-        ],
-      }
-    }
-  }
-}
-
-// Joins one or more names, as in "Ann, Bo and Cy".
-pub fn listed(names: [Text]) -> Text {
-  if names is [only] { return only }
-  "{names[..names.size - 1].join(", ")} and {names[names.size - 1]}"
 }

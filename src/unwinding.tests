@@ -1,10 +1,7 @@
-import ./braid { Way }
-import ./braid_model { windings }
 import ./drawn_routines { Scenes, scene_text }
 import ./flight_model { Model }
 import ./helpers { Run, rehearsed, suggested_lines }
 import ./routine as routines
-import ./turns { Picks, merge_wheels, picked_turns }
 import ./unwind_model { unwind_by_hand, unwind_here_by_hand }
 
 const team = "pilot Ann at -6\npilot Bo at -2\npilot Cy at 2\npilot Di at 6\nall: line up 20\n"
@@ -32,6 +29,29 @@ test "more wraps than one loop can hold take two moves" {
   wraps = "Bo Cy: loop clockwise around 0,20 turns 60.5\n"
   expect summaries(wraps + wraps)[1..]
     == ["Wheel 100 turns anticlockwise: Bo and Cy", "Wheel 21 turns anticlockwise: Bo and Cy"]
+}
+
+test "a joined wheel has at most 100 turns, and the rest goes into another" {
+  wraps = """
+    Ann Bo: loop clockwise around -4,20 turns 50.5
+    and Cy Di: loop anticlockwise around 4,20 turns 50.5
+
+    """
+  expect summaries(wraps + wraps)[1..] == [
+    "Wheel 100 turns clockwise: Cy and Di",
+    "Wheel 100 turns anticlockwise: Ann and Bo",
+    "Wheel one turn clockwise: Cy and Di",
+    "Wheel one turn anticlockwise: Ann and Bo",
+  ]
+}
+
+test "a grid that has wheeled is told to wheel back, and then to turn its columns" {
+  var text = List.filled_by(36, kite => "pilot P{kite} at {2 * kite - 35}\n").join("")
+  places = List.filled_by(36, kite => "{kite / 6 * 4 - 10},{30 + kite % 6 * 4}")
+  text.add("all: line to {places.join(" ")}\nall: loop clockwise around 0,40")
+  moves = unwound(text).moves
+  expect moves.size == 9 and moves[2].summary == "Wheel one turn anticlockwise: everyone"
+  expect moves[8].summary == "Wheel half a turn clockwise: P35, P34, P33, P32, P31 and P30"
 }
 
 test "the row fits in the sky, wherever the team is and however far apart it has to be" {
@@ -64,133 +84,6 @@ test "the report says where its moves go, and whether they start from the ground
   has_landed = scenes.last() is some(scene) and scene.any(((_, y)) => y == 0)
   expect printed.contains("put `unwind` before the landing")
     == (has_landed and not run.flown.is_clear())
-}
-
-// Six kites in a row 30 m up. In each figure, those left and right of a split wheel at once.
-type Split = Int where 2 <= it <= 4
-type Spin = (Way, HalfTurns)
-type HalfTurns = Int where 1 <= it <= 4
-type Wheelings = List<(Split, Spin, Spin)> where it.size <= 3
-
-const six: List<Text> = ["A", "B", "C", "D", "E", "F"]
-
-fn six_pilots() -> Text {
-  List.filled_by(6, kite => "pilot {six[kite]} at {kite * 4}\n").join("")
-}
-
-fn wheeling_routine(wheelings: Wheelings) -> Text {
-  var text = six_pilots() + "all: line up 30\n", names = copy six
-  for (split, left, right) in wheelings {
-    for (first, end, (way, half_turns)) in [(0, Int(split), left), (Int(split), 6, right)] {
-      if first > 0 { text.add("and ") }
-      text.add("{names[first..end].join(" ")}: loop {way.name} ")
-      text.add("around {(first + end - 1) * 2},30 turns {meters(half_turns * 500)}\n")
-      if half_turns % 2 == 1 { names[first..end].reverse() }
-    }
-  }
-
-  text
-}
-
-fn Move.fliers(self) -> List<Text> {
-  names = @lines.flat_map(line => line.cut(':').0.words().map(word => "{word}"))
-  six.filter(name => names.has(name) or names.has("all"))
-}
-
-fn Move.wheel_way(self) -> Way? {
-  if not @summary.starts_with("Wheel") { return none }
-  if @summary.contains("anticlockwise") { Way.anticlockwise } else { Way.clockwise }
-}
-
-test "no kites are told to wheel the same way twice running" (wheelings: Wheelings) {
-  moves = unwound(wheeling_routine(wheelings)).moves
-  for at, move in moves {
-    way = move.wheel_way() else continue
-    kites = move.fliers()
-    next = moves[at + 1..].first_where(later => later.fliers().any(name => kites.has(name)))
-      else continue
-    expect next.fliers() != kites or next.wheel_way() != way
-  }
-}
-
-test "a joined wheel has at most 100 turns, and the rest goes into another" {
-  wraps = """
-    Ann Bo: loop clockwise around -4,20 turns 50.5
-    and Cy Di: loop anticlockwise around 4,20 turns 50.5
-
-    """
-  expect summaries(wraps + wraps)[1..] == [
-    "Wheel 100 turns clockwise: Cy and Di",
-    "Wheel 100 turns anticlockwise: Ann and Bo",
-    "Wheel one turn clockwise: Cy and Di",
-    "Wheel one turn anticlockwise: Ann and Bo",
-  ]
-}
-
-fn write_in_turn(turns: [Turn], row: Row) -> List<Move> {
-  var moves = List<Move>(), names = copy six
-  for turn in turns {
-    moves.push(write_turn(turn, row, names))
-    for swap in turn.swaps() { names.swap(swap.place, swap.place + 1) }
-  }
-
-  moves
-}
-
-// Flies the turns in the row that six kites would form to keep this distance.
-pub fn fly_turns(turns: [Turn], distance: Int, together: Bool = false) -> Rehearsal {
-  var text = six_pilots() + "distance {distance}\nwait 1\n"
-  launched = rehearsed(text)
-  row = row_for(routines.read(text), launched)
-  moves = if together {
-    write_together(turns, row, six).flat_map(group => group)
-  } else {
-    write_in_turn(turns, row)
-  }
-
-  for move in form_row(row, launched) + moves { text.add(move.lines.join("\n") + "\n") }
-  rehearsed(text)
-}
-
-test "joining wheels leaves the same tangle and no more close calls, even in a squeezed row" (
-  picks: Picks,
-) {
-  set_time_limit(120s)
-  turns = picked_turns(picks)
-
-  // Six kites are at most 180 m apart in their row.
-  distance = each(2, 180, 200)
-  apart = fly_turns(turns, distance)
-  joined = fly_turns(merge_wheels(turns), distance)
-  expect windings(6, joined.tangle.swaps) == windings(6, apart.tangle.swaps)
-  expect joined.lookout.calls.size <= apart.lookout.calls.size
-}
-
-test "each move goes into the figure just after the last that flies any of its kites" (
-  picks: Picks,
-) {
-  row = Row { left: 0, spacing: 3000, height: 20_000 }
-  var figures = List<Group>()
-  for move in write_in_turn(picked_turns(picks), row) {
-    last = figures.find_last_where(
-      figure => figure.any(other => other.fliers().any(name => move.fliers().has(name)))
-    )
-    next = if last is some(at) { at + 1 } else { 0 }
-    if next == figures.size {
-      figures.push([move])
-    } else {
-      figures[next].push(Move { ..move, lines: ["and {move.lines[0]}"] + move.lines[1..] })
-    }
-  }
-
-  expect write_together(picked_turns(picks), row, six) == figures
-}
-
-test "flying moves together leaves the same tangle and places, with no close call" (picks: Picks) {
-  apart = fly_turns(picked_turns(picks), 2)
-  at_once = fly_turns(merge_wheels(picked_turns(picks)), 2, together: true)
-  expect windings(6, at_once.tangle.swaps) == windings(6, apart.tangle.swaps)
-  expect at_once.now.points == apart.now.points and at_once.lookout.calls.is_empty()
 }
 
 // In quarters of a meter a second, so it may be between two tenths, and under the suggested speed.
@@ -451,13 +344,4 @@ test "only the moves that are flown have to fit the sky, and have whole centers"
   expect outcome_of(passed_over(5001) + "unwind here") == :as_asked(5001)
   expect outcome_of(wheeled(1_000_000, height: 500_000) + "unwind here") == :as_asked(8000)
   expect outcome_of(passed_over(1_000_000) + "unwind here") == :not_here(3000)
-}
-
-test "a grid that has wheeled is told to wheel back, and then to turn its columns" {
-  var text = List.filled_by(36, kite => "pilot P{kite} at {2 * kite - 35}\n").join("")
-  places = List.filled_by(36, kite => "{kite / 6 * 4 - 10},{30 + kite % 6 * 4}")
-  text.add("all: line to {places.join(" ")}\nall: loop clockwise around 0,40")
-  moves = unwound(text).moves
-  expect moves.size == 9 and moves[2].summary == "Wheel one turn anticlockwise: everyone"
-  expect moves[8].summary == "Wheel half a turn clockwise: P35, P34, P33, P32, P31 and P30"
 }
