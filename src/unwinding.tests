@@ -2,6 +2,7 @@ import ./drawn_routines { Scenes, scene_text }
 import ./flight_model { Model }
 import ./helpers { Run, rehearsed, suggested_lines }
 import ./routine as routines
+import ./sky { meters, seconds }
 import ./unwind_model { unwind_by_hand, unwind_here_by_hand }
 
 const team = "pilot Ann at -6\npilot Bo at -2\npilot Cy at 2\npilot Di at 6\nall: line up 20\n"
