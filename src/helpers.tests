@@ -1,7 +1,8 @@
 // Shorthands for tests that start from a routine's text.
-import ./rehearsal { Rehearsal, rehearse }
+import ./rehearsal { Rehearsal }
 import ./report
 import ./routine { Routine }
+import ./run_through { rehearse }
 import ./unwinding { Unwinding }
 
 pub fn rehearsed(text: Str) -> Rehearsal { rehearse(routine.read(text)) }

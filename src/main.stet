@@ -6,9 +6,9 @@ import cli
 import io
 import system
 import ./picture
-import ./rehearsal
 import ./report
 import ./routine { Mistake }
+import ./run_through
 import ./unwinding
 
 // Rehearses a kite team's routine, and says whether the lines end up clear.
@@ -22,7 +22,7 @@ Options is cli.Cli { routine as "ROUTINE", picture as "PICTURE" }
 type Failure = bad_routine(Mistake) | cannot_start(Text) | output_lost(Text)
 
 // A routine that's refused changes no file.
-claim before io.save_or_print(_, _) { routine.read returned _ and rehearsal.rehearse returned _ }
+claim before io.save_or_print(_, _) { routine.read returned _ and run_through.rehearse returned _ }
 claim never uses files except [files.read, io.save_or_print]
 
 // No file is replaced without a look at what it is.
@@ -39,7 +39,7 @@ fn run(options: Options) {
   }
 
   plan = routine.read(text) catch e { fail Failure.bad_routine(e) }
-  flown = rehearsal.rehearse(plan) catch e { fail Failure.bad_routine(e) }
+  flown = run_through.rehearse(plan) catch e { fail Failure.bad_routine(e) }
   unwound = unwinding.unwind(plan, flown)
   svg = picture.draw(plan, flown, unwound)
   is_spare = may_replace(options.picture.path()) catch e { fail Failure.cannot_start("{e}") }

@@ -1,4 +1,4 @@
-// Flies a routine figure by figure, and keeps the record of what happened.
+// Flies one figure at a time, and keeps the record of what happened.
 import ./braid { Swap, Tangle }
 import ./braid_laws as laws { same_tangle }
 import ./crossings { Crossing, rearranges, records_step }
@@ -7,7 +7,6 @@ import ./moves { Move }
 import ./routine { Figure, Kite, Pilot, Routine, Speed, largest_small_team }
 import ./sky { Micros, Place, Point }
 import ./spacing { Lookout, flags_step }
-import ./unwinding { Outcome }
 
 // A crossing, and what it did to the tangle: the first `kept` swaps stayed, and `added` replaced
 // the rest.
@@ -21,6 +20,12 @@ pub type Role =
   | unwind(Outcome)    // It's an `unwind` line.
   | moves(List<Move>)  // It unwinds the lines by these moves, all at once.
   | hover              // It fills the rest of an `unwind in`.
+
+// What became of an `unwind` line.
+pub type Outcome =
+  | already_clear
+  | as_asked(Speed)
+  | not_here(Speed)  // It says `here`, but has to use the usual row.
 
 // A figure as it was flown. Its crossings are the entries from `first_entry` up to `end_entry`.
 pub type Flown {
@@ -120,18 +125,15 @@ pub spec fn written_lines(figures: [Flown]) -> [List<Text>] {
   figures.flat_map(figure => if figure.role is :written | :unwind(_) { [figure.lines] } else { [] })
 }
 
-pub fn rehearse(routine: Routine) -> Rehearsal {
+// The kites are on the ground, ready to launch.
+pub fn Rehearsal.new(routine: Routine) -> Rehearsal {
   require routine.pilots.map(pilot => pilot.launches).is_sorted()
-  claim if succeeds {
-    result.pilots == routine.pilots
-      and result.lookout.distance == routine.distance
-      and written_lines(result.figures) == routine.figures.map(figure => figure.lines)
-      and result.covers_its_figures()
-  }
+  claim result.pilots == routine.pilots and result.lookout.distance == routine.distance
+  claim result.figures.is_empty() and result.covers_its_figures()
 
   start = flight.launch(routine.pilots)
   order: List<Kite> = List.filled_by(routine.pilots.size, kite => kite)
-  var rehearsal = Rehearsal {
+  Rehearsal {
     pilots: routine.pilots,
     now: start,
     places: start.points.map(point => point.place()),
@@ -140,15 +142,6 @@ pub fn rehearse(routine: Routine) -> Rehearsal {
     lookout: Lookout.new(routine.distance, start),
     steps: proof_only([Step { from: start, to: start, start: order, end: order, found: [] }]),
   }
-
-  for figure in routine.figures {
-    match figure.action {
-      :unwind(request) => unwinding.fly_unwind(edit rehearsal, routine, figure.lines, request)
-      :wait(_) | :fly(_, _) => rehearsal.fly(figure, :written)
-    }
-  }
-
-  rehearsal
 }
 
 pub fn Rehearsal.fly(edit self, figure: Figure, role: Role) {

@@ -27,12 +27,6 @@ pub fn unwind(plan: Routine, flown: Rehearsal) -> Unwinding {
   Unwinding { speed, moves: groups.flat_map(group => group), rehearsal }
 }
 
-// What became of an `unwind` line.
-pub type Outcome =
-  | already_clear
-  | as_asked(Speed)
-  | not_here(Speed)  // It says `here`, but has to use the usual row.
-
 // All that an `unwind` flies.
 data Maneuver { groups: List<Group>, speed: Speed }
 

@@ -206,7 +206,7 @@ fn in_row(scenes: Scenes, gap: Int, height: Int) -> Text {
 }
 
 // Returns what became of the routine's last `unwind`.
-fn outcome_of(text: Str) -> Outcome {
+fn outcome_of(text: Str) -> rehearsal.Outcome {
   for _, figure in reverse rehearsed(text).figures {
     if figure.role is :unwind(outcome) { return outcome }
   }
