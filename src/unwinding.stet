@@ -1,5 +1,6 @@
-// Suggests moves that undo what's left in the lines. The kites form a row, and then turn about one
-// another. Each move is written as lines of a routine, and it's those lines that are flown.
+// Unwinds the lines, after a routine or at an `unwind` line. The kites form a row (rows.stet), and
+// then turn about one another (turn_search.stet). Each move is written as lines of a routine
+// (moves.stet), and it's those lines that are flown, at a speed from pacing.stet.
 import ./flight
 import ./moves { Group, Move, form_row, leave_row, one_by_one, write_together }
 import ./pacing { gentle_speed, least_time, speed_to_fit }
@@ -83,7 +84,10 @@ pub fn fly_unwind(edit flown: Rehearsal, plan: Routine, lines: List<Text>, reque
 fn in_usual_row(plan: Routine, flown: Rehearsal, places: [Point], request: Unwind) -> Maneuver {
   groups = propose(plan, flown) + one_by_one(leave_row(usual_row(plan, flown.now.points), places))
   speed = match request.takes {
-    some(time) => speed_to_fit(ways_of(groups, flown, request.speed), time, request)
+    some(time) => {
+      ways = ways_of(groups, flown, request.speed) else panic("the usual row has room for any move")
+      speed_to_fit(ways, time, request)
+    }
     none => gentle_speed(plan, request.speed)
   }
 
@@ -100,11 +104,7 @@ fn in_own_row(flown: Rehearsal, places: [Point], request: Unwind) -> Maneuver? {
   if not turns.all(turn => row.has_whole_center(turn)) { return none }
 
   groups = write_together(turns, row, names_in_order(flown))
-  figures = read_moves(groups, flown.pilots, request.speed)
-  ways = flight.longest_ways(figures, flown.now, flown.pilots) catch Mistake(_) {
-    return none  // A move would go below the ground, or leave the sky.
-  }
-
+  ways = try ways_of(groups, flown, request.speed)
   speed = match request.takes {
     some(time) => speed_to_fit(ways, time, request) catch too_brief {
       // These moves only set the least time if they'd be flown in it.
@@ -119,6 +119,18 @@ fn in_own_row(flown: Rehearsal, places: [Point], request: Unwind) -> Maneuver? {
   Maneuver { groups, speed }
 }
 
+// Returns the moves that form the usual row, and clear the lines there.
+fn propose(plan: Routine, flown: Rehearsal) -> List<Group> {
+  row = usual_row(plan, flown.now.points)
+  turns = turns_to_clear(flown.tangle.swaps, flown.order.size)
+  forming = form_row(row, flown.now.points, flown.order)
+  one_by_one(forming) + write_together(turns, row, names_in_order(flown))
+}
+
+fn names_in_order(flown: Rehearsal) -> List<Text> {
+  flown.order.map(kite => flown.pilots[kite].name)
+}
+
 // Says whether moves would be flagged, though no kites are too close now. They're tried at their
 // own speed, so that each place is rounded as it would be in the rehearsal.
 fn adds_close_call(flown: Rehearsal, groups: [Group], speed: Speed) -> Bool {
@@ -126,20 +138,19 @@ fn adds_close_call(flown: Rehearsal, groups: [Group], speed: Speed) -> Bool {
   if not lookout.calls.is_empty() { return false }
 
   var places = now.points.map(point => point.place())
-  for figure in read_moves(groups, flown.pilots, speed) {
-    trial = flight.fly(figure, now.time, places, flown.pilots) catch mistake {
-      panic("a suggested move can't be flown: {mistake.message}")
-    }
+  fly_each(groups, flown.pilots, speed, (_, figure) => {
+    if not lookout.calls.is_empty() { return }
 
+    trial = flight.fly(figure, now.time, places, flown.pilots)
     places = trial.last_places
     for frame in trial.frames() {
       lookout.watch(now, frame)
-      if not lookout.calls.is_empty() { return true }
+      if not lookout.calls.is_empty() { return }
       now = frame
     }
-  }
+  })
 
-  false
+  not lookout.calls.is_empty()
 }
 
 // The team and its distance stay, and no step goes unchecked.
@@ -157,13 +168,30 @@ fn fly_clear(edit flown: Rehearsal, groups: [Group], speed: Speed) {
     and identical(flown.figures[..(old flown).figures.size], (old flown).figures[..])
 
   flown.nudge_to(flown.now.points.map(point => point.place()))
-  for at, figure in read_moves(groups, flown.pilots, speed) {
-    flown.fly(figure, :moves(groups[at])) catch mistake {
+  pilots = copy flown.pilots
+  fly_each(groups, pilots, speed, (group, figure) => flown.fly(figure, :moves(group)))
+  if not flown.is_clear() { panic("the suggested moves leave the lines twisted") }
+}
+
+// Passes `fly` each group in turn, with its figure. The moves have to be known to fit the sky.
+inline fn fly_each(
+  groups: [Group],
+  pilots: [Pilot],
+  speed: Speed,
+  fly: fn(Group, Figure) fails Mistake,
+) {
+  for at, figure in read_moves(groups, pilots, speed) {
+    fly(groups[at], figure) catch mistake {
       panic("a suggested move can't be flown: {mistake.message}")
     }
   }
+}
 
-  if not flown.is_clear() { panic("the suggested moves leave the lines twisted") }
+// Returns the longest way in each group, or none if a move would go below the ground or leave the
+// sky.
+fn ways_of(groups: [Group], flown: Rehearsal, speed: Speed) -> List<F64>? {
+  figures = read_moves(groups, flown.pilots, speed)
+  flight.longest_ways(figures, flown.now, flown.pilots) catch Mistake(_) { return none }
 }
 
 // Returns a figure for each group.
@@ -176,26 +204,4 @@ fn read_moves(groups: [Group], pilots: [Pilot], speed: Speed) -> List<Figure> {
   }
 
   extra.figures
-}
-
-// Returns the longest way in each group, which sets its time at any speed.
-fn ways_of(groups: [Group], flown: Rehearsal, speed: Speed) -> List<F64> {
-  flight.longest_ways(
-    read_moves(groups, flown.pilots, speed),
-    flown.now,
-    flown.pilots,
-  ) catch mistake {
-    panic("a suggested move can't be flown: {mistake.message}")
-  }
-}
-
-fn propose(plan: Routine, flown: Rehearsal) -> List<Group> {
-  row = usual_row(plan, flown.now.points)
-  turns = turns_to_clear(flown.tangle.swaps, flown.order.size)
-  forming = form_row(row, flown.now.points, flown.order)
-  one_by_one(forming) + write_together(turns, row, names_in_order(flown))
-}
-
-fn names_in_order(flown: Rehearsal) -> List<Text> {
-  flown.order.map(kite => flown.pilots[kite].name)
 }
