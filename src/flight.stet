@@ -3,13 +3,13 @@ import math { tau }
 import ./arcs { Arc }
 import ./braid { Way }
 import ./routine { Center, Figure, Kite, Leg, Mistake, Offset, Part, Pilot, Speed, Turns }
-import ./sky { Across, Height, Micros, Place, Point, hit_distance, nearest_millimeter, whole }
+import ./sky { Micros, Place, Point, hit_distance, in_sky, whole }
 
 // The kite gets here along `arc`, or in a straight line if there is none. It really does so at
 // `time + remainder`, which is within half a microsecond of `time`.
 pub data Waypoint { time: Micros, remainder: F64 = 0, place: Place, arc: Arc? = none }
 
-pub fn Waypoint.point(self) -> Point { nearest_point(@place) }
+pub fn Waypoint.point(self) -> Point { @place.nearest_point() }
 
 fn Waypoint.time_since(self, now: Micros) -> F64 { F64(now - @time) - @remainder }
 
@@ -33,7 +33,7 @@ fn Course.length(self) -> F64 { @pieces.sum(piece => piece.length) }
 // Even the shortest piece moves the kite, but it only takes time if it leads to another Point.
 fn Course.add(edit self, piece: Piece) {
   point = in_sky(piece.end)
-  if piece.length >= shortest_piece or point != nearest_point(@end) {
+  if piece.length >= shortest_piece or point != @end.nearest_point() {
     @pieces.push(Piece { ..piece, length: max(piece.length, shortest_piece) })
   }
 
@@ -46,8 +46,6 @@ const pieces_per_turn = 72
 
 // In millimeters. This takes 2 microseconds at the highest speed, so no two waypoints get one time.
 const shortest_piece = 0.2
-
-type OutOfSky = below_ground | too_far
 
 pub fn launch(pilots: [Pilot]) -> Frame {
   Frame { time: 0, points: pilots.map(pilot => Point { x: pilot.launches, y: 0 }) }
@@ -206,16 +204,6 @@ fn place_between(from: Place, to: Place, share: F64) -> Place {
   from.moved((to.x - from.x) * share, (to.y - from.y) * share)
 }
 
-pub fn nearest_point(place: Place) -> Point {
-  in_sky(place) catch _ { panic("a figure that leaves the sky is refused") }
-}
-
-fn in_sky(place: Place) -> Point {
-  (x, y) = (nearest_millimeter(place.x), nearest_millimeter(place.y))
-  if y < 0 { fail OutOfSky.below_ground }
-  Point { x: Across.of(x) else fail OutOfSky.too_far, y: Height.of(y) else fail OutOfSky.too_far }
-}
-
 fn timed(course: Course, start: Micros, duration: Micros) -> Track {
   claim if course.pieces.is_empty() and duration > 0 {
     result.size == 2 and result[1].time == start + duration
@@ -255,7 +243,7 @@ pub fn Flight.landing_kites(self) -> List<Kite> {
 
 // Says whether the kite is above the ground here, or at the top of the arc that leads here.
 fn Waypoint.is_airborne(self) -> Bool {
-  @point().y > 0 or (@arc is some(arc) and arc.extremes().any(place => nearest_point(place).y > 0))
+  @point().y > 0 or (@arc is some(arc) and arc.extremes().any(place => place.nearest_point().y > 0))
 }
 
 // Returns a frame for each moment after the start at which any kite passes a waypoint, and enough
@@ -297,7 +285,7 @@ pub fn Flight.frames(self) -> List<Frame> {
 }
 
 fn Flight.frame_at(self, time: Micros) -> Frame {
-  Frame { time, points: @tracks.map(track => nearest_point(position(track, time))) }
+  Frame { time, points: @tracks.map(track => position(track, time).nearest_point()) }
 }
 
 // Says whether `left`, which is right of `right` in the last of the frames so far, hit it as they
@@ -350,5 +338,3 @@ fn position(track: Track, time: Micros) -> Place {
   share = gone / (gone - to.time_since(time))
   if to.arc is some(arc) { arc.place(share) } else { place_between(from.place, to.place, share) }
 }
-
-pub fn distance(a: Point, b: Point) -> F64 { F64(a.x - b.x).hypot(F64(a.y - b.y)) }

@@ -181,7 +181,7 @@ pub fn Rehearsal.fly(edit self, figure: Figure, role: Role) {
 
 // Moves no kite to another Point, so this isn't a step.
 pub fn Rehearsal.nudge_to(edit self, places: [Place]) {
-  if places.map(place => flight.nearest_point(place)) != @now.points {
+  if places.map(place => place.nearest_point()) != @now.points {
     panic("a nudge is less than the rounding of a place")
   }
 

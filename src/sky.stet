@@ -1,5 +1,8 @@
-// Points in the sky, as the pilots see it, and times. Both are whole numbers, of millimeters and of
-// microseconds, so that which kite is higher or nearer never depends on how a float was rounded.
+// Positions in the sky, as the pilots see it, in millimeters, and times, in whole microseconds.
+//
+// A position comes in two forms. Kites are flown from Place to Place, in floats, so that rounding
+// can't build up. Each step is then judged on the nearest Points, in whole numbers, so that which
+// kite is higher or nearer is worked out exactly. hits.stet explains the one exception.
 
 // No kite line is near a kilometer long, and this bound keeps the exact arithmetic in range.
 pub const reach = 1_000_000
@@ -13,8 +16,7 @@ pub type Micros = Int
 
 pub data Point { x: Across, y: Height }
 
-// Where a kite really is, in millimeters. Each leg goes on from here, and not from the nearest
-// Point, so that rounding can't build up.
+// Where a kite really is. Each leg goes on from here, and not from the nearest Point.
 pub data Place { x: F64, y: F64 }
 
 pub fn Point.place(self) -> Place { Place { x: F64(@x), y: F64(@y) } }
@@ -22,6 +24,23 @@ pub fn Point.place(self) -> Place { Place { x: F64(@x), y: F64(@y) } }
 pub fn Place.moved(self, right: F64, up: F64) -> Place { Place { x: @x + right, y: @y + up } }
 
 pub fn Place.distance_to(self, other: Place) -> F64 { (@x - other.x).hypot(@y - other.y) }
+
+pub fn Place.nearest_point(self) -> Point {
+  in_sky(self) catch _ { panic("a figure that leaves the sky is refused") }
+}
+
+pub type OutOfSky = below_ground | too_far
+
+// Returns the nearest Point, or fails if that would be outside the sky.
+pub fn in_sky(place: Place) -> Point {
+  (x, y) = (nearest_millimeter(place.x), nearest_millimeter(place.y))
+  if y < 0 { fail OutOfSky.below_ground }
+  Point { x: Across.of(x) else fail OutOfSky.too_far, y: Height.of(y) else fail OutOfSky.too_far }
+}
+
+// Rounds a coordinate. Two kites in one column have to stay in one, though a float may put one of
+// them just under a half and the other just over. So the line is drawn a little below the half.
+fn nearest_millimeter(coordinate: F64) -> Int { whole((coordinate + 0.500_001).floor()) }
 
 // For claims: any moment of a step, however finely it's cut, as the parts gone and still to go.
 pub spec data Instant { gone: Int, to_go: Int } where gone >= 0 and to_go >= 0 and gone + to_go > 0
@@ -49,10 +68,6 @@ pub spec fn time_to_go(duration: Int, moment: Instant) -> Int {
 pub fn whole(number: F64) -> Int {
   number.round().to_int() else panic("lengths and times fit an Int")
 }
-
-// Rounds a coordinate. Two kites in one column have to stay in one, though a float may put one of
-// them just under a half and the other just over. So the line is drawn a little below the half.
-pub fn nearest_millimeter(coordinate: F64) -> Int { whole((coordinate + 0.500_001).floor()) }
 
 // Writes millimeters as meters, in the way that a routine does.
 pub fn meters(millimeters: Int) -> Text {

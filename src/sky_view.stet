@@ -1,7 +1,7 @@
 // Draws the sky as the pilots see it, with the kites, their lines and their trails.
 import markup
 import ./animation { Key, Movie, numbers_text, px }
-import ./flight { Track, Waypoint, distance }
+import ./flight { Track, Waypoint }
 import ./rehearsal { Flown, Rehearsal }
 import ./routine { Kite }
 import ./sky { Micros, Point, meters }
@@ -165,7 +165,8 @@ fn draw_kite(movie: Movie, camera: Camera, flown: Rehearsal, kite: Kite, track: 
 
 // Kites that end the flight too close keep their warning while the movie pauses there.
 fn warning_end(call: CloseCall, flown: Rehearsal) -> Micros? {
-  final_gap = distance(flown.now.points[call.first], flown.now.points[call.second])
+  (first, second) = (flown.now.points[call.first], flown.now.points[call.second])
+  final_gap = first.place().distance_to(second.place())
   if call.end == flown.now.time and final_gap < F64(flown.lookout.distance) { return none }
   max(call.end, call.start + shortest_warning)
 }

@@ -120,7 +120,7 @@ test "an `unwind` clears the lines, refills the places, and is only too close wh
   expect places.sorted_by(place => (place.x, place.y))
     == before.now.points.sorted_by(place => (place.x, place.y))
   for call in after.lookout.calls[before.lookout.calls.size..] {
-    gap = flight.distance(places[call.first], places[call.second])
+    gap = places[call.first].place().distance_to(places[call.second].place())
     expect gap < F64(distance * 1000) and F64(call.nearest) == gap.floor()
   }
 }
