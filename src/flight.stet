@@ -19,6 +19,9 @@ pub type Track = List<Waypoint>
 // Where every kite is at one moment.
 pub data Frame { time: Micros, points: List<Point> }
 
+// Returns places that are exactly on the frame's points.
+pub fn Frame.places(self) -> List<Place> { @points.map(point => point.place()) }
+
 // One figure, with a track for each kite that runs from `start` to `end`. The next figure
 // begins from `last_places`.
 pub data Flight { start: Micros, end: Micros, tracks: List<Track>, last_places: List<Place> }

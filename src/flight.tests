@@ -11,7 +11,7 @@ fn last_flight(figures: Str) -> Flight {
 }
 
 fn fly_all(plan: routines.Routine) -> List<Flight> {
-  var time = 0, from = launch(plan.pilots).points.map(point => point.place())
+  var time = 0, from = launch(plan.pilots).places()
   var flights = List<Flight>()
   for figure in plan.figures {
     flight = fly(figure, time, from, plan.pilots)

@@ -54,7 +54,7 @@ pub spec data Step {
 pub type Rehearsal {
   pub readonly pilots: List<Pilot>,
   pub readonly now: Frame,
-  pub readonly places: List<Place>,  // `now.points`, before rounding
+  pub readonly places: List<Place>,  // where the next figure begins
   pub readonly order: List<Kite>,    // from left to right
   pub readonly figures: List<Flown> = [],
   pub readonly entries: List<Entry> = [],
@@ -65,7 +65,12 @@ pub type Rehearsal {
   // The steps lead from the launch to now, with none left out.
   claim is_unbroken(@steps) and is_launch(@steps[0], @pilots)
   claim @steps.last() is some(last) and last.to == @now and last.end == @order
+
+  // Between figures, the kites' points are their exact places, rounded.
   claim @places.size == @now.points.size
+  claim every pub method {
+    if succeeds { rounds_to(@places, @now.points) }
+  }
 
   // The record has each step's crossings, and no others. Each swaps its own kites' lines.
   claim crossings_of(@entries) == @steps.flat_map(step => step.found)
@@ -83,6 +88,10 @@ pub type Rehearsal {
   claim same_tangle(swaps_of(@entries), @tangle.swaps)
   claim counts_clear_truly(@entries)
   claim crossings.has_no_repeats(@order) and crossings.is_left_to_right(@order, @now.points)
+
+fn rounds_to(places: [Place], points: [Point]) -> Bool {
+  places.map(place => place.nearest_point()) == points
+}
 
 pub spec fn swaps_of(entries: [Entry]) -> [Swap] { entries.map(entry => entry.crossing.swap) }
 
@@ -136,7 +145,7 @@ pub fn Rehearsal.new(routine: Routine) -> Rehearsal {
   Rehearsal {
     pilots: routine.pilots,
     now: start,
-    places: start.points.map(point => point.place()),
+    places: start.places(),
     order,
     tangle: Tangle.new(is_sparing: order.size > largest_small_team),
     lookout: Lookout.new(routine.distance, start),
@@ -160,7 +169,6 @@ pub fn Rehearsal.fly(edit self, figure: Figure, role: Role) {
   }
 
   flown = flight.fly(figure, @now.time, @places, @pilots)
-  @places = flown.last_places
   first_entry = @entries.size
   frames = flown.frames()
   for at, frame in frames {
@@ -169,6 +177,7 @@ pub fn Rehearsal.fly(edit self, figure: Figure, role: Role) {
     @step_to(frame, (left, right) => flown.hits_in_passing(left, right, frames[..at + 1]))
   }
 
+  @set_exact_places(flown.last_places)
   @figures.push(Flown {
     lines: figure.lines,
     role,
@@ -179,11 +188,12 @@ pub fn Rehearsal.fly(edit self, figure: Figure, role: Role) {
   })
 }
 
-// Moves no kite to another Point, so this isn't a step.
-pub fn Rehearsal.nudge_to(edit self, places: [Place]) {
-  if places.map(place => place.nearest_point()) != @now.points {
-    panic("a nudge is less than the rounding of a place")
-  }
+// Has the next figure begin from whole millimeters.
+pub fn Rehearsal.round_places(edit self) { @set_exact_places(@now.places()) }
+
+// Has the next figure begin from these places. No kite gets another Point, so this isn't a step.
+pub fn Rehearsal.set_exact_places(edit self, places: [Place]) {
+  require rounds_to(places, @now.points)
 
   @places = places
 }

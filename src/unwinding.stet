@@ -52,7 +52,7 @@ pub fn fly_unwind(edit flown: Rehearsal, plan: Routine, lines: List<Text>, reque
   heading = Figure { lines, action: :unwind(request) }
   start = flown.now.time
   places = flown.order.map(kite => flown.now.points[kite])
-  true_places = flown.order.map(kite => flown.places[kite])
+  exact_places = flown.order.map(kite => flown.places[kite])
   if flown.is_clear() {
     flown.fly(heading, :unwind(:already_clear))
   } else {
@@ -77,7 +77,7 @@ pub fn fly_unwind(edit flown: Rehearsal, plan: Routine, lines: List<Text>, reque
   }
 
   // The moves are written in whole millimeters, and that rounding mustn't stay with the kites.
-  flown.nudge_to(true_places)
+  flown.set_exact_places(exact_places)
 }
 
 // The moves that would be suggested if the routine ended now, and then the return.
@@ -137,7 +137,7 @@ fn adds_close_call(flown: Rehearsal, groups: [Group], speed: Speed) -> Bool {
   var lookout = Lookout.new(flown.lookout.distance, flown.now), now = copy flown.now
   if not lookout.calls.is_empty() { return false }
 
-  var places = now.points.map(point => point.place())
+  var places = now.places()
   fly_each(groups, flown.pilots, speed, (_, figure) => {
     if not lookout.calls.is_empty() { return }
 
@@ -167,7 +167,7 @@ fn fly_clear(edit flown: Rehearsal, groups: [Group], speed: Speed) {
   claim flown.figures.size >= (old flown).figures.size
     and identical(flown.figures[..(old flown).figures.size], (old flown).figures[..])
 
-  flown.nudge_to(flown.now.points.map(point => point.place()))
+  flown.round_places()
   pilots = copy flown.pilots
   fly_each(groups, pilots, speed, (group, figure) => flown.fly(figure, :moves(group)))
   if not flown.is_clear() { panic("the suggested moves leave the lines twisted") }
