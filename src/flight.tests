@@ -23,14 +23,14 @@ fn fly_all(plan: routines.Routine) -> List<Flight> {
   flights
 }
 
-fn places(flight: Flight, time: Micros) -> List<(Int, Int)> {
+fn points_at(flight: Flight, time: Micros) -> List<(Int, Int)> {
   flight.frame_at(time).points.map(point => (Int(point.x), Int(point.y)))
 }
 
 test "the longest path sets the time, the others keep pace, and the rest hover" {
   flight = last_flight("Ann: line left 6 up 8\nand Cy: line to 4,15")
   expect flight.start == 2_000_000 and flight.end == 3_000_000
-  expect places(flight, 2_500_000) == [(-7000, 24_000), (0, 20_000), (4000, 17_500)]
+  expect points_at(flight, 2_500_000) == [(-7000, 24_000), (0, 20_000), (4000, 17_500)]
 }
 
 test "a wait takes its time, and a line to the same place takes none" {
@@ -42,20 +42,20 @@ test "a loop turns the right way, in the time that its circle takes" {
   flight = last_flight("all: loop clockwise down 5")
   duration = flight.end - flight.start
   expect F64(duration).is_near(tau * 5 / 10 * 1e6, 2000)
-  (x, y) = places(flight, flight.start + duration / 4)[1]
+  (x, y) = points_at(flight, flight.start + duration / 4)[1]
   expect (x - 5000).abs() <= 1 and (y - 15_000).abs() <= 1
-  expect places(flight, flight.end) == places(flight, flight.start)
+  expect points_at(flight, flight.end) == points_at(flight, flight.start)
 }
 
 test "a loop around one point wheels the team" {
   flight = last_flight("all: loop anticlockwise around 0,20 turns 0.25")
-  expect places(flight, flight.end) == [(0, 16_000), (0, 20_000), (0, 24_000)]
+  expect points_at(flight, flight.end) == [(0, 16_000), (0, 20_000), (0, 24_000)]
 }
 
 test "followers take the leader's corners, and keep their gaps" {
   flight = last_flight("follow Cy Bo Ann: line up 3 then line right 3")
   expect flight.end - flight.start == 600_000
-  expect places(flight, flight.end) == [(2000, 20_000), (4000, 22_000), (7000, 23_000)]
+  expect points_at(flight, flight.end) == [(2000, 20_000), (4000, 22_000), (7000, 23_000)]
   expect flight.frames().map(frame => frame.time) == [2_300_000, 2_400_000, 2_600_000]
 }
 
@@ -104,7 +104,7 @@ test "a loop that leaves the sky only between two waypoints is refused" {
 test "a follower that stops partway around a loop stops on the circle" {
   // Bo is 4 m, or 0.04 radians, short of the top of a circle of 100 m around 4,120.
   flight = last_flight("follow Cy Bo: loop anticlockwise up 100 turns 0.5")
-  expect places(flight, flight.end)[1..] == [(7999, 219_920), (4000, 220_000)]
+  expect points_at(flight, flight.end)[1..] == [(7999, 219_920), (4000, 220_000)]
 }
 
 test "a follower that stops just past a waypoint still ends on the nearest millimeter" {
@@ -112,7 +112,7 @@ test "a follower that stops just past a waypoint still ends on the nearest milli
     all: line to -4.314,382.159 -2,400 6,400
     follow Bo Cy Ann: loop anticlockwise around -4,403 turns 1.125 then loop anticlockwise down 3 turns 0.85
     """)
-  expect places(flight, flight.end)[0] == (-7081, 404_874)  // It's -7080.52 before rounding.
+  expect points_at(flight, flight.end)[0] == (-7081, 404_874)  // It's -7080.52 before rounding.
 }
 
 test "even a loop of a millimeter takes the time that its circle does" {

@@ -18,7 +18,7 @@ pub fn one_by_one(moves: [Move]) -> List<Group> { moves.map(move => [move]) }
 // that corner could bring two of them too close.
 pub fn form_row(row: Row, points: [Point], order: [Kite]) -> List<Move> {
   var columns = List.filled(points.size, 0), moves = List<Move>()
-  for place, kite in order { columns[kite] = row.x(place) }
+  for slot, kite in order { columns[kite] = row.x(slot) }
   if columns != points.map(point => Int(point.x)) {
     targets = List.filled_by(points.size, kite => point_text(columns[kite], points[kite].y))
     moves.push(all_line_to("Move sideways to {meters(row.spacing)} m apart", targets))
@@ -32,18 +32,18 @@ pub fn form_row(row: Row, points: [Point], order: [Kite]) -> List<Move> {
   moves
 }
 
-// Takes the kites, in their pilots' order, to places that run from left to right. This is forming
+// Takes the kites, in their pilots' order, to points that run from left to right. This is forming
 // the row backward, so it crosses no lines and cuts no corner either.
-pub fn leave_row(row: Row, places: [Point]) -> List<Move> {
-  columns = List.filled_by(places.size, kite => row.x(kite))
+pub fn leave_row(row: Row, points: [Point]) -> List<Move> {
+  columns = List.filled_by(points.size, kite => row.x(kite))
   var moves = List<Move>()
-  if places.any(place => place.y != row.height) {
-    targets = List.filled_by(places.size, kite => point_text(columns[kite], places[kite].y))
+  if points.any(point => point.y != row.height) {
+    targets = List.filled_by(points.size, kite => point_text(columns[kite], points[kite].y))
     moves.push(all_line_to("Return to the heights", targets))
   }
 
-  if columns != places.map(place => Int(place.x)) {
-    targets = places.map(place => point_text(place.x, place.y))
+  if columns != points.map(point => Int(point.x)) {
+    targets = points.map(point => point_text(point.x, point.y))
     moves.push(all_line_to("Return to the places", targets))
   }
 
@@ -67,7 +67,7 @@ pub fn write_together(turns: [Turn], row: Row, take names: List<Text>) -> List<G
   groups
 }
 
-// `names` has the pilot of the kite at each place in the row.
+// `names` has the pilot of the kite in each slot of the row.
 fn write_turn(turn: Turn, row: Row, names: [Text]) -> Move {
   match turn {
     :wheel(Wheel { first, last, way, half_turns }) => {

@@ -23,10 +23,10 @@ fn undo_layers(tangle: [Swap], kites: Size, style: Style) -> List<Turn> {
 }
 
 // Removes the swaps that go this way and can slide out to the end, so long as no two lines cross
-// twice. Returns the goal of the kite at each place, which is where it was before them. Any swaps
+// twice. Returns the goal of the kite at each slot, which is where it was before them. Any swaps
 // the other way that take the kites there undo the layer, if they cross no two lines twice either.
 fn peel_layer(edit swaps: List<Swap>, way: Way, kites: Size) -> List<Size> {
-  var ends_at: List<Size> = List.filled_by(kites, place => place)
+  var ends_at: List<Size> = List.filled_by(kites, slot => slot)
   var is_held = List.filled(kites, false), kept = List<Swap>()
   for _, swap in reverse swaps {
     (a, b) = (swap.place, swap.place + 1)
@@ -40,7 +40,7 @@ fn peel_layer(edit swaps: List<Swap>, way: Way, kites: Size) -> List<Size> {
   }
 
   swaps = kept.reversed()
-  List.filled_by(kites, place => ends_at.find(place) else panic("every place has a line"))
+  List.filled_by(kites, slot => ends_at.find(slot) else panic("every slot has a line"))
 }
 
 // Returns turns that take the kites to their goals, and wind the lines as if each pair that's out
@@ -61,7 +61,7 @@ fn sorting_turns(take goals: List<Size>, way: Way, style: Style) -> List<Turn> {
   turns
 }
 
-// Returns the first and last place of each least stretch whose kites trade places among themselves.
+// Returns the first and last slot of each least stretch whose kites trade slots among themselves.
 fn jumbled_stretches(goals: [Size]) -> List<(Size, Size)> {
   var stretches = List<(Size, Size)>(), first: Size = 0, furthest: Size = 0
   for last, goal in goals {
@@ -76,10 +76,10 @@ fn jumbled_stretches(goals: [Size]) -> List<(Size, Size)> {
 
 // Sorts a jumbled stretch by a wheel or a pass, if one will do.
 fn sort_at_once(goals: [Size], first: Size, last: Size, way: Way) -> List<Turn>? {
-  var wheeled: List<Size> = List.filled_by(goals.size, place => place), furthest = 0
-  for place in first..=last {
-    wheeled[place] = goals[first + last - place]
-    furthest = max(furthest, (wheeled[place] - place).abs())
+  var wheeled: List<Size> = List.filled_by(goals.size, slot => slot), furthest = 0
+  for slot in first..=last {
+    wheeled[slot] = goals[first + last - slot]
+    furthest = max(furthest, (wheeled[slot] - slot).abs())
   }
 
   // A wheel may leave kites a little way from their goals, as it does those of a grid's columns.
@@ -96,14 +96,14 @@ fn sort_at_once(goals: [Size], first: Size, last: Size, way: Way) -> List<Turn>?
 
 // Swaps the neighbors in a stretch that are out of order, with no kite in two of the swaps.
 fn swap_neighbors(edit goals: List<Size>, first: Size, last: Size, way: Way) -> List<Turn> {
-  var turns = List<Turn>(), place = first
-  while place < last {
-    if goals[place] > goals[place + 1] {
-      goals.swap(place, place + 1)
-      turns.push(:wheel(Wheel { first: place, last: place + 1, way }))
-      place += 2
+  var turns = List<Turn>(), slot = first
+  while slot < last {
+    if goals[slot] > goals[slot + 1] {
+      goals.swap(slot, slot + 1)
+      turns.push(:wheel(Wheel { first: slot, last: slot + 1, way }))
+      slot += 2
     } else {
-      place += 1
+      slot += 1
     }
   }
 

@@ -266,7 +266,7 @@ test "a moment of a routine is in a close call just when the model's kites are t
 const pair = "pilot A at -2.5\npilot B at 2.5\nall: line up 40\n"
 
 // An `unwind` may give a kite the other's place, so this leaves out whose they are.
-fn places_after(figures: Str) -> List<Point> {
+fn points_after(figures: Str) -> List<Point> {
   rehearsed(pair + figures).now.points.sorted_by(point => (point.x, point.y))
 }
 
@@ -294,22 +294,22 @@ test "a circle flown in parts ends where one loop would, whatever comes between 
   )
   (x, y) = (center.0 * 713, 40_000 + center.1 * 317)
   parts = List.filled_by(shares.size, at => arc_around(way, x + at * shift, y, shares[at]))
-  in_one = places_after("all: " + arc_around(way, x, y, shares.sum(share => Int(share))))
-  expect places_after("all: " + parts.join(between))
+  in_one = points_after("all: " + arc_around(way, x, y, shares.sum(share => Int(share))))
+  expect points_after("all: " + parts.join(between))
     == in_one.map(point => Point { x: point.x + (shares.size - 1) * shift, y: point.y })
 }
 
 test "parts of a circle add up, even if each is far shorter than a millimeter" {
   radius = each(1, 30, 100, 2000)
   parts = List.filled(500, arc_around(:clockwise, radius - 2500, 40_000, 1))
-  expect places_after("A: " + parts.join(each(" then ", "\nA: ")))[0]
+  expect points_after("A: " + parts.join(each(" then ", "\nA: ")))[0]
     == Point { x: 2 * radius - 2500, y: 40_000 }
 }
 
 test "a wheel that's broken off for any kind of `unwind` still ends where it began" {
   wheel = "all: loop clockwise around 0,40 turns"
   figures = "{wheel} 0.4\n{each("unwind here", "unwind in 9", "unwind here in 9")}\n{wheel} 0.6"
-  expect places_after(figures) == places_after("")
+  expect points_after(figures) == points_after("")
 }
 
 fn run_whole(text: Str) -> Size {

@@ -3,7 +3,7 @@ import ./routine { Routine }
 import ./sky { Point, reach }
 import ./turns { Turn }
 
-// Evenly spaced places at one height, in millimeters.
+// Evenly spaced slots at one height, in millimeters.
 pub data Row { left: Int, spacing: Int, height: Int }
 
 const least_spacing = 3000
@@ -11,7 +11,7 @@ const least_own_spacing = 1000
 const ground_clearance = 4000
 const widest_row = 900_000  // The whole team can still wheel inside the sky.
 
-pub fn Row.x(self, place: Size) -> Int { @left + place * @spacing }
+pub fn Row.x(self, slot: Size) -> Int { @left + slot * @spacing }
 
 // Says whether the turn's center is a whole millimeter, as a routine's points have to be.
 pub fn Row.has_whole_center(self, turn: Turn) -> Bool {
@@ -19,25 +19,25 @@ pub fn Row.has_whole_center(self, turn: Turn) -> Bool {
   (@x(left) + @x(right)) % 2 == 0
 }
 
-// Returns the row that places make, from left to right, if it's one that `unwind here` may use.
-pub fn row_of(places: [Point]) -> Row? {
-  claim if result is some(found) { is_filled(found, places) and found.spacing >= 1000 }
+// Returns the row that points make, from left to right, if it's one that `unwind here` may use.
+pub fn row_of(points: [Point]) -> Row? {
+  claim if result is some(found) { is_filled(found, points) and found.spacing >= 1000 }
   claim every other: Row {
-    if is_filled(other, places) and other.spacing >= 1000 { result == other }
+    if is_filled(other, points) and other.spacing >= 1000 { result == other }
   }
 
-  row = Row { left: places[0].x, spacing: places[1].x - places[0].x, height: places[0].y }
+  row = Row { left: points[0].x, spacing: points[1].x - points[0].x, height: points[0].y }
   if row.spacing < least_own_spacing { return none }
-  for at, place in places {
-    if place.x != row.x(at) or place.y != row.height { return none }
+  for slot, point in points {
+    if point.x != row.x(slot) or point.y != row.height { return none }
   }
 
   row
 }
 
-spec fn is_filled(row: Row, places: [Point]) -> Bool {
-  every at, place in places {
-    place.x == row.left + at * row.spacing and place.y == row.height
+spec fn is_filled(row: Row, points: [Point]) -> Bool {
+  every slot, point in points {
+    point.x == row.left + slot * row.spacing and point.y == row.height
   }
 }
 

@@ -2,13 +2,14 @@
 // flown together.
 import ./braid { Swap, Way }
 
-// What the kites in a row can do. Its numbers are places in the row.
+// What the kites in a row can do. Its numbers are slots, which are positions in the row, counted
+// from the left as a Swap's `place` is.
 pub type Turn = wheel(Wheel) | pass(Pass)
 
 // The kites from `first` to `last` circle their middle, which reverses them at each half turn.
 pub data Wheel { first: Size, last: Size, way: Way, half_turns: Int = 1 }
 
-// One kite flies half a loop over or under some others, which each move up a place.
+// One kite flies half a loop over or under some others, which each move up a slot.
 pub data Pass { from: Size, to: Size, way: Way }
 
 pub fn Turn.swaps(self) -> List<Swap> {
@@ -16,19 +17,19 @@ pub fn Turn.swaps(self) -> List<Swap> {
   match self {
     :wheel(Wheel { first, last, way, half_turns }) => for _ in 0..half_turns {
       for mover in first + 1..=last {
-        for place in reverse first..mover { swaps.push(Swap { place, way }) }
+        for slot in reverse first..mover { swaps.push(Swap { place: slot, way }) }
       }
     }
     :pass(Pass { from, to, way }) => {
-      for place in from..to { swaps.push(Swap { place, way }) }
-      for place in reverse to..from { swaps.push(Swap { place, way }) }
+      for slot in from..to { swaps.push(Swap { place: slot, way }) }
+      for slot in reverse to..from { swaps.push(Swap { place: slot, way }) }
     }
   }
 
   swaps
 }
 
-// Returns the leftmost and rightmost places whose kites fly.
+// Returns the leftmost and rightmost slots whose kites fly.
 pub fn Turn.stretch(self) -> (Size, Size) {
   match self {
     :wheel(Wheel { first, last, .. }) => (first, last)
@@ -66,11 +67,11 @@ pub fn merge_wheels(turns: [Turn]) -> List<Turn> {
 // own stretch of the row, so those of one group are always a whole space apart.
 pub fn group_numbers(turns: [Turn], kites: Size) -> List<Int> {
   var numbers = List<Int>()
-  var first_free = List.filled(kites, 0)  // The group that each place's kite could be in.
+  var first_free = List.filled(kites, 0)  // The group that each slot's kite could be in.
   for turn in turns {
     (left, right) = turn.stretch()
     at = first_free[left..right + 1].max() else panic("a turn flies kites")
-    for place in left..=right { first_free[place] = at + 1 }
+    for slot in left..=right { first_free[slot] = at + 1 }
     numbers.push(at)
   }
 

@@ -38,7 +38,7 @@ pub fn fly_unwind(edit flown: Rehearsal, plan: Routine, lines: List<Text>, reque
     written_lines(flown.figures) == written_lines((old flown).figures) + [lines]
   }
 
-  // The lines are clear, and the pilots' kites have the same places, from left to right.
+  // The lines are clear, and the pilots' kites have the same points, from left to right.
   claim if succeeds {
     flown.is_clear()
       and flown.now.points == (old flown).order.map(kite => (old flown).now.points[kite])
@@ -51,7 +51,7 @@ pub fn fly_unwind(edit flown: Rehearsal, plan: Routine, lines: List<Text>, reque
 
   heading = Figure { lines, action: :unwind(request) }
   start = flown.now.time
-  places = flown.order.map(kite => flown.now.points[kite])
+  points = flown.order.map(kite => flown.now.points[kite])
   exact_places = flown.order.map(kite => flown.places[kite])
   if flown.is_clear() {
     flown.fly(heading, :unwind(:already_clear))
@@ -61,9 +61,9 @@ pub fn fly_unwind(edit flown: Rehearsal, plan: Routine, lines: List<Text>, reque
       fail Mistake { line_number: request.line_number, message }
     }
 
-    here = if request.says_here { in_own_row(flown, places, request) } else { none }
+    here = if request.says_here { in_own_row(flown, points, request) } else { none }
     is_as_asked = here is not none or not request.says_here
-    Maneuver { groups, speed } = (here else in_usual_row(plan, flown, places, request))
+    Maneuver { groups, speed } = (here else in_usual_row(plan, flown, points, request))
     flown.fly(heading, :unwind(if is_as_asked { :as_asked(speed) } else { :not_here(speed) }))
     fly_clear(edit flown, groups, speed)
   }
@@ -72,8 +72,8 @@ pub fn fly_unwind(edit flown: Rehearsal, plan: Routine, lines: List<Text>, reque
     flown.fly(Figure { lines: [], action: :wait(start + time - flown.now.time) }, :hover)
   }
 
-  if not flown.is_clear() or flown.now.points != places {
-    panic("an `unwind` leaves the lines twisted, or the kites out of their places")
+  if not flown.is_clear() or flown.now.points != points {
+    panic("an `unwind` leaves the lines twisted, or the kites out of their points")
   }
 
   // The moves are written in whole millimeters, and that rounding mustn't stay with the kites.
@@ -81,8 +81,8 @@ pub fn fly_unwind(edit flown: Rehearsal, plan: Routine, lines: List<Text>, reque
 }
 
 // The moves that would be suggested if the routine ended now, and then the return.
-fn in_usual_row(plan: Routine, flown: Rehearsal, places: [Point], request: Unwind) -> Maneuver {
-  groups = propose(plan, flown) + one_by_one(leave_row(usual_row(plan, flown.now.points), places))
+fn in_usual_row(plan: Routine, flown: Rehearsal, points: [Point], request: Unwind) -> Maneuver {
+  groups = propose(plan, flown) + one_by_one(leave_row(usual_row(plan, flown.now.points), points))
   speed = match request.takes {
     some(time) => {
       ways = ways_of(groups, flown, request.speed) else panic("the usual row has room for any move")
@@ -94,12 +94,12 @@ fn in_usual_row(plan: Routine, flown: Rehearsal, places: [Point], request: Unwin
   Maneuver { groups, speed }
 }
 
-// Just the wheels and passes. Returns none unless the places are a row with room to fly them.
-fn in_own_row(flown: Rehearsal, places: [Point], request: Unwind) -> Maneuver? {
+// Just the wheels and passes. Returns none unless the points are a row with room to fly them.
+fn in_own_row(flown: Rehearsal, points: [Point], request: Unwind) -> Maneuver? {
   // However wide the row is, nobody has to fly faster than the routine allows.
   claim if succeeds and result is some(maneuver) { maneuver.speed <= request.speed }
 
-  row = try row_of(places)
+  row = try row_of(points)
   turns = turns_to_clear(flown.tangle.swaps, flown.order.size)
   if not turns.all(turn => row.has_whole_center(turn)) { return none }
 

@@ -115,12 +115,12 @@ test "an `unwind` clears the lines, refills the places, and is only too close wh
   before = rehearsed(text)
   after = rehearsed(text + "unwind")
   expect after.is_clear() and after.twisted_landings() == before.twisted_landings()
-  places = after.now.points
-  expect places.map(place => place.x).is_sorted()
-  expect places.sorted_by(place => (place.x, place.y))
-    == before.now.points.sorted_by(place => (place.x, place.y))
+  points = after.now.points
+  expect points.map(point => point.x).is_sorted()
+  expect points.sorted_by(point => (point.x, point.y))
+    == before.now.points.sorted_by(point => (point.x, point.y))
   for call in after.lookout.calls[before.lookout.calls.size..] {
-    gap = places[call.first].place().distance_to(places[call.second].place())
+    gap = points[call.first].place().distance_to(points[call.second].place())
     expect gap < F64(distance * 1000) and F64(call.nearest) == gap.floor()
   }
 }
