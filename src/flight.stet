@@ -33,22 +33,44 @@ data Piece { end: Place, length: F64, arc: Arc? = none }
 fn Course.new(start: Place) -> Course { Course { start, end: start } }
 fn Course.length(self) -> F64 { @pieces.sum(piece => piece.length) }
 
-// Even the shortest piece moves the kite, but it only takes time if it leads to another Point.
+// In millimeters. This takes 2 microseconds at the highest speed, so no two waypoints get one time.
+// No course has a shorter piece. Such a piece still moves the kite, though, and a course's last
+// waypoint has to be on the same Point as its end. `add` and `finish` both see to that.
+const shortest_piece = 0.2
+
+fn Piece.is_too_short(self) -> Bool { @length < shortest_piece }
+
+fn Course.push(edit self, piece: Piece) {
+  @pieces.push(piece)
+  @end = piece.end
+}
+
+// Adds a piece of a leg. If it's too short, it's left out, or is lengthened if it leads to another
+// Point.
 fn Course.add(edit self, piece: Piece) {
   point = in_sky(piece.end)
-  if piece.length >= shortest_piece or point != @end.nearest_point() {
-    @pieces.push(Piece { ..piece, length: max(piece.length, shortest_piece) })
+  if piece.is_too_short() and point == @end.nearest_point() {
+    @end = piece.end
+  } else {
+    @push(Piece { ..piece, length: max(piece.length, shortest_piece) })
   }
+}
 
-  @end = piece.end
+// Adds a follower's last piece. If that's too short it can't be lengthened, since the follower
+// would then fly further than its leader, and slow the figure. So the piece before it goes on to
+// the end, in no more time.
+fn Course.finish(edit self, piece: Piece) {
+  if piece.is_too_short() {
+    if edit @pieces.last() is some(previous) { previous.end = piece.end }
+    @end = piece.end
+  } else {
+    @push(piece)
+  }
 }
 
 // The picture joins a loop's waypoints by straight lines, within 0.1% of its radius from the
 // circle.
 const pieces_per_turn = 72
-
-// In millimeters. This takes 2 microseconds at the highest speed, so no two waypoints get one time.
-const shortest_piece = 0.2
 
 pub fn launch(pilots: [Pilot]) -> Frame {
   Frame { time: 0, points: pilots.map(pilot => Point { x: pilot.launches, y: 0 }) }
@@ -134,19 +156,11 @@ fn first_stretch(route: Course, length: F64) -> Course {
   var course = Course.new(route.start), remaining = length
   for piece in route.pieces {
     if piece.length > remaining {
-      last = cut(piece, course.end, remaining)
-      course.end = last.end
-      if remaining >= shortest_piece {
-        course.pieces.push(last)
-      } else if edit course.pieces.last() is some(previous) {
-        previous.end = last.end
-      }
-
+      course.finish(cut(piece, course.end, remaining))
       break
     }
 
-    course.pieces.push(piece)
-    course.end = piece.end
+    course.push(piece)
     remaining -= piece.length
   }
 
