@@ -23,46 +23,72 @@ pub fn Swap.undone(self) -> Swap { Swap { place: @place, way: @way.opposite() } 
 // method is known.
 pub type Tangle {
   pub readonly swaps: List<Swap> = [],
-  is_sparing: Bool,  // Once it's long, it's combed less often, for speed.
-  additions: Int = 0,
+  combing: Combing,
+  additions: Int = 0,  // how many times `add` has been called
 }
 
-pub fn Tangle.new(is_sparing: Bool = false) -> Tangle { Tangle { is_sparing } }
+// A sparing tangle is combed less often once it's long. That's quicker, but may leave it longer.
+pub type Combing = thorough | sparing
+
+pub fn Tangle.new(combing: Combing = :thorough) -> Tangle { Tangle { combing } }
 
 pub fn Tangle.is_clear(self) -> Bool { @swaps.is_empty() }
 
-// Combing a long tangle after every swap is slow, and seldom finds more than combing its end.
-const longest_combed_end = 512
+const longest_short_tangle = 256
 
-// Past this size, a sparing tangle combs an end of n swaps just `combs_per_end` times in n
-// additions.
-const longest_unspared = 256
-const combs_per_end = 32
-
+// A tangle is combed in two ways. Combing its ends only keeps it short, so skipping that is safe.
+// Combing the whole is what makes "clear" exact, since that always empties a tangle that cancels
+// completely. It's only skipped when a quick test shows that this one can't.
 pub fn Tangle.add(edit self, more: [Swap]) {
   // Canceling never loses a twist, or makes one up.
   claim same_tangle(old @swaps + more, @swaps)
 
   append_canceling(edit @swaps, more)
   @additions += 1
-  spares = @is_sparing and @swaps.size > longest_unspared
-
-  // Short ends come first, since what combing adds to a long one can hide what it saves.
-  var length = 4
-  while length <= longest_combed_end and length < 2 * @swaps.size {
-    if not spares or @additions % length.ceil_div(combs_per_end) == 0 {
-      shorten_from(edit @swaps, max(@swaps.size - length, 0))
-    }
-
-    length *= 2
+  if @combing == :sparing and @swaps.size > longest_short_tangle {
+    shorten_sparingly(edit @swaps, @additions)
+  } else {
+    shorten_thoroughly(edit @swaps)
   }
-
-  // Only as many swaps one way as the other can cancel completely, and only if they leave every
-  // line in its place.
-  is_balanced = 2 * @swaps.count(swap => swap.way == :clockwise) == @swaps.size
-  if is_balanced and (not spares or keeps_order(@swaps)) { shorten_from(edit @swaps, 0) }
 }
 
+// Combing a long tangle after every swap is slow, and seldom finds more than combing its end. Short
+// ends come first, since what combing adds to a long one can hide what it saves.
+const end_lengths = [4, 8, 16, 32, 64, 128, 256, 512]
+
+fn shorten_thoroughly(edit swaps: List<Swap>) {
+  claim same_tangle(old swaps, swaps)
+
+  for length in end_lengths { shorten_end(edit swaps, length) }
+  if is_balanced(swaps) { shorten_from(edit swaps, 0) }
+}
+
+const combs_per_end = 32
+
+// An end of n swaps is combed at most `combs_per_end` times in n additions.
+fn shorten_sparingly(edit swaps: List<Swap>, additions: Int) {
+  claim same_tangle(old swaps, swaps)
+
+  for length in end_lengths {
+    if additions % length.ceil_div(combs_per_end) == 0 { shorten_end(edit swaps, length) }
+  }
+
+  if is_balanced(swaps) and keeps_order(swaps) { shorten_from(edit swaps, 0) }
+}
+
+// Combs the last `length` swaps, unless the end of half that length already had them all.
+fn shorten_end(edit swaps: List<Swap>, length: Size) {
+  claim same_tangle(old swaps, swaps)
+
+  if length < 2 * swaps.size { shorten_from(edit swaps, max(swaps.size - length, 0)) }
+}
+
+// Swaps can only cancel completely if as many go one way as the other.
+fn is_balanced(swaps: [Swap]) -> Bool {
+  2 * swaps.count(swap => swap.way == :clockwise) == swaps.size
+}
+
+// Swaps can only cancel completely if they leave every line where it began.
 fn keeps_order(swaps: [Swap]) -> Bool {
   var lines = List<Size>()
   for swap in swaps {

@@ -2,8 +2,8 @@ import random
 import ./braid_model { windings, word }
 
 // Adds the swaps one at a time, as a rehearsal does.
-fn cancel(swaps: [Swap], is_sparing: Bool = false) -> List<Swap> {
-  var tangle = Tangle.new(is_sparing)
+fn cancel(swaps: [Swap], combing: Combing = :thorough) -> List<Swap> {
+  var tangle = Tangle.new(combing)
   for swap in swaps { tangle.add([swap]) }
   tangle.swaps
 }
@@ -73,10 +73,10 @@ test "a plait too long to comb by its end still cancels" {
 test "a sparing tangle is clear as soon as its swaps cancel, however long it is" {
   plait = List.filled(each(130, 137, 400), word([1, -2])).flat_map(pair => pair)
   swaps = plait + word([1, 2, 1]) + plait + word([-1, -2, -1])
-  expect cancel(swaps, is_sparing: true).is_empty()
+  expect cancel(swaps, combing: :sparing).is_empty()
 
   // Here nothing is combed until the last swap, which is the first that could clear it.
-  var tangle = Tangle { swaps: swaps[..swaps.size - 1], is_sparing: true }
+  var tangle = Tangle { swaps: swaps[..swaps.size - 1], combing: :sparing }
   tangle.add(swaps[swaps.size - 1..])
   expect tangle.is_clear()
 }

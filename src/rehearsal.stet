@@ -147,7 +147,7 @@ pub fn Rehearsal.new(routine: Routine) -> Rehearsal {
     now: start,
     places: start.places(),
     order,
-    tangle: Tangle.new(is_sparing: order.size > largest_small_team),
+    tangle: Tangle.new(if order.size > largest_small_team { :sparing } else { :thorough }),
     lookout: Lookout.new(routine.distance, start),
     steps: proof_only([Step { from: start, to: start, start: order, end: order, found: [] }]),
   }
