@@ -14,9 +14,9 @@ pub fn peel_turns(tangle: [Swap], kites: Size) -> List<Turn> {
 type Style = wide_turns | pairs_only
 
 fn undo_layers(tangle: [Swap], kites: Size, style: Style) -> List<Turn> {
-  var left = copy tangle, turns = List<Turn>()
-  while left.last()?.way is some(way) {
-    turns.append(sorting_turns(peel_layer(edit left, way, kites), way.opposite(), style))
+  var remaining = copy tangle, turns = List<Turn>()
+  while remaining.last()?.way is some(way) {
+    turns.append(sorting_turns(peel_layer(edit remaining, way, kites), way.opposite(), style))
   }
 
   turns
@@ -74,17 +74,23 @@ fn jumbled_stretches(goals: [Size]) -> List<(Size, Size)> {
   stretches
 }
 
+// A wheel takes about as long as sorting its stretch by pairs would at worst, so any sorting after
+// it is extra time, which grows with how far the kites still have to go. To keep that small beside
+// the wheel, no kite may be left over a fifth of the stretch from its goal. The fifth is a trade of
+// time against the number of moves, and the lines being cleared doesn't rest on its exact value.
+const stretch_per_miss = 5
+
 // Sorts a jumbled stretch by a wheel or a pass, if one will do.
 fn sort_at_once(goals: [Size], first: Size, last: Size, way: Way) -> List<Turn>? {
-  var wheeled: List<Size> = List.filled_by(goals.size, slot => slot), furthest = 0
+  var wheeled: List<Size> = List.filled_by(goals.size, slot => slot), worst_miss = 0
   for slot in first..=last {
     wheeled[slot] = goals[first + last - slot]
-    furthest = max(furthest, (wheeled[slot] - slot).abs())
+    worst_miss = max(worst_miss, (wheeled[slot] - slot).abs())
   }
 
   // A wheel may leave kites a little way from their goals, as it does those of a grid's columns.
   // The pairs that shouldn't have crossed then go back.
-  if 5 * furthest <= last - first {
+  if stretch_per_miss * worst_miss <= last - first {
     wheel: List<Turn> = [:wheel(Wheel { first, last, way })]
     return wheel + sorting_turns(wheeled, way.opposite(), :wide_turns)
   }

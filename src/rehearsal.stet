@@ -1,10 +1,11 @@
 // Flies one figure at a time, and keeps the record of what happened.
+import ./big_teams { is_big_team }
 import ./braid { Swap, Tangle }
 import ./braid_laws as laws { same_tangle }
 import ./crossings { Crossing, rearranges, records_step }
 import ./flight { Flight, Frame }
 import ./moves { Move }
-import ./routine { Figure, Kite, Pilot, Routine, Speed, largest_small_team }
+import ./routine { Figure, Kite, Pilot, Routine, Speed }
 import ./sky { Micros, Place, Point }
 import ./spacing { Lookout, flags_step }
 
@@ -147,7 +148,7 @@ pub fn Rehearsal.new(routine: Routine) -> Rehearsal {
     now: start,
     places: start.places(),
     order,
-    tangle: Tangle.new(if order.size > largest_small_team { :sparing } else { :thorough }),
+    tangle: Tangle.new(if is_big_team(order.size) { :sparing } else { :thorough }),
     lookout: Lookout.new(routine.distance, start),
     steps: proof_only([Step { from: start, to: start, start: order, end: order, found: [] }]),
   }

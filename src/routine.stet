@@ -4,9 +4,6 @@ import ./sky { Across, Height, Length, Point, Thousandths }
 
 pub const longest_pause = 3_600_000_000
 
-// For more kites than this, canceling and unwinding give up some thoroughness for speed.
-pub const largest_small_team = 8
-
 // A kite is known by its pilot's position in the row, counted from the left.
 pub type Kite = Size
 pub type Speed = Int where 100 <= it <= 100_000      // millimeters a second

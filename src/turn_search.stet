@@ -1,7 +1,7 @@
 // Searches for a short list of turns that clears a tangle.
+import ./big_teams { is_big_team }
 import ./braid { Swap, Tangle }
 import ./peeling { peel_turns }
-import ./routine { largest_small_team }
 import ./turns { Pass, Turn, Wheel, merge_wheels }
 
 pub fn turns_to_clear(tangle: [Swap], kites: Size) -> List<Turn> {
@@ -14,19 +14,19 @@ const most_effort = 500_000
 // Each time, takes the turn that leaves the least. Undoing just the outermost swap is one of the
 // choices, so the tangle always shrinks. Returns none if that's too much work for a big team.
 fn choose_turns(tangle: [Swap], kites: Size) -> List<Turn>? {
-  var left = copy tangle, turns = List<Turn>(), effort = 0
-  while left.last() is some(outermost) {
+  var remaining = copy tangle, turns = List<Turn>(), effort = 0
+  while remaining.last() is some(outermost) {
     undoing = outermost.undone()
 
     // Looking as deep as a full twist of the team is enough to tell the turns apart.
-    end = left.split_off(max(left.size - kites * kites, 0))
+    end = remaining.split_off(max(remaining.size - kites * kites, 0))
     choices = turns_with(undoing, kites)
     effort += choices.sum(turn => end.size + turn.swaps().size)
-    if kites > largest_small_team and effort > most_effort { return none }
+    if is_big_team(kites) and effort > most_effort { return none }
 
     best = choices.min_by(turn => (after_turn(end, turn).size, turn.swaps().size))
       else panic("two neighbors can always wheel")
-    left.append(after_turn(end, best))
+    remaining.append(after_turn(end, best))
     turns.push(best)
   }
 
