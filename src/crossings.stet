@@ -7,7 +7,7 @@ import ./sky { Instant, Micros, Point, place_at, time_gone }
 part proofs/crossings
 
 // The kite `left` passes to the right of the kite `right`. It's a hit if they're under 1 cm apart
-// just then.
+// just then (see hits.stet).
 pub data Crossing { time: Micros, left: Kite, right: Kite, swap: Swap, is_hit: Bool = false }
 
 pub fn Crossing.over(self) -> Kite {

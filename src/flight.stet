@@ -3,7 +3,7 @@ import math { tau }
 import ./arcs { Arc }
 import ./braid { Way }
 import ./routine { Center, Figure, Kite, Leg, Mistake, Offset, Part, Pilot, Speed, Turns }
-import ./sky { Micros, Place, Point, hit_distance, in_sky, whole }
+import ./sky { Micros, Place, Point, in_sky, whole }
 
 // The kite gets here along `arc`, or in a straight line if there is none. It really does so at
 // `time + remainder`, which is within half a microsecond of `time`.
@@ -305,29 +305,7 @@ fn Flight.frame_at(self, time: Micros) -> Frame {
   Frame { time, points: @tracks.map(track => position(track, time).nearest_point()) }
 }
 
-// Says whether `left`, which is right of `right` in the last of the frames so far, hit it as they
-// changed sides. The frames' points can't tell: in a steep pass, a millimeter to the side is many
-// up or down. So this finds that moment on the kites' true ways.
-pub fn Flight.hits_in_passing(self, left: Kite, right: Kite, so_far: [Frame]) -> Bool {
-  var early = so_far.last_where(frame => not @is_past(left, right, frame.time))?.time else @start
-  var late = so_far[so_far.size - 1].time
-  while late - early > 1 {
-    middle = early + (late - early) / 2
-    if @is_past(left, right, middle) { late = middle } else { early = middle }
-  }
-
-  [early, late].all(time => {
-    gap = position(@tracks[left], time).distance_to(position(@tracks[right], time))
-    gap < F64(hit_distance) - float_error
-  })
-}
-
-// In millimeters. Lengths that differ by less than this are really equal.
-const float_error = 1e-6
-
-fn Flight.is_past(self, left: Kite, right: Kite, time: Micros) -> Bool {
-  position(@tracks[left], time).x > position(@tracks[right], time).x + float_error
-}
+pub fn Flight.place(self, kite: Kite, time: Micros) -> Place { position(@tracks[kite], time) }
 
 // No kite passes a waypoint between the two times.
 fn Flight.steps_needed(self, from: Micros, to: Micros) -> Int {

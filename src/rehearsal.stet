@@ -4,6 +4,7 @@ import ./braid { Swap, Tangle }
 import ./braid_laws as laws { same_tangle }
 import ./crossings { Crossing, rearranges, records_step }
 import ./flight { Flight, Frame }
+import ./hits { hits_in_passing }
 import ./moves { Move }
 import ./routine { Figure, Kite, Pilot, Routine, Speed }
 import ./sky { Micros, Place, Point }
@@ -175,7 +176,7 @@ pub fn Rehearsal.fly(edit self, figure: Figure, role: Role) {
   for at, frame in frames {
     invariant frames_reached(@steps[1..]) == frames_reached((old @steps)[1..]) + frames[..at]
 
-    @step_to(frame, (left, right) => flown.hits_in_passing(left, right, frames[..at + 1]))
+    @step_to(frame, (left, right) => hits_in_passing(flown, left, right, frames[..at + 1]))
   }
 
   @set_exact_places(flown.last_places)
@@ -265,7 +266,7 @@ pub fn Rehearsal.twisted_landings(self) -> List<Landing> {
     .filter(landing => not landing.kites.is_empty() and landing.uncanceled > 0)
 }
 
-// After a hit, nobody can say which line went over.
+// After a hit, nobody can say which line went over. hits.stet says why this has two tests.
 pub fn Rehearsal.has_hit(self) -> Bool {
   @lookout.has_seen_hit or @entries.any(entry => entry.crossing.is_hit)
 }

@@ -7,8 +7,6 @@
 // No kite line is near a kilometer long, and this bound keeps the exact arithmetic in range.
 pub const reach = 1_000_000
 
-pub const hit_distance = 10  // Kites that are closer than this have hit.
-
 pub type Across = Int where -reach <= it <= reach  // Positive is to the pilots' right.
 pub type Height = Int where 0 <= it <= reach
 pub type Length = Int where 1 <= it <= reach

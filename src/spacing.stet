@@ -1,15 +1,15 @@
 // Flags the moments at which two kites are closer than the chosen distance.
 import ./flight { Frame }
+import ./hits { hit_distance }
 import ./routine { Kite }
-import ./sky {
-  Instant, Length, Micros, Point, hit_distance, place_at, reach, time_gone, time_to_go,
-}
+import ./sky { Instant, Length, Micros, Point, place_at, reach, time_gone, time_to_go }
 
 part proofs/spacing
 
 // One unbroken spell. `nearest` is in millimeters, rounded down.
 pub data CloseCall { first: Kite, second: Kite, start: Micros, end: Micros, nearest: Int }
 
+// This only words the call in the report. See hits.stet.
 pub fn CloseCall.is_hit(self) -> Bool { @nearest < hit_distance }
 
 // Where one kite is, seen from another.
@@ -19,7 +19,7 @@ data Gap { x: Span, y: Span }
 pub type Lookout {
   pub readonly distance: Length,
   pub readonly calls: List<CloseCall> = [],
-  pub readonly has_seen_hit: Bool = false,   // With a tiny `distance`, a hit may have no call.
+  pub readonly has_seen_hit: Bool = false,   // This is for the verdict. See hits.stet.
   ongoing: Map<(Kite, Kite), Size> = Map(),  // The entries of `calls` that may yet go on.
 }
   claim every pair, at in @ongoing {
