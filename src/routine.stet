@@ -16,9 +16,8 @@ pub data Routine {
   title: Text = "Kite team rehearsal",
   pilots: List<Pilot> = [],
   distance: Length = 2000,  // Kites that come closer than this are flagged.
-  speed: Speed = 8000,      // This is for the figures that are added next.
+  speed: Speed = 8000,      // This is from the last `speed` line so far.
   figures: List<Figure> = [],
-  is_speed_new: Bool = false,  // A `speed` line has come since the last line that flies kites.
 }
 
 // `lines` is the figure as it was written.
@@ -49,9 +48,16 @@ const keywords: List<Text> = [
   "all", "and", "follow", "title", "pilot", "distance", "speed", "wait", "unwind",
 ]
 
+// A routine while it's being read.
+type Reader {
+  routine: Routine,
+  is_speed_new: Bool = false,  // A `speed` line has come since the last line that flies kites.
+}
+
 pub fn read(text: Str) -> Routine {
-  var routine = Routine {}
-  for index, line in text.trim_prefix("\u{feff}").lines() { routine.add_line(index + 1, line) }
+  var reader = Reader { routine: Routine {} }
+  for index, line in text.trim_prefix("\u{feff}").lines() { reader.add_line(index + 1, line) }
+  routine = take reader.routine
   if routine.pilots.size < 2 {
     fail Mistake { line_number: none, message: "a team needs at least two pilots" }
   }
@@ -63,11 +69,18 @@ pub fn read(text: Str) -> Routine {
   routine
 }
 
-pub fn Routine.add_line(edit self, line_number: Int, line: Str) {
+// Reads figures that the program has written for a team. They have no line numbers.
+pub fn read_figures(lines: [Text], pilots: [Pilot], speed: Speed) -> List<Figure> {
+  var reader = Reader { routine: Routine { pilots, speed } }
+  for line in lines { reader.add_line(0, line) }
+  reader.routine.figures
+}
+
+fn Reader.add_line(edit self, line_number: Int, line: Str) {
   @read_line(line_number, line) catch e { fail Mistake { line_number, message: e.message } }
 }
 
-fn Routine.read_line(edit self, line_number: Int, line: Str) {
+fn Reader.read_line(edit self, line_number: Int, line: Str) {
   if line.char_list().any(c => c != '\t' and is_unprintable(c)) {
     fail BadLine { message: "the line has a control character" }
   }
@@ -76,45 +89,42 @@ fn Routine.read_line(edit self, line_number: Int, line: Str) {
   words = content.words().list()
   match words[..] {
     [] => {}
-    ["title", ..] if line.trim() != "title" => @title = line.trim().trim_prefix("title").trim()
-    ["pilot", name, "at", stands] => @add_pilot(name, stands, stands)
-    ["pilot", name, "at", stands, "kite", launches] => @add_pilot(name, stands, launches)
+    ["title", ..] if line.trim() != "title" =>
+      @routine.title = line.trim().trim_prefix("title").trim()
+    ["pilot", name, "at", stands] => @routine.add_pilot(name, stands, stands)
+    ["pilot", name, "at", stands, "kite", launches] => @routine.add_pilot(name, stands, launches)
     ["pilot", ..] => fail BadLine { message: "expected `pilot NAME at X`, and perhaps `kite X`" }
     ["distance", number] => {
-      if not @figures.is_empty() {
+      if not @routine.figures.is_empty() {
         fail BadLine { message: "the distance goes before the figures" }
       }
 
-      @distance = read_length(number)
+      @routine.distance = read_length(number)
     }
     ["speed", number] => {
-      @speed = Speed.of(read_thousandths(number))
+      @routine.speed = Speed.of(read_thousandths(number))
         else fail BadLine { message: "a speed is from 0.1 to 100 meters a second" }
       @is_speed_new = true
     }
-    ["wait", number] => @figures.push(Figure {
+    ["wait", number] => @routine.figures.push(Figure {
       lines: [words.join(" ")],
       action: :wait(read_pause(number, "a wait")),
     })
     ["unwind", ..] => {
-      says_here = words[1..] is ["here", ..]
-      (name, rest) = if says_here { ("unwind here", words[2..]) } else { ("unwind", words[1..]) }
-      takes: Pause? = match rest {
-        [] => none
-        ["in", number] => read_pause(number, "the time to unwind in")
-        else => fail BadLine { message: "expected `{name}`, and perhaps `in SECONDS`" }
-      }
-
-      request = Unwind { line_number, speed: @speed, says_here, takes }
-      @figures.push(Figure { lines: [words.join(" ")], action: :unwind(request) })
+      request = read_unwind(line_number, words[1..], @routine.speed)
+      @routine.figures.push(Figure { lines: [words.join(" ")], action: :unwind(request) })
     }
     ["and", ..] => {
-      part = @read_part(line_number, content.trim().trim_prefix("and"))
+      part = @routine.read_part(line_number, content.trim().trim_prefix("and"))
       @join_last_figure(part, words.join(" "))
     }
     else => {
-      part = @read_part(line_number, content)
-      @figures.push(Figure { lines: [words.join(" ")], action: :fly(@speed, [part]) })
+      part = @routine.read_part(line_number, content)
+      @routine.figures.push(Figure {
+        lines: [words.join(" ")],
+        action: :fly(@routine.speed, [part]),
+      })
+
       @is_speed_new = false
     }
   }
@@ -150,8 +160,8 @@ fn Routine.add_pilot(edit self, name: Str, stands: Str, launches: Str) {
   @pilots.push(pilot)
 }
 
-fn Routine.join_last_figure(edit self, part: Part, line: Str) {
-  if @figures.pop() is not some(Figure { lines, action: :fly(speed, parts) }) {
+fn Reader.join_last_figure(edit self, part: Part, line: Str) {
+  if @routine.figures.pop() is not some(Figure { lines, action: :fly(speed, parts) }) {
     fail BadLine { message: "`and` has to come after a line that flies kites" }
   }
 
@@ -161,11 +171,24 @@ fn Routine.join_last_figure(edit self, part: Part, line: Str) {
 
   for kite in part.kites {
     if parts.any(other => other.kites.has(kite)) {
-      fail BadLine { message: "{@pilots[kite].name} is already flying in this figure" }
+      fail BadLine { message: "{@routine.pilots[kite].name} is already flying in this figure" }
     }
   }
 
-  @figures.push(Figure { lines: lines + [line], action: :fly(speed, parts + [part]) })
+  @routine.figures.push(Figure { lines: lines + [line], action: :fly(speed, parts + [part]) })
+}
+
+// Reads the words after `unwind`: perhaps "here", and then perhaps "in SECONDS".
+fn read_unwind(line_number: Int, words: [Str], speed: Speed) -> Unwind {
+  says_here = words is ["here", ..]
+  (name, rest) = if says_here { ("unwind here", words[1..]) } else { ("unwind", words) }
+  takes: Pause? = match rest {
+    [] => none
+    ["in", number] => read_pause(number, "the time to unwind in")
+    else => fail BadLine { message: "expected `{name}`, and perhaps `in SECONDS`" }
+  }
+
+  Unwind { line_number, speed, says_here, takes }
 }
 
 // Reads "Ann Bo: LEG then LEG", which may begin with "follow".

@@ -196,12 +196,8 @@ fn ways_of(groups: [Group], flown: Rehearsal, speed: Speed) -> List<F64>? {
 
 // Returns a figure for each group.
 fn read_moves(groups: [Group], pilots: [Pilot], speed: Speed) -> List<Figure> {
-  var extra = Routine { pilots, speed }
-  for line in groups.flat_map(group => group.flat_map(move => move.lines)) {
-    extra.add_line(0, line) catch mistake {
-      panic("a suggested move can't be read: {mistake.message}")
-    }
+  lines = groups.flat_map(group => group.flat_map(move => move.lines))
+  routine.read_figures(lines, pilots, speed) catch mistake {
+    panic("a suggested move can't be read: {mistake.message}")
   }
-
-  extra.figures
 }
