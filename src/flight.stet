@@ -226,11 +226,11 @@ fn timed(course: Course, start: Micros, duration: Micros) -> Track {
     result.size == 2 and result[1].time == start + duration
   }
 
-  var track: Track = [Waypoint { time: start, place: course.start }], flown = 0.0
+  var track: Track = [Waypoint { time: start, place: course.start }], covered = 0.0
   length = course.length()
   for piece in course.pieces {
-    flown += piece.length
-    gone = F64(duration) * (flown / length)
+    covered += piece.length
+    gone = F64(duration) * (covered / length)
     track.push(Waypoint {
       time: start + whole(gone),
       remainder: gone - gone.round(),

@@ -69,10 +69,10 @@ fn Route.spot(self, share: F64) -> Spot {
     length = min(stroke.length(), @length - begun)
     if length <= 0 { continue }
 
-    flown = stroke.until(length / stroke.length())
-    if @length * share < begun + length { return flown.spot((@length * share - begun) / length) }
+    stretch = stroke.until(length / stroke.length())
+    if @length * share < begun + length { return stretch.spot((@length * share - begun) / length) }
     begun += length
-    spot = flown.spot(1)
+    spot = stretch.spot(1)
     if begun > @length - 1e-6 { break }
   }
 

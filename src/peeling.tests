@@ -23,12 +23,12 @@ test "peeled turns undo any tangle, in either style" (letters: Letters, first: P
 }
 
 test "peeling undoes a wheel or a pass by one move" {
-  (flown, back) = each(
+  (there, back) = each(
     (half_wheel(2, 40), half_wheel(2, 40, :anticlockwise)),
     (passing(2, 40), Turn.pass(Pass { from: 40, to: 2, way: :anticlockwise })),
     (passing(40, 2), Turn.pass(Pass { from: 2, to: 40, way: :anticlockwise })),
   )
-  expect peel_turns(flown.swaps(), 64) == [back]
+  expect peel_turns(there.swaps(), 64) == [back]
 }
 
 test "the length of turns is in step with the time that they take to fly" (picks: Picks) {

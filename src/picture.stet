@@ -7,7 +7,7 @@ import ./report
 import ./routine { Routine }
 import ./sky { meters, seconds }
 import ./sky_view
-import ./style { danger, faint, good, ink, page, shortened, twisted }
+import ./style { danger, faint, figure_fill, good, ink, move_fill, page, shortened, twisted }
 import ./unwinding { Unwinding }
 
 const border = 20.0
@@ -101,7 +101,7 @@ fn draw_timeline(movie: Movie, plan: Routine, whole: Rehearsal) -> Html {
   for figure in whole.figures {
     x = F64(figure.flight.start) * scale
     length = F64(figure.flight.end - figure.flight.start) * scale
-    color = if figure.role is :moves(_) { "#2f7d5b" } else { "#41598a" }
+    color = if figure.role is :moves(_) { move_fill } else { figure_fill }
     blocks.push(
       "<rect x='{px(x)}' width='{px(length)}' height='14' fill='{color}' stroke='{page}'/>"
     )
@@ -150,7 +150,8 @@ fn draw_verdict(flown: Rehearsal) -> Html {
 // Lists the suggested moves down the columns, and lights each one as it's flown.
 fn draw_moves(movie: Movie, flown: Rehearsal, unwound: Unwinding) -> List<Html> {
   per_column = unwound.moves.size.ceil_div(move_columns)
-  light: Html = "<rect width='{move_width - 8}' height='{move_height - 2}' rx='4' fill='#2f7d5b'/>"
+  light: Html =
+    "<rect width='{move_width - 8}' height='{move_height - 2}' rx='4' fill='{move_fill}'/>"
   var moves = List<Html>()
   for figure in unwound.rehearsal.figures[flown.figures.size..] {
     flight = figure.flight

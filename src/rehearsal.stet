@@ -1,7 +1,7 @@
 // Flies one figure at a time, and keeps the record of what happened.
 import ./big_teams { is_big_team }
 import ./braid { Swap, Tangle }
-import ./braid_laws as laws { same_tangle }
+import ./braid_laws { same_tangle }
 import ./crossings { Crossing, rearranges, records_step }
 import ./flight { Flight, Frame }
 import ./hits { hits_in_passing }
@@ -30,7 +30,7 @@ pub type Outcome =
   | not_here(Speed)  // It says `here`, but has to use the usual row.
 
 // A figure as it was flown. Its crossings are the entries from `first_entry` up to `end_entry`.
-pub type Flown {
+pub type FlownFigure {
   pub readonly lines: List<Text>,
   pub readonly role: Role,
   pub readonly flight: Flight,
@@ -40,7 +40,7 @@ pub type Flown {
 }
   claim @frames == @flight.frames()
 
-pub fn Flown.moves(self) -> List<Move> {
+pub fn FlownFigure.moves(self) -> List<Move> {
   if @role is :moves(moves) { moves } else { [] }
 }
 
@@ -58,7 +58,7 @@ pub type Rehearsal {
   pub readonly now: Frame,
   pub readonly places: List<Place>,  // where the next figure begins
   pub readonly order: List<Kite>,    // from left to right
-  pub readonly figures: List<Flown> = [],
+  pub readonly figures: List<FlownFigure> = [],
   pub readonly entries: List<Entry> = [],
   pub readonly tangle: Tangle,
   pub readonly lookout: Lookout,
@@ -132,7 +132,7 @@ pub spec fn Rehearsal.covers_its_figures(self) -> Bool {
 spec fn frames_reached(steps: [Step]) -> [Frame] { steps.map(step => step.to) }
 
 // The lines of the figures, apart from those that an unwinding adds.
-pub spec fn written_lines(figures: [Flown]) -> [List<Text>] {
+pub spec fn written_lines(figures: [FlownFigure]) -> [List<Text>] {
   figures.flat_map(figure => if figure.role is :written | :unwind(_) { [figure.lines] } else { [] })
 }
 
@@ -170,20 +170,20 @@ pub fn Rehearsal.fly(edit self, figure: Figure, role: Role) {
     @now.time == (old @now).time + pause
   }
 
-  flown = flight.fly(figure, @now.time, @places, @pilots)
+  new_flight = flight.fly(figure, @now.time, @places, @pilots)
   first_entry = @entries.size
-  frames = flown.frames()
+  frames = new_flight.frames()
   for at, frame in frames {
     invariant frames_reached(@steps[1..]) == frames_reached((old @steps)[1..]) + frames[..at]
 
-    @step_to(frame, (left, right) => hits_in_passing(flown, left, right, frames[..at + 1]))
+    @step_to(frame, (left, right) => hits_in_passing(new_flight, left, right, frames[..at + 1]))
   }
 
-  @set_exact_places(flown.last_places)
-  @figures.push(Flown {
+  @set_exact_places(new_flight.last_places)
+  @figures.push(FlownFigure {
     lines: figure.lines,
     role,
-    flight: flown,
+    flight: new_flight,
     first_entry,
     end_entry: @entries.size,
     frames: proof_only(frames),

@@ -1,6 +1,6 @@
 // Words the outcome of a rehearsal for the team leader.
 import ./crossings { Crossing }
-import ./rehearsal { Flown, Landing, Rehearsal }
+import ./rehearsal { FlownFigure, Landing, Rehearsal }
 import ./routine { Pilot, Routine }
 import ./sky { Micros, meters, seconds }
 import ./spacing { CloseCall }
@@ -67,7 +67,7 @@ pub fn verdict(flown: Rehearsal) -> Text {
 }
 
 // Lists a figure and its crossings, with the time of each.
-fn timeline(flown: Rehearsal, figure: Flown) -> Text {
+fn timeline(flown: Rehearsal, figure: FlownFigure) -> Text {
   lines = commented(figure)
   if lines.is_empty() { return "" }
 
@@ -83,7 +83,7 @@ fn timeline(flown: Rehearsal, figure: Flown) -> Text {
 }
 
 // Returns a figure's lines, with a comment on each that begins an `unwind` or one of its moves.
-fn commented(figure: Flown) -> List<Text> {
+fn commented(figure: FlownFigure) -> List<Text> {
   match figure.role {
     :written => figure.lines
     :unwind(:already_clear) => with_comment(figure.lines, "already clear")

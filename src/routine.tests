@@ -122,13 +122,13 @@ test "a mistake in a line is named, with the line's number" {
 }
 
 test "lines that don't fit together are refused" {
-  flown = pair + "all: line up 1\n"
+  launched = pair + "all: line up 1\n"
   expect mistake_in("") == "0: a team needs at least two pilots"
   expect mistake_in(pair) == "0: the routine has no figures"
   expect mistake_in("all: line up 1") == "1: the pilots go before the figures"
-  expect mistake_in(flown + "pilot Cy at 9") == "4: the pilots go before the figures"
-  expect mistake_in(flown + "distance 3") == "4: the distance goes before the figures"
-  expect mistake_in(flown + "and Bo: line up 1") == "4: Bo is already flying in this figure"
+  expect mistake_in(launched + "pilot Cy at 9") == "4: the pilots go before the figures"
+  expect mistake_in(launched + "distance 3") == "4: the distance goes before the figures"
+  expect mistake_in(launched + "and Bo: line up 1") == "4: Bo is already flying in this figure"
   expect mistake_in(pair + "Ann: line up 1\nunwind\nand Bo: line up 1")
     == "5: `and` has to come after a line that flies kites"
 }
@@ -167,10 +167,10 @@ test "each line is flown at the last speed above it, unless that splits its figu
     }
   }
 
-  var flown = List<Int>()
+  var speeds_read = List<Int>()
   for figure in read(text).figures {
-    if figure.action is :fly(asked, parts) { flown.grow_by(parts.size, asked) }
+    if figure.action is :fly(asked, parts) { speeds_read.grow_by(parts.size, asked) }
   }
 
-  expect flown == speeds
+  expect speeds_read == speeds
 }

@@ -2,7 +2,7 @@
 import markup
 import ./animation { Key, Movie, numbers_text, px }
 import ./flight { Track, Waypoint }
-import ./rehearsal { Flown, Rehearsal }
+import ./rehearsal { FlownFigure, Rehearsal }
 import ./routine { Kite }
 import ./sky { Micros, Point, meters }
 import ./spacing { CloseCall }
@@ -105,7 +105,7 @@ fn draw_scenery(camera: Camera) -> Html {
 }
 
 // Each kite writes the figure on the sky as it flies it.
-fn draw_trails(movie: Movie, camera: Camera, figure: Flown) -> Html {
+fn draw_trails(movie: Movie, camera: Camera, figure: FlownFigure) -> Html {
   flight = figure.flight
   keys = [
     Key { time: 0, numbers: [100] },

@@ -8,6 +8,8 @@ pub const faint = "#93a4bf"
 pub const good = "#6fe0a0"
 pub const twisted = "#ffb454"
 pub const danger = "#ff5252"
+pub const figure_fill = "#41598a"  // a figure or a wait, on the timeline
+pub const move_fill = "#2f7d5b"    // an unwinding move, on the timeline and in the list of moves
 
 // These stand out against both the sky and the panels. A larger team repeats them.
 const kite_colors: List<Text> = [
