@@ -73,7 +73,7 @@ pub fn fly_unwind(edit flown: Rehearsal, plan: Routine, lines: List<Text>, reque
   }
 
   if not flown.is_clear() or flown.now.points != points {
-    panic("an `unwind` leaves the lines twisted, or the kites out of their points")
+    panic("an `unwind` leaves the lines twisted, or the kites out of their places")
   }
 
   // The moves are written in whole millimeters, and that rounding mustn't stay with the kites.
