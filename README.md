@@ -1,11 +1,45 @@
 # Kite Team Rehearsal
 
-Kite teams can fly with their lines twisted together, as long as they undo the twists before landing. This command flies a routine on paper. It times the figures, records which line passes over which, cancels the crossings that undo each other, flags kites that come too close or land with the lines twisted, and suggests moves that unwind what's left.
+Kite teams can fly with their lines twisted together, as long as they undo the twists before landing. This command lets a team leader try a routine on paper first. You write down where the pilots stand and which figures they fly. It times the figures, records which line passes over which, and cancels the crossings that undo each other. It warns you of kites that come too close or land with the lines twisted, and suggests moves that unwind what's left.
+
+## Rehearsing a routine
+
+A routine is a text file. In this one, which is `examples/pair.kites`, two kites climb 16 m and circle each other once:
+
+    title Pair practice
+    pilot Ann at -2
+    pilot Bo at 2
+    all: line up 16
+    all: loop clockwise around 0,16
+
+Build the command, and then give it the routine and a name for the picture:
 
     stet build
-    tmp/main examples/sunday.kites tmp/sunday.svg
+    tmp/main examples/pair.kites tmp/pair.svg
 
-It prints a report, and saves an animated SVG to open in a browser. That has the sky, the braid growing beside it (as flown, and after canceling, with each pilot's name at the top of their strand), a timeline with the close calls in red and an amber arrowhead at each twisted landing, and the unwinding moves, which are flown after the routine.
+It prints this report:
+
+    Pair practice: 2 kites, 3.57 s
+
+       0.00 s  all: line up 16
+       2.00 s  all: loop clockwise around 0,16
+       2.39 s    1. Ann over Bo, left to right (1 uncanceled)
+       3.17 s    2. Bo over Ann, left to right (2 uncanceled)
+
+    No kites come closer than 2 m.
+
+    The lines are twisted: 2 crossings, 2 uncanceled.
+
+    To unwind in 3.30 s, add these lines at the end, and land after them:
+      speed 3
+      # 1. Move sideways to 3 m apart
+      all: line to -1.5,16 1.5,16
+      # 2. Wheel one turn anticlockwise: Ann and Bo
+      Ann Bo: loop anticlockwise around 0,16 turns 1
+
+The report lists each figure with its crossings, and counts the crossings that are uncanceled so far. Then come the close calls, any twisted landings, and the verdict on the lines. If they end twisted, it suggests moves, which you can paste at the end of the routine. In a *wheel*, neighbors in a row circle their middle. In a *pass*, one kite flies over or under some others, which shift to make room.
+
+Open `tmp/pair.svg` in a browser to watch the routine, followed by the suggested moves. Beside the sky, the braid of the lines grows, both as flown and after canceling, with each pilot's name at the top of their strand. A timeline shows the close calls in red, and has an amber arrowhead at each twisted landing. For a longer routine, try `examples/sunday.kites`.
 
 The picture replaces an existing file only if its name ends in `.svg`, it begins with `<svg`, or it's empty, and it never replaces the routine itself. Otherwise nothing is changed, and there's no report.
 
@@ -13,7 +47,9 @@ The exit code is 0 whatever the verdict, 1 for a mistake in the routine, 2 for a
 
 ## Writing a routine
 
-    title Pair practice
+A routine lists the pilots, then any settings, and then the figures. A `#` begins a comment, except in the title.
+
+    title Loops and follows
     pilot Ann at -3            # list the pilots from left to right
     pilot Bo at 3 kite 4       # the kite starts in front of its pilot, unless you say where
     distance 2                 # flag kites closer than this (2 if left out)
@@ -42,13 +78,39 @@ Numbers are meters and seconds, with up to three decimals. A point `X,Y` is X to
 
 Kites under 1 cm apart have hit, and the verdict is then a guess, whatever the chosen distance. If they change sides that close, the line of the pilot further left is on top. Otherwise the higher kite's line is.
 
-The suggested moves are printed in this same form, so you can paste them at the end of the routine. They start from wherever the routine ends, so for a routine that lands, put `unwind` before the landing instead. Wheels and passes that share no kites are flown together. The moves clear the lines, but aren't always the fewest that would. A team of over eight with a long tangle may get many small moves, flown together.
+## Unwinding
 
-## Unwinding in mid-routine
+The suggested moves clear the lines, but they aren't always the fewest that would, and may take far longer than flying the routine backward. Wheels and passes that share no kites are flown together. A team of over eight with a long tangle may get many small moves.
 
-    all: loop clockwise around 0,15
+Those moves start from wherever the routine ends. So for a routine that lands, put `unwind` before the landing instead, as `examples/landing.kites` does:
+
+    title Pair practice
+    pilot Ann at -2
+    pilot Bo at 2
+    all: line up 16
+    all: loop clockwise around 0,16
     unwind
-    all: line down 15
+    all: line down 16
+
+The command `tmp/main examples/landing.kites tmp/landing.svg` lists the moves where they're flown:
+
+    Pair practice: 2 kites, 9.04 s
+
+       0.00 s  all: line up 16
+       2.00 s  all: loop clockwise around 0,16
+       2.39 s    1. Ann over Bo, left to right (1 uncanceled)
+       3.17 s    2. Bo over Ann, left to right (2 uncanceled)
+       3.57 s  unwind  # at speed 3
+       3.57 s  all: line to -1.5,16 1.5,16  # Move sideways to 3 m apart
+       3.73 s  Ann Bo: loop anticlockwise around 0,16 turns 1  # Wheel one turn anticlockwise: Ann and Bo
+       4.52 s    3. Bo over Ann, right to left (1 uncanceled)
+       6.09 s    4. Ann over Bo, right to left (0 uncanceled)
+       6.87 s  all: line to -2,16 2,16  # Return to the places
+       7.04 s  all: line down 16
+
+    No kites come closer than 2 m.
+
+    The lines are clear: all 4 crossings cancel.
 
 `unwind` may stand wherever `wait` may. If the lines are clear there, it takes no time. Otherwise the team flies the moves that would be suggested if the routine ended there, at the speed that would be suggested, and returns to the places that it had: first up or down, and then sideways. The leftmost pilot's kite takes the leftmost place, and so on, so a kite may not get its own place back. Later figures go on from there, at the routine's own speed. An `unwind` with twisted lines and a kite on the ground is refused.
 
@@ -56,12 +118,12 @@ The suggested moves are printed in this same form, so you can paste them at the 
 
 `unwind here` and `unwind here in 8` stay in the row that the kites are already flying. They have to be at one height and evenly spaced, both to the millimeter, and at least 1 m apart. The team then flies just the wheels and passes, while kites that are in no move hover, and each kite ends where `unwind` would leave it. Without `in`, the speed is one gap a second, or the routine's if that's slower.
 
-The line is flown as it would be without `here`, and the report says `in the usual row`, if:
-- the kites aren't in such a row
-- a move there would go below the ground, leave the sky, or need a center between two millimeters
-- a move there would cause a close call, in a row that isn't too close already. A wheel needs a gap just over the chosen distance, and a pass needs up to 1.2 times that distance.
+Sometimes the line is flown as it would be without `here`, and the report then says `in the usual row`. That happens in three cases:
+- The kites aren't in such a row.
+- A move there would go below the ground, leave the sky, or need a center between two millimeters.
+- A move there would cause a close call, in a row that isn't too close already. A wheel needs a gap just over the chosen distance, and a pass needs up to 1.2 times that distance.
 
-## What's proved, and what isn't
+## What's proved
 
 A flight is cut into steps in which every kite flies straight, and the proofs start from those steps. These are proved:
 - **Every step of every figure is checked,** in order, from the launch to the end of the suggested moves. That includes the figures that an `unwind` adds.
@@ -78,22 +140,19 @@ A flight is cut into steps in which every kite flies straight, and the proofs st
 
 The proofs are about runs that finish. They don't rule out the command stopping with an internal error.
 
-Checked on every run: the suggested moves are flown, and the command stops with an error unless they leave the lines clear. It also stops unless every `unwind`, with or without `here`, leaves the lines clear, and the kites in the same places as before, in the pilots' order. And it stops if the moves of an `unwind in` run over its time.
+Some rules are checked on every run, and the command stops with an error if one is broken. The suggested moves are flown, and have to leave the lines clear. Every `unwind`, with or without `here`, has to leave the lines clear, and the kites in the same places as before, in the pilots' order. The moves of an `unwind in` mustn't run over its time.
 
-Only tested:
-- reading a routine, and refusing one that's wrong
-- that the steps follow the routine's figures. Against an independent model with true circles, kites that are over 2 mm inside the chosen distance are flagged, and those over 2 mm outside it aren't. In between, rounding places to millimeters decides. Kites that fly one directly above the other get no crossing.
-- that rounding doesn't build up from leg to leg, so that a circle flown in parts ends where one loop would
-- that nothing is flagged needlessly, where one close call ends and the next begins, a close call's least distance, and so whether it's a hit
-- that lines whose crossings cancel completely are always found to be clear (against an independent model of braids). If they don't, the count of uncanceled ones may be more than the least possible.
-- that the suggested moves cause no new close call, unless their row has to be squeezed to fit the sky
-- that wheels of the same kites are joined into one move, and that this adds no close call
-- that moves which share no kites are flown together, each as early as it can be
-- that big teams, up to an 8 by 8 grid, are rehearsed in seconds, and how long their moves take to fly
-- that an `unwind` flies the suggested moves and the return (against a model that pastes them in), and brings no kites too close unless their places were or the row is squeezed
-- that `unwind here` flies the same wheels and passes in the kites' own row, at the right speed, uses the usual row just when it has to (against a model that shifts the moves), and adds no close call unless the row was too close already or the usual one is squeezed
-- how long an unwinding's moves take, and that they're flown at the speed that was picked for them
-- that an `unwind` is refused on the ground, and the least time that a refused `unwind in` or `unwind here in` gives
-- that the report lists every crossing, close call and move
-- that it lists each twisted landing once, and no landing with clear lines (against the two models)
-- the picture: tests play the SVG, and compare its kites and lines with the model, and its close calls, twisted landings, braid and moves with the report. They also check that each name is on its own strand.
+## What's only tested
+
+- **Reading.** Tests check that a routine is read as it's written, and that a wrong one is refused.
+- **Flying.** Tests compare the steps with an independent model that flies the figures on true circles. They check that rounding doesn't build up from leg to leg, so that a circle flown in parts ends where one loop would, and that kites which fly one directly above the other get no crossing.
+- **Close calls.** Against that model, kites that are over 2 mm inside the chosen distance are flagged, and those over 2 mm outside it aren't. In between, rounding places to millimeters decides. Tests also check that nothing is flagged needlessly, where one close call ends and the next begins, and each one's least distance.
+- **Hits.** Tests check that a crossing or a close call counts as a hit when its kites are under 1 cm apart.
+- **Canceling.** Against an independent model of braids, lines whose crossings cancel completely are always found to be clear. If they don't cancel, the count of uncanceled ones may be more than the least possible.
+- **Suggested moves.** Tests check that the moves cause no new close call, unless their row has to be squeezed to fit the sky. They check that wheels of the same kites are joined into one move without adding a close call, and that moves which share no kites are flown together, each as early as it can be.
+- **`unwind`.** Tests compare it with a model that pastes in the suggested moves and the return. They check that it brings no kites too close, unless their places were or the row is squeezed, and that it's refused on the ground.
+- **`unwind here`.** Against a model that shifts those moves, it flies the same wheels and passes in the kites' own row, at the right speed, and uses the usual row just when it has to. Tests check that it adds no close call, unless the row was too close already or the usual one is squeezed.
+- **The time to unwind.** Tests check how long the moves take, that they're flown at the speed that was picked for them, and the least time that a refused `unwind in` or `unwind here in` gives.
+- **Big teams.** Tests check that teams up to an 8 by 8 grid are rehearsed in seconds, and how long their moves take to fly.
+- **The report.** Tests check that it lists every crossing, close call and move. Against the models of flight and of braids, it lists each twisted landing once, and no landing with clear lines.
+- **The picture.** Tests play the SVG, and compare its kites and lines with the model, and its close calls, twisted landings, braid and moves with the report. They also check that each name is on its own strand.
